@@ -1,0 +1,67 @@
+// What the race officer knows beforehand: the fleets, their boats, their courses and their starts.
+import ./clock { Time }
+
+// Positions in the lists of a Regatta.
+pub type MarkId = Size
+pub type FleetId = Size
+pub type BoatId = Size
+pub type StartId = Size
+
+pub data Regatta {
+  marks: List<Text> = [],
+  fleets: List<Text> = [],
+  boats: List<Boat> = [],
+  starts: List<Start> = [],  // Each fleet's are together, and in order of time.
+}
+
+pub data Boat { fleet: FleetId, sail: Text, name: Text }
+
+// One rounding that a course asks for. The last stage of a course is its finish.
+pub data Stage { mark: MarkId, lap: Int }
+
+pub data Start {
+  fleet: FleetId,
+  race: Int,  // An abandoned start has the same number as its restart.
+  time: Time,
+  is_abandoned: Bool,
+  course: List<Stage>,
+  retired: List<BoatId> = [],
+}
+
+pub fn Start.finish(self) -> Int { @course.size - 1 }
+
+pub fn Regatta.find_mark(self, name: Str) -> MarkId? {
+  @marks.find_where(mark => mark.equals_no_case_ascii(name))
+}
+
+// Returns the start that a fleet was sailing at this time, which is its latest one before it.
+pub fn Regatta.current_start(self, fleet: FleetId, time: Time) -> StartId? {
+  @starts.find_last_where(start => start.fleet == fleet and start.time < time)
+}
+
+// Returns the start that took the place of an abandoned one, if there has been one.
+pub fn Regatta.restart_of(self, id: StartId) -> StartId? {
+  if not @starts[id].is_abandoned { return none }
+  next = try @starts.get(id + 1)
+  if next.fleet == @starts[id].fleet { id + 1 } else { none }
+}
+
+// Names a boat as a ruling can: by her sail, and by her fleet too if another boat has that sail.
+pub fn Regatta.label(self, id: BoatId) -> Text {
+  boat = @boats[id]
+  if @boats.count(other => other.sail == boat.sail) == 1 { return boat.sail }
+  "{@fleets[boat.fleet]}/{boat.sail}"
+}
+
+// Returns the boats that a label such as 3412 or Firefly/3412 could mean.
+pub fn Regatta.boats_labeled(self, label: Str) -> List<BoatId> {
+  var found = List<BoatId>()
+  for id, boat in @boats {
+    in_full = "{@fleets[boat.fleet]}/{boat.sail}"
+    if label.equals_no_case_ascii(boat.sail) or label.equals_no_case_ascii(in_full) {
+      found.push(id)
+    }
+  }
+
+  found
+}

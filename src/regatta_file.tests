@@ -1,0 +1,88 @@
+const two_fleets = """
+  fleet Firefly
+    start 10:00:00 abandoned
+    start 10:10:00
+    retired gbr7
+    start 11:00:00 shortened 1
+    laps 1 windward wing leeward  # a triangle
+    laps 2 windward leeward
+    finish line
+    boat 12 Cambridge Blue
+    boat gbr7
+
+  Fleet Laser
+    laps 2 Windward line
+    finish line
+    boat 12
+    start 10:05:00
+  """
+
+fn route(regatta: Regatta, start: Size) -> Text {
+  regatta.starts[start].course.map(stage => "{regatta.marks[stage.mark]}{stage.lap}").join(" ")
+}
+
+test "a course is its laps and then its finish" {
+  regatta = parse(two_fleets)
+  expect route(regatta, 1) == "windward1 wing1 leeward1 windward2 leeward2 windward3 leeward3 line3"
+  expect route(regatta, 2) == "windward1 wing1 leeward1 line1"
+  expect route(regatta, 3) == "windward1 line1 windward2 line2"
+}
+
+test "a restart keeps its race's number" {
+  regatta = parse(two_fleets)
+  expect regatta.starts.map(start => start.race) == [1, 1, 2, 1]
+  expect regatta.starts.map(start => start.retired.size) == [0, 1, 0, 0]
+  expect regatta.restart_of(0) == 1 and regatta.restart_of(each(1..4)) is none
+}
+
+test "a time belongs to the fleet's latest start before it" {
+  regatta = parse(two_fleets)
+  expect regatta.current_start(0, 36_000) is none
+  expect regatta.current_start(0, each(36_001, 36_600)) == 0
+  expect regatta.current_start(0, 36_601) == 1
+  expect regatta.current_start(1, 86_399) == 3
+}
+
+test "a sail that two fleets share is labeled with its fleet" {
+  regatta = parse(two_fleets)
+  expect regatta.boats[0] == Boat { fleet: 0, sail: "12", name: "Cambridge Blue" }
+  expect regatta.label(1) == "GBR7" and regatta.label(2) == "Laser/12"
+  expect regatta.boats_labeled("12") == [0, 2] and regatta.boats_labeled("laser/12") == [2]
+}
+
+table BadLine  | text: Str                    | says: Str {
+  unknown_word | "bota 2"                     | "expected fleet, laps"
+  same_fleet   | "fleet a"                    | "already a fleet"
+  long_name    | "fleet B C"                  | "one-word name"
+  no_course    | "fleet B"                    | "needs a line `laps"
+  same_sail    | "boat 1"                     | "already entered"
+  bad_sail     | "boat 1?"                    | "only digits and letters"
+  no_marks     | "laps 2"                     | "expected `laps"
+  no_laps      | "laps 0 w"                   | "isn't a number of laps"
+  endless      | "laps 99999999999 w"         | "too long a course"
+  two_finishes | "finish w"                   | "already has a finish"
+  no_seconds   | "start 11:00"                | "expected `start"
+  misspelled   | "start 11:00:00 abandonned"  | "expected `start"
+  out_of_order | "start 10:00:00"             | "has to be later"
+  lengthened   | "start 11:00:00 shortened 3" | "more laps"
+  stranger     | "retired 2"                  | "isn't in this fleet"
+}
+
+test "a mistake is reported with its line" {
+  bad = each(BadLine.all)
+  _ = parse("fleet A\nlaps 2 w\nfinish f\nboat 1\nstart 10:00:00\n{bad.text}") catch e {
+    expect e.line == 6 and e.message.contains(bad.says)
+    return
+  }
+
+  panic("{bad.text} was accepted")
+}
+
+expect parse(each("", "boat 1", "fleet A\nlaps 1 w")) fails Mistake { line: 1, .. }
+expect parse("fleet A\nlaps 1 w\nfinish w\nboat 1\nretired 1") fails Mistake { line: 5, .. }
+
+test "a damaged file is read or refused, and never panics" (position: u16, byte: u8) {
+  var bytes = copy two_fleets.bytes
+  bytes[position % bytes.size] = byte
+  _ = parse(bytes.utf8_lossy()) catch _ { return }
+}
