@@ -1,0 +1,231 @@
+// Shares the sightings out among the boats, so that their tracks together are as likely as we can
+// make them. Pace comes from the fit and the fit from pace, so it's done in rounds.
+import ./logs { Logbook, SightingId }
+import ./pace { Run }
+import ./regatta { BoatId, MarkId, Regatta, StartId }
+import ./track { Candidate, Plan, Track }
+
+// A position in `Fit.runs`.
+pub type RunId = Size
+
+// There's a run for each boat in each of her fleet's starts, and `legs` has its expected times.
+pub data Fit { runs: List<Run>, legs: List<List<F64>> }
+
+const rounds = 3
+
+// A change has to gain more than rounding could, or two equal fits might be swapped forever.
+const least_gain = 0.001
+
+// Far more than any track can score from one sighting, so that a track is sure to use it.
+const forcing_bonus = 1000.0
+
+// A run while it's being fitted.
+data Entry {
+  start: StartId,
+  boat: BoatId,
+  plan: Plan,
+  candidates: List<Candidate> = [],
+  track: Track = Track {},
+}
+
+// `contenders` and `holders` have an item for each sighting: the runs that it could belong to, each
+// with the sighting as that run's candidate, and the run that has it now.
+type Fitter {
+  entries: List<Entry>,
+  contenders: List<List<(RunId, Candidate)>>,
+  holders: List<RunId?>,
+}
+
+pub fn fit(regatta: Regatta, book: Logbook) -> Fit {
+  var fitter = Fitter.new(regatta, book), runs = fitter.rough_runs(), legs = List<List<F64>>()
+  for round in 0..rounds {
+    // The rough runs may have a whole fleet on the wrong lap, which neighbors would only confirm.
+    legs = pace.expected_legs(regatta, runs, follows_neighbors: round > 0)
+    fitter.share_out(legs)
+    runs = fitter.entries.map(entry => entry.run(entry.track))
+  }
+
+  Fit { runs, legs }
+}
+
+fn Entry.run(self, found: Track) -> Run { Run { start: @start, boat: @boat, steps: found.steps } }
+
+fn Fitter.new(regatta: Regatta, book: Logbook) -> Fitter {
+  var entries = List<Entry>(), run_ids = Map<(StartId, BoatId), RunId>()
+  for start_id, start in regatta.starts {
+    plan = plan_for(regatta, book, start_id)
+    for boat_id, boat in regatta.boats {
+      if boat.fleet != start.fleet { continue }
+      run_ids[(start_id, boat_id)] = entries.size
+      entries.push(Entry { start: start_id, boat: boat_id, plan })
+    }
+  }
+
+  var contenders = List.filled(book.sightings.size, List<(RunId, Candidate)>())
+  for id, sighting in book.sightings {
+    for suspect in sighting.suspects {
+      start = regatta.current_start(regatta.boats[suspect.boat].fleet, sighting.time) else continue
+      run = run_ids.get((start, suspect.boat)) else panic("a boat has a run in her fleet's starts")
+      candidate = Candidate {
+        sighting: id,
+        time: sighting.time,
+        mark: sighting.mark,
+        reading: suspect.reading,
+        evidence: track.evidence(suspect.reading),
+      }
+
+      entries[run].candidates.push(candidate)
+      contenders[id].push((run, candidate))
+    }
+  }
+
+  Fitter { entries, contenders, holders: book.sightings.map(_ => none) }
+}
+
+fn plan_for(regatta: Regatta, book: Logbook, id: StartId) -> Plan {
+  start = regatta.starts[id]
+  var watched = Set<MarkId>()
+  for sighting in book.sightings {
+    if regatta.current_start(start.fleet, sighting.time) == id { watched.add(sighting.mark) }
+  }
+
+  marks = start.course.map(stage => stage.mark)
+  Plan { gun: start.time, marks, is_watched: marks.map(mark => watched.has(mark)) }
+}
+
+// How many runs have as sure a reading of the sighting as this candidate's, its own run included.
+fn Fitter.equal_claims(self, candidate: Candidate) -> Int {
+  @contenders[candidate.sighting].count(
+    ((_, other)) => not candidate.reading.is_surer_than(other.reading)
+  )
+}
+
+fn Fitter.is_clear(self, candidate: Candidate) -> Bool {
+  not candidate.reading.is_guess() and @equal_claims(candidate) == 1
+}
+
+// Fits each run by course order alone, to get a first idea of pace.
+fn Fitter.rough_runs(self) -> List<Run> {
+  @entries.map(entry => {
+    entry.run(track.best(entry.plan, entry.candidates.filter(candidate => @is_clear(candidate))))
+  })
+}
+
+// Starts from the sightings that are clearly one boat's, and improves on that until nothing helps.
+fn Fitter.share_out(edit self, legs: [List<F64>]) {
+  for run in 0..@entries.size {
+    @entries[run].plan.legs = legs[run]
+    @set_track(run, Track {})
+  }
+
+  for run in 0..@entries.size {
+    clear = @open_to(run).filter(candidate => @is_clear(candidate))
+    @set_track(run, track.best(@entries[run].plan, clear))
+  }
+
+  var has_improved = true
+  while has_improved {
+    has_improved = false
+    for run in 0..@entries.size {
+      if @refit(run) { has_improved = true }
+    }
+
+    for sighting in 0..@holders.size {
+      if @contest(sighting) { has_improved = true }
+    }
+  }
+}
+
+fn Fitter.set_track(edit self, run: RunId, take found: Track) {
+  for step in @entries[run].track.steps { @holders[step.sighting] = none }
+  for step in found.steps { @holders[step.sighting] = run }
+  @entries[run].track = found
+}
+
+// Returns the candidates that a run could have without taking them from another.
+fn Fitter.open_to(self, run: RunId) -> List<Candidate> {
+  @entries[run].candidates.filter(candidate => (@holders[candidate.sighting] else run) == run)
+}
+
+// Returns whether the run found a better track.
+fn Fitter.refit(edit self, run: RunId) -> Bool {
+  found = track.best(@entries[run].plan, @open_to(run))
+  if found.score < @entries[run].track.score + least_gain { return false }
+  @set_track(run, found)
+  true
+}
+
+// Offers a sighting to the other runs that it could belong to, and returns whether it changed
+// hands.
+fn Fitter.contest(edit self, sighting: SightingId) -> Bool {
+  holder = @holders[sighting] else return false
+  for (rival, candidate) in copy @contenders[sighting] {
+    if rival == holder { continue }
+    for takes_rest in [false, true] {
+      if takes_rest and candidate.reading.is_guess() { continue }
+      trade = @trade(holder, rival, candidate, takes_rest) else continue
+      if trade.gain < least_gain { continue }
+      @set_tracks(holder, trade.holder, rival, trade.rival)
+      return true
+    }
+  }
+
+  false
+}
+
+// The tracks that two runs would have if a sighting changed hands.
+data Trade { holder: Track, rival: Track, gain: F64 }
+
+// The rival takes the sighting, and then the holder does her best with what's left, which includes
+// what the rival gave up. With `takes_rest` the rival may take the holder's later sightings too,
+// which untangles two boats that have been mistaken for each other. Leaves the fit as it was.
+fn Fitter.trade(
+  edit self,
+  holder: RunId,
+  rival: RunId,
+  wanted: Candidate,
+  takes_rest: Bool,
+) -> Trade? {
+  holder_had = @entries[holder].track
+  rival_had = @entries[rival].track
+  kept = holder_had.steps.filter(step => {
+    if takes_rest { step.sighting < wanted.sighting } else { step.sighting != wanted.sighting }
+  })
+
+  @set_track(holder, Track { steps: kept })
+
+  var trade: Trade? = none
+  if @best_with(rival, wanted) is some(rival_gets) {
+    @set_tracks(holder, Track {}, rival, rival_gets)
+    holder_gets = track.best(@entries[holder].plan, @open_to(holder))
+    gain = holder_gets.score + rival_gets.score - holder_had.score - rival_had.score
+    trade = Trade { holder: holder_gets, rival: rival_gets, gain }
+  }
+
+  @set_tracks(holder, holder_had, rival, rival_had)
+  trade
+}
+
+// Both runs let go first, since either may be taking a sighting from the other.
+fn Fitter.set_tracks(
+  edit self,
+  one: RunId,
+  take one_gets: Track,
+  other: RunId,
+  take other_gets: Track,
+) {
+  @set_track(one, Track {})
+  @set_track(other, other_gets)
+  @set_track(one, one_gets)
+}
+
+// Returns the run's best track that uses this sighting, or none if she couldn't have been there.
+fn Fitter.best_with(self, run: RunId, wanted: Candidate) -> Track? {
+  var candidates = @open_to(run)
+  candidates[
+    try candidates.find_where(other => other.sighting == wanted.sighting)
+  ].evidence += forcing_bonus
+  found = track.best(@entries[run].plan, candidates)
+  if not found.steps.any(step => step.sighting == wanted.sighting) { return none }
+  Track { ..found, score: found.score - forcing_bonus }
+}

@@ -1,0 +1,71 @@
+import ./clock
+import ./samples { edited, fireflies, firefly_log, steady_log }
+
+// Returns a line for each run, with the minutes and seconds of each stage, or - for a gap.
+fn fitted(entries: Str, log: Str) -> List<Text> {
+  (regatta, book) = samples.read(entries, log)
+  fit(regatta, book).runs.map(run => {
+    var cells = List<Text>()
+    for step in run.steps {
+      cells.grow_to(step.stage, "-")
+      cells.push(clock.show(step.time)[3..])
+    }
+
+    cells.join(" ")
+  })
+}
+
+const one_race = "{fireflies}\nstart 10:00:00"
+
+const clean: List<Text> = [
+  "04:00 08:00 12:00 16:00 20:00",
+  "04:12 08:24 12:36 16:48 21:00",
+  "04:24 08:48 13:12 17:36 22:00",
+  "04:36 09:12 13:48 18:24 23:00",
+]
+
+expect fitted(one_race, firefly_log()) == clean
+expect fitted(one_race, "") == ["", "", "", ""]
+
+test "partial numbers, slips and unread numbers go to the boats that were due" {
+  log = edited(firefly_log(), [
+    ("12:00 top 1234", "12:00 top 34"),
+    ("12:36 top 5634", "12:36 top 34"),
+    ("17:36 bottom 7001", "17:36 bottom ?"),
+    ("18:24 bottom 8002", "18:24 bottom 8020"),
+  ])
+  expect fitted(one_race, log) == clean
+}
+
+test "a sighting that two boats lack goes to just the one whose pace it fits" {
+  log = edited(firefly_log(), [("10:12:00 top 1234", ""), ("12:36 top 5634", "12:36 top 34")])
+  expect fitted(one_race, log)[..2] == ["04:00 08:00 - 16:00 20:00", clean[1]]
+}
+
+test "fleets that share the course can share a sail number" {
+  lasers =
+    "fleet Laser\nlaps 2 top bottom\nfinish line\nboat 1234\nboat 91\nboat 92\nstart 10:03:00"
+  log = steady_log("10:03:00", "top bottom top bottom line", [
+    ("1234", 180),
+    ("91", 185),
+    ("92", 175),
+  ])
+  runs = fitted("{one_race}\n{lasers}", firefly_log() + log)
+  expect runs[..4] == clean and runs[4] == "06:00 09:00 12:00 15:00 18:00"
+}
+
+test "a lap is repaired even if the whole fleet was missed on it" {
+  entries = "fleet A\nlaps 5 line\nfinish line\nboat 11\nboat 22\nboat 33\nboat 44\nstart 10:00:00"
+  log = steady_log("10:00:00", "line line x line line", [
+    ("11", 300),
+    ("22", 305),
+    ("33", 310),
+    ("44", 315),
+  ])
+  expect fitted(entries, log)[0] == "05:00 10:00 - 20:00 25:00"
+}
+
+test "each race gets the sightings after its own start" {
+  runs = fitted("{one_race}\nstart 11:00:00", firefly_log() + firefly_log("11:00:00"))
+  expect runs == clean + clean
+}

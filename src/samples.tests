@@ -1,0 +1,55 @@
+// Small regattas for the tests to share.
+import ./clock { Time }
+import ./logs { Log, Logbook }
+import ./regatta { Regatta }
+import ./regatta_file
+
+// 1234 and 5634 end alike. The course is top, bottom, top, bottom, line.
+pub const fireflies = """
+  fleet Firefly
+  laps 2 top bottom
+  finish line
+  boat 1234 Bath
+  boat 5634 Leeds
+  boat 7001 York
+  boat 8002 Hull
+  """
+
+// A log in which each boat takes this many seconds over every leg, from a start at this time.
+pub fn steady_log(gun: Str, marks: Str, boats: [(Str, Int)]) -> Text {
+  start = clock.parse(gun) else panic("that's a time")
+  var log = ""
+  for stage, mark in marks.words().list() {
+    for (sail, seconds) in boats {
+      log.add("{clock.show(Time(start + (stage + 1) * seconds))} {mark} {sail}\n")
+    }
+  }
+
+  log
+}
+
+// A clean log of the Fireflies, who finish a minute apart, from 20 minutes after the gun.
+pub fn firefly_log(gun: Str = "10:00:00") -> Text {
+  steady_log(gun, "top bottom top bottom line", [
+    ("1234", 240),
+    ("5634", 252),
+    ("7001", 264),
+    ("8002", 276),
+  ])
+}
+
+// Makes each change to a log, and checks that it had something to change.
+pub fn edited(log: Str, changes: [(Str, Str)]) -> Text {
+  var text = copy log
+  for (from, to) in changes {
+    expect text.contains(from)
+    text = text.replace(from, to)
+  }
+
+  text
+}
+
+pub fn read(entries: Str, log: Str) -> (Regatta, Logbook) {
+  regatta = regatta_file.parse(entries)
+  (regatta, logs.read(regatta, [Log { name: "log", text: log }]))
+}
