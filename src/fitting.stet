@@ -93,21 +93,25 @@ fn plan_for(regatta: Regatta, book: Logbook, id: StartId) -> Plan {
   Plan { gun: start.time, marks, is_watched: marks.map(mark => watched.has(mark)) }
 }
 
-// How many runs have as sure a reading of the sighting as this candidate's, its own run included.
-fn Fitter.equal_claims(self, candidate: Candidate) -> Int {
-  @contenders[candidate.sighting].count(
-    ((_, other)) => not candidate.reading.is_surer_than(other.reading)
-  )
+// Whether the number points to this candidate's boat at least as well as to any other.
+fn Fitter.is_surest(self, candidate: Candidate) -> Bool {
+  others = @contenders[candidate.sighting]
+  not candidate.reading.is_guess()
+    and not others.any(((_, other)) => other.reading.is_surer_than(candidate.reading))
 }
 
+// Whether the number points to this candidate's boat better than to any other.
 fn Fitter.is_clear(self, candidate: Candidate) -> Bool {
-  not candidate.reading.is_guess() and @equal_claims(candidate) == 1
+  @is_surest(candidate)
+    and @contenders[candidate.sighting].count(((_, other)) => other.reading == candidate.reading)
+      == 1
 }
 
-// Fits each run by course order alone, to get a first idea of pace.
+// Fits each run by course order alone, to get a first idea of pace. Two runs may share a sighting
+// here, or fleets with the same sail numbers would have nothing to go on.
 fn Fitter.rough_runs(self) -> List<Run> {
   @entries.map(entry => {
-    entry.run(track.best(entry.plan, entry.candidates.filter(candidate => @is_clear(candidate))))
+    entry.run(track.best(entry.plan, entry.candidates.filter(candidate => @is_surest(candidate))))
   })
 }
 

@@ -1,5 +1,6 @@
 import ./clock
 import ./samples { edited, fireflies, firefly_log, steady_log }
+import ./simulator { Conditions, Truth }
 
 // Returns a line for each run, with the minutes and seconds of each stage, or - for a gap.
 fn fitted(entries: Str, log: Str) -> List<Text> {
@@ -68,4 +69,53 @@ test "a lap is repaired even if the whole fleet was missed on it" {
 test "each race gets the sightings after its own start" {
   runs = fitted("{one_race}\nstart 11:00:00", firefly_log() + firefly_log("11:00:00"))
   expect runs == clean + clean
+}
+
+// Of the roundings that were logged, how many were fitted rightly, and how many steps are wrong.
+data Accuracy { logged: Int = 0, right: Int = 0, wrong: Int = 0 }
+
+fn accuracy(conditions: Conditions) -> Accuracy {
+  var total = Accuracy {}
+  for seed in 0..5 {
+    day = simulator.sail(seed, conditions)
+    (regatta, book) = samples.read(day.entries, day.log)
+    total.logged += Set.of(day.truths).size
+    for run in fit(regatta, book).runs {
+      for step in run.steps {
+        truth = day.truths[book.sightings[step.sighting].source.line - 1]
+        is_right = truth == Truth { start: run.start, boat: run.boat, stage: step.stage }
+        if is_right { total.right += 1 } else { total.wrong += 1 }
+      }
+    }
+  }
+
+  total
+}
+
+test "a clean log is fitted exactly, capsizes and all" {
+  found = accuracy(Conditions { sloppiness: 0.0 })
+  expect found.right == found.logged and found.wrong == 0
+}
+
+test "99% of a hurried log is fitted rightly" {
+  found = accuracy(
+    each(
+      Conditions {},
+      Conditions { boats: 2 },
+      Conditions { laps: "5 line" },
+      Conditions { lap_seconds: 200.0 },
+    )
+  )
+  expect found.right * 100 >= found.logged * 99 and found.wrong * 100 <= found.logged
+}
+
+test "90% is fitted rightly if the log is dreadful, or the fleets have the same numbers" {
+  found = accuracy(
+    each(
+      Conditions { sloppiness: 2.5 },
+      Conditions { sloppiness: 2.5, laps: "5 line" },
+      Conditions { has_club_numbers: true, fleets: 2 },
+    )
+  )
+  expect found.right * 10 >= found.logged * 9 and found.wrong * 10 <= found.logged
 }
