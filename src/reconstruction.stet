@@ -1,0 +1,28 @@
+// Puts the day together: the fit, and the checked histories that everything else is drawn from.
+import ./fitting
+import ./history { History }
+import ./logs { Logbook }
+import ./regatta { Regatta }
+
+// `legs` has the expected times that each history was fitted with.
+pub type Reconstruction {
+  pub readonly regatta: Regatta,
+  pub readonly book: Logbook,
+  pub readonly histories: List<History>,
+  pub readonly legs: List<List<F64>>,
+}
+  claim history.counts_sightings_once(@histories)
+  claim every one in @histories { history.is_sound(one, @regatta.starts, @book.sightings) }
+
+pub fn Reconstruction.new(take regatta: Regatta, take book: Logbook) -> Reconstruction {
+  fit = fitting.fit(regatta, book)
+  histories = List.filled_by(fit.runs.size, id => {
+    history.of(fit.runs[id], regatta.starts[fit.runs[id].start].time, fit.legs[id])
+  })
+
+  if not history.keeps_rules(histories, regatta.starts, book.sightings) {
+    panic("the fit broke a rule, so its results can't be trusted")
+  }
+
+  Reconstruction { regatta, book, histories, legs: fit.legs }
+}
