@@ -1,5 +1,5 @@
 import ./clock
-import ./samples { edited, fireflies, firefly_log, steady_log }
+import ./samples { edited, firefly_log, one_race, steady_log }
 import ./simulator { Conditions, Truth }
 
 // Returns a line for each run, with the minutes and seconds of each stage, or - for a gap.
@@ -15,8 +15,6 @@ fn fitted(entries: Str, log: Str) -> List<Text> {
     cells.join(" ")
   })
 }
-
-const one_race = "{fireflies}\nstart 10:00:00"
 
 const clean: List<Text> = [
   "04:00 08:00 12:00 16:00 20:00",

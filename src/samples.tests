@@ -1,6 +1,7 @@
 // Small regattas for the tests to share.
 import ./clock { Time }
 import ./logs { Log, Logbook }
+import ./reconstruction { Reconstruction }
 import ./regatta { Regatta }
 import ./regatta_file
 
@@ -14,6 +15,8 @@ pub const fireflies = """
   boat 7001 York
   boat 8002 Hull
   """
+
+pub const one_race = "{fireflies}\nstart 10:00:00"
 
 // A log in which each boat takes this many seconds over every leg, from a start at this time.
 pub fn steady_log(gun: Str, marks: Str, boats: [(Str, Int)]) -> Text {
@@ -52,4 +55,9 @@ pub fn edited(log: Str, changes: [(Str, Str)]) -> Text {
 pub fn read(entries: Str, log: Str) -> (Regatta, Logbook) {
   regatta = regatta_file.parse(entries)
   (regatta, logs.read(regatta, [Log { name: "log", text: log }]))
+}
+
+pub fn reconstruct(entries: Str, log: Str) -> Reconstruction {
+  (regatta, book) = read(entries, log)
+  Reconstruction(regatta, book)
 }

@@ -1,0 +1,47 @@
+import ./samples { edited, fireflies, firefly_log, one_race, steady_log }
+
+fn placings(entries: Str, log: Str, start: StartId = 0) -> Text {
+  day = samples.reconstruct(entries, log)
+  finishers(day, start)
+    .map(finish => "{day.regatta.label(finish.boat)} {clock.show(finish.time)}")
+    .join(", ")
+}
+
+expect placings(one_race, firefly_log())
+  == "1234 10:20:00, 5634 10:21:00, 7001 10:22:00, 8002 10:23:00"
+
+test "a boat whose finish was missed gets no time and no place" {
+  log = edited(firefly_log(), [("10:21:00 line 5634", "")])
+  expect placings(one_race, log) == "1234 10:20:00, 7001 10:22:00, 8002 10:23:00"
+}
+
+test "a boat that retires after finishing gives up her place" {
+  expect placings("{one_race}\nretired 1234 8002", firefly_log()) == "5634 10:21:00, 7001 10:22:00"
+}
+
+test "a boat that's first home after one lap of two hasn't won" {
+  log = edited(firefly_log(), [
+    ("10:12:00 top 1234", "10:12:00 line 1234"),
+    ("10:16:00 bottom 1234", ""),
+    ("10:20:00 line 1234", ""),
+  ])
+  expect placings(one_race, log) == "5634 10:21:00, 7001 10:22:00, 8002 10:23:00"
+}
+
+test "boats that finish in the same second are placed as they were typed" {
+  log = edited(firefly_log(), [
+    ("10:22:00 line 7001", ""),
+    ("10:23:00 line 8002", "10:22:30 line 8002 7001"),
+  ])
+  expect placings(one_race, log).ends_with("8002 10:22:30, 7001 10:22:30")
+}
+
+test "a shortened race finishes after fewer laps" {
+  log = steady_log("10:00:00", "top bottom line", [("7001", 240), ("1234", 250)])
+  expect placings("{fireflies}\nstart 10:00:00 shortened 1", log) == "7001 10:12:00, 1234 10:12:30"
+}
+
+test "an abandoned race has no results, and lends none to its restart" {
+  entries = "{fireflies}\nstart 10:00:00 abandoned\nstart 10:30:00"
+  expect placings(entries, firefly_log(), each(0, 1)) == ""
+}
