@@ -65,3 +65,12 @@ pub fn Regatta.boats_labeled(self, label: Str) -> List<BoatId> {
 
   found
 }
+
+pub fn Regatta.race_name(self, id: StartId) -> Text {
+  "{@fleets[@starts[id].fleet]} race {@starts[id].race}"
+}
+
+pub fn Regatta.stage_name(self, id: StartId, stage: Size) -> Text {
+  if stage == @starts[id].finish() { return "the finish" }
+  "{@marks[@starts[id].course[stage].mark]} on lap {@starts[id].course[stage].lap}"
+}
