@@ -19,20 +19,25 @@ const least_gain = 0.001
 // Far more than any track can score from one sighting, so that a track is sure to use it.
 const forcing_bonus = 1000.0
 
-// A run while it's being fitted.
+// A run while it's being fitted. `attempts` are all of her runs in this race, in order: one for
+// each abandoned start, and one for the start that stood.
 data Entry {
   start: StartId,
   boat: BoatId,
   plan: Plan,
+  attempts: List<RunId> = [],
   candidates: List<Candidate> = [],
   track: Track = Track {},
 }
 
-// `contenders` and `holders` have an item for each sighting: the runs that it could belong to, each
-// with the sighting as that run's candidate, and the run that has it now.
+// A run that a sighting could belong to. She's sailing on if she's ignored a restart.
+data Contender { run: RunId, candidate: Candidate, is_sailing_on: Bool }
+
+// All but `entries` have an item for each sighting. Its holder is the run that has it now.
 type Fitter {
   entries: List<Entry>,
-  contenders: List<List<(RunId, Candidate)>>,
+  contenders: List<List<Contender>>,
+  favorites: List<List<RunId>>,
   holders: List<RunId?>,
 }
 
@@ -51,21 +56,26 @@ pub fn fit(regatta: Regatta, book: Logbook) -> Fit {
 fn Entry.run(self, found: Track) -> Run { Run { start: @start, boat: @boat, steps: found.steps } }
 
 fn Fitter.new(regatta: Regatta, book: Logbook) -> Fitter {
-  var entries = List<Entry>(), run_ids = Map<(StartId, BoatId), RunId>()
+  var entries = List<Entry>(), attempts = Map<(BoatId, Int), List<RunId>>()
   for start_id, start in regatta.starts {
     plan = plan_for(regatta, book, start_id)
     for boat_id, boat in regatta.boats {
       if boat.fleet != start.fleet { continue }
-      run_ids[(start_id, boat_id)] = entries.size
+      attempts.get_or_insert((boat_id, start.race), []).push(entries.size)
       entries.push(Entry { start: start_id, boat: boat_id, plan })
     }
   }
 
-  var contenders = List.filled(book.sightings.size, List<(RunId, Candidate)>())
+  for _, runs in attempts {
+    for run in runs { entries[run].attempts = runs }
+  }
+
+  var contenders = List.filled(book.sightings.size, List<Contender>())
   for id, sighting in book.sightings {
     for suspect in sighting.suspects {
       start = regatta.current_start(regatta.boats[suspect.boat].fleet, sighting.time) else continue
-      run = run_ids.get((start, suspect.boat)) else panic("a boat has a run in her fleet's starts")
+      runs = attempts.get((suspect.boat, regatta.starts[start].race))
+        else panic("a boat has a run in each of her fleet's races")
       candidate = Candidate {
         sighting: id,
         time: sighting.time,
@@ -74,56 +84,71 @@ fn Fitter.new(regatta: Regatta, book: Logbook) -> Fitter {
         evidence: track.evidence(suspect.reading),
       }
 
-      entries[run].candidates.push(candidate)
-      contenders[id].push((run, candidate))
+      // A boat that misses the signal sails on after the restart, and would seem to be leading it.
+      // So her abandoned run competes for later sightings too, unless the race officer has ruled.
+      for run in runs {
+        is_sailing_on = entries[run].start < start
+        if entries[run].start == start or (is_sailing_on and suspect.reading != :ruled) {
+          entries[run].candidates.push(candidate)
+          contenders[id].push(Contender { run, candidate, is_sailing_on })
+        }
+      }
     }
   }
 
-  Fitter { entries, contenders, holders: book.sightings.map(_ => none) }
+  favorites = contenders.map(favorites_among)
+  Fitter { entries, contenders, favorites, holders: book.sightings.map(_ => none) }
 }
 
 fn plan_for(regatta: Regatta, book: Logbook, id: StartId) -> Plan {
   start = regatta.starts[id]
   var watched = Set<MarkId>()
   for sighting in book.sightings {
-    if regatta.current_start(start.fleet, sighting.time) == id { watched.add(sighting.mark) }
+    current = regatta.current_start(start.fleet, sighting.time) else continue
+    if regatta.starts[current].race == start.race { watched.add(sighting.mark) }
   }
 
   marks = start.course.map(stage => stage.mark)
-  Plan { gun: start.time, marks, is_watched: marks.map(mark => watched.has(mark)) }
+  Plan {
+    gun: start.time,
+    marks,
+    is_watched: marks.map(mark => watched.has(mark)),
+    restart: regatta.restart_of(id).map(next => regatta.starts[next].time),
+  }
 }
 
-// Whether the number points to this candidate's boat at least as well as to any other.
-fn Fitter.is_surest(self, candidate: Candidate) -> Bool {
-  others = @contenders[candidate.sighting]
-  not candidate.reading.is_guess()
-    and not others.any(((_, other)) => other.reading.is_surer_than(candidate.reading))
-}
-
-// Whether the number points to this candidate's boat better than to any other.
-fn Fitter.is_clear(self, candidate: Candidate) -> Bool {
-  @is_surest(candidate)
-    and @contenders[candidate.sighting].count(((_, other)) => other.reading == candidate.reading)
-      == 1
+// Returns the runs that a sighting's number points to best. A guess points to none.
+fn favorites_among(contenders: [Contender]) -> List<RunId> {
+  serious = contenders.filter(one => not one.is_sailing_on and not one.candidate.reading.is_guess())
+  serious
+    .filter(
+      one => not serious.any(other => other.candidate.reading.is_surer_than(one.candidate.reading))
+    )
+    .map(one => one.run)
 }
 
 // Fits each run by course order alone, to get a first idea of pace. Two runs may share a sighting
 // here, or fleets with the same sail numbers would have nothing to go on.
 fn Fitter.rough_runs(self) -> List<Run> {
-  @entries.map(entry => {
-    entry.run(track.best(entry.plan, entry.candidates.filter(candidate => @is_surest(candidate))))
+  List.filled_by(@entries.size, run => {
+    entry = @entries[run]
+    likely = entry.candidates.filter(candidate => @favorites[candidate.sighting].has(run))
+    entry.run(track.best(entry.plan, likely))
   })
 }
 
 // Starts from the sightings that are clearly one boat's, and improves on that until nothing helps.
 fn Fitter.share_out(edit self, legs: [List<F64>]) {
   for run in 0..@entries.size {
-    @entries[run].plan.legs = legs[run]
+    // An abandoned race says little about pace, and a boat that sails on has the restart's wind.
+    latest = legs[@entries[run].attempts.last() else run]
+    @entries[run].plan.legs =
+      List.filled_by(legs[run].size, stage => latest.get(stage) else legs[run][stage])
     @set_track(run, Track {})
   }
 
   for run in 0..@entries.size {
-    clear = @open_to(run).filter(candidate => @is_clear(candidate))
+    clear = @open_to(run).filter(candidate => @favorites[candidate.sighting] == [run])
     @set_track(run, track.best(@entries[run].plan, clear))
   }
 
@@ -146,9 +171,20 @@ fn Fitter.set_track(edit self, run: RunId, take found: Track) {
   @entries[run].track = found
 }
 
-// Returns the candidates that a run could have without taking them from another.
+// Returns the candidates that a run could have without taking them from another. A boat sails one
+// attempt at a time, so they're after her earlier attempts and before her later ones.
 fn Fitter.open_to(self, run: RunId) -> List<Candidate> {
-  @entries[run].candidates.filter(candidate => (@holders[candidate.sighting] else run) == run)
+  var after = Int.min_value(), until = Int.max_value()
+  for other in @entries[run].attempts {
+    for step in @entries[other].track.steps {
+      if other < run { after = max(after, step.time + track.double_seconds) }
+      if other > run { until = min(until, step.time - track.double_seconds) }
+    }
+  }
+
+  @entries[run].candidates.filter(candidate => {
+    after < candidate.time < until and (@holders[candidate.sighting] else run) == run
+  })
 }
 
 // Returns whether the run found a better track.
@@ -163,10 +199,12 @@ fn Fitter.refit(edit self, run: RunId) -> Bool {
 // hands.
 fn Fitter.contest(edit self, sighting: SightingId) -> Bool {
   holder = @holders[sighting] else return false
-  for (rival, candidate) in copy @contenders[sighting] {
+  for Contender { run: rival, candidate, .. } in copy @contenders[sighting] {
     if rival == holder { continue }
     for takes_rest in [false, true] {
-      if takes_rest and candidate.reading.is_guess() { continue }
+      // A guess is no reason to think that two boats have been confused.
+      is_same_boat = @entries[rival].boat == @entries[holder].boat
+      if takes_rest and candidate.reading.is_guess() and not is_same_boat { continue }
       trade = @trade(holder, rival, candidate, takes_rest) else continue
       if trade.gain < least_gain { continue }
       @set_tracks(holder, trade.holder, rival, trade.rival)

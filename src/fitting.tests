@@ -117,3 +117,36 @@ test "90% is fitted rightly if the log is dreadful, or the fleets have the same 
   )
   expect found.right * 10 >= found.logged * 9 and found.wrong * 10 <= found.logged
 }
+
+const recalled = "{samples.fireflies}\nstart 09:57:00 abandoned\nstart 10:00:00"
+
+test "a boat that misses the recall and sails on isn't in the restarted race" {
+  straggler = steady_log("09:57:00", "top bottom top bottom line", [("1234", 240)])
+  others = firefly_log().lines().filter(line => not line.ends_with("1234")).join("\n")
+  runs = fitted(recalled, straggler + others)
+  expect runs[..4] == ["01:00 05:00 09:00 13:00 17:00", "", "", ""]
+  expect runs[4] == "" and runs[5..] == clean[1..]
+}
+
+test "boats that come back keep their earlier roundings out of the restart" {
+  entries = "{samples.fireflies}\nstart 09:50:00 abandoned\nstart 10:00:00"
+  early = steady_log("09:50:00", "top bottom", [("1234", 240), ("7001", 264)])
+  expect fitted(entries, early + firefly_log()) == ["54:00 58:00", "", "54:24 58:48", ""] + clean
+}
+
+// If the log lacks her first rounding or her finish, nothing in it may tell a boat that sailed on
+// from a quick one that restarted.
+test "in simulated recalls, a boat that's logged at both ends is put in the right start" {
+  conditions = Conditions { fleets: 1, recall_seconds: each(180, 300, 720) }
+  for seed in 0..12 {
+    day = simulator.sail(seed, conditions)
+    (regatta, book) = samples.read(day.entries, day.log)
+    for run in fit(regatta, book).runs {
+      for step in run.steps {
+        truth = day.truths[book.sightings[step.sighting].source.line - 1]
+        is_certain = [0, 9].all(stage => day.truths.has(Truth { ..truth, stage }))
+        if truth.boat == run.boat and is_certain { expect truth.start == run.start }
+      }
+    }
+  }
+}

@@ -9,6 +9,8 @@ pub data Conditions {
   laps: Str = "3 top wing bottom",
   lap_seconds: F64 = 720.0,
   has_club_numbers: Bool = false,  // Every fleet's sails are numbered from 1.
+  // Each start follows a recalled one, which a tenth of the boats sail on from.
+  recall_seconds: Int? = none,
   sloppiness: F64 = 1.0,  // At 1, about a third of the roundings are logged wrongly or not at all.
 }
 
@@ -31,14 +33,27 @@ pub fn sail(seed: Int, conditions: Conditions) -> Day {
   for fleet in 0..conditions.fleets {
     gun = 36_000 + 300 * fleet
     day.entries.add("fleet F{fleet}\nlaps {conditions.laps}\nfinish line\n")
+    if conditions.recall_seconds is some(seconds) {
+      day.entries.add("start {clock.show(Time(gun - seconds))} abandoned\n")
+    }
+
     day.entries.add("start {clock.show(Time(gun))}\n")
     numbers = rng.sample(List.filled_by(3000, n => 1000 + n), conditions.boats)
     leg_seconds = conditions.lap_seconds / F64(words.size - 1) * (1.0 - 0.1 * F64(fleet % 3))
     for index, number in numbers {
       sail_number = "{if conditions.has_club_numbers { index + 1 } else { number }}"
       day.entries.add("boat {sail_number}\n")
-      for stage, time in race(edit rng, gun, leg_seconds, course.size) {
-        truth = Truth { start: fleet, boat: fleet * conditions.boats + index, stage }
+      var start = fleet, set_off = gun
+      if conditions.recall_seconds is some(seconds) {
+        (start, set_off) = if rng.chance(0.1) {
+          (2 * fleet, gun - seconds)
+        } else {
+          (2 * fleet + 1, gun)
+        }
+      }
+
+      for stage, time in race(edit rng, set_off, leg_seconds, course.size) {
+        truth = Truth { start, boat: fleet * conditions.boats + index, stage }
         day.watch(edit rng, conditions.sloppiness, truth, time, "{course[stage]}", sail_number)
       }
     }
