@@ -3,7 +3,7 @@
 import ./logs { Logbook, SightingId }
 import ./pace { Run }
 import ./regatta { BoatId, MarkId, Regatta, StartId }
-import ./track { Candidate, Plan, Track }
+import ./track { Candidate, Plan, Step, Track }
 
 // A position in `Fit.runs`.
 pub type RunId = Size
@@ -163,6 +163,29 @@ fn Fitter.share_out(edit self, legs: [List<F64>]) {
       if @contest(sighting) { has_improved = true }
     }
   }
+
+  for run in 0..@entries.size { @prefer_first_doubles(run) }
+}
+
+// When a boat is typed twice, the first time is the truer one, whichever suits her pace better.
+fn Fitter.prefer_first_doubles(edit self, run: RunId) {
+  open = @open_to(run)
+  var found = @entries[run].track, since = @entries[run].plan.gun
+  for edit step in found.steps {
+    used = open.first_where(candidate => candidate.sighting == step.sighting)
+      else panic("a run's own sightings are open to it")
+    first = open.first_where(other => {
+      other.mark == used.mark
+        and other.time > since
+        and other.time >= used.time - track.double_seconds
+        and not used.reading.is_surer_than(other.reading)
+    }) else panic("the one that she used qualifies")
+
+    step = Step { stage: step.stage, sighting: first.sighting, time: first.time }
+    since = used.time
+  }
+
+  @set_track(run, found)
 }
 
 fn Fitter.set_track(edit self, run: RunId, take found: Track) {

@@ -36,6 +36,12 @@ pub fn Sighting.reading_for(self, boat: BoatId) -> Reading? {
   @suspects.first_where(suspect => suspect.boat == boat)?.reading
 }
 
+// Returns the boats that the number fits best.
+pub fn Sighting.likeliest_boats(self) -> List<BoatId> {
+  surest = @suspects.min_by(suspect => Int(suspect.reading))?.reading
+  @suspects.filter(suspect => suspect.reading == surest).map(suspect => suspect.boat)
+}
+
 pub fn Sighting.is_ruled(self) -> Bool { @suspects.first()?.reading == :ruled }
 
 // A bad line doesn't stop the rest, since results are wanted while the logs are still rough.

@@ -90,3 +90,19 @@ test "a bad regatta file or command line gives exit code 2, and no report" with 
     expect run_command("regatta").exit_code == 2
   })
 }
+
+test "the list of sightings says what became of each" with scenarios {
+  expected = """
+    SIGHTINGS
+
+    Where  Time      Mark  Typed     Taken as
+    log:1  10:04:00  top   1234      1234 at top on lap 1, Firefly race 1
+    log:1  10:04:00  top   99        set aside: fits no boat
+    log:2  10:04:03  top   234       set aside: a double of 1234 at top on lap 1
+    log:2  10:04:03  top   7=nobody  set aside: ruled to be nobody
+
+    """
+  with_files(one_race, "10:04:00 top 1234 99\n10:04:03 top 234 7=nobody", () => {
+    expect run_command("regatta log --show sightings") == CommandResult { stdout: expected }
+  })
+}

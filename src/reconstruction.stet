@@ -26,3 +26,9 @@ pub fn Reconstruction.new(take regatta: Regatta, take book: Logbook) -> Reconstr
 
   Reconstruction { regatta, book, histories, legs: fit.legs }
 }
+
+// Names a rounding, as in "3412 at windward on lap 2".
+pub fn Reconstruction.describe(self, place: history.Place) -> Text {
+  one = @histories[place.history]
+  "{@regatta.label(one.boat)} at {@regatta.stage_name(one.start, place.stage)}"
+}

@@ -2,17 +2,19 @@
 import printf
 import unicode
 import ./clock { Time }
+import ./fates { Fate }
 import ./history { History, Rounding }
 import ./reconstruction { Reconstruction }
 import ./regatta { StartId }
 import ./results
 
-pub type Section = results | laps
+pub type Section = results | laps | sightings
 
 pub fn write(day: Reconstruction, sections: [Section]) -> Text {
   sections
     .map(section => match section {
       :results => "PROVISIONAL RESULTS\n{each_start(day, id => results_table(day, id))}"
+      :sightings => "SIGHTINGS\n\n{sightings_table(day)}"
       :laps => "LAP HISTORIES\n{laps_key}\n{each_start(day, id => laps_table(day, id))}"
     })
     .join("\n")
@@ -117,4 +119,31 @@ fn rounding_text(day: Reconstruction, sail: Str, rounding: Rounding) -> Text {
   id = rounding.sighting else return "~{time}"
   typed = day.book.sightings[id].typed
   if typed.equals_no_case_ascii(sail) { " {time}" } else { " {time} [{typed}]" }
+}
+
+fn sightings_table(day: Reconstruction) -> Text {
+  var rows: List<List<Text>> = [["Where", "Time", "Mark", "Typed", "Taken as"]]
+  for id, fate in fates.of(day) {
+    sighting = day.book.sightings[id]
+    rows.push([
+      sighting.source.show(),
+      clock.show(sighting.time),
+      day.regatta.marks[sighting.mark],
+      sighting.typed,
+      fate_text(day, fate),
+    ])
+  }
+
+  unicode.format_table(rows, [])
+}
+
+fn fate_text(day: Reconstruction, fate: Fate) -> Text {
+  match fate {
+    :counted(place) =>
+      "{day.describe(place)}, {day.regatta.race_name(day.histories[place.history].start)}"
+    :double(place) => "set aside: a double of {day.describe(place)}"
+    :abandoned => "set aside: from an abandoned start"
+    :dismissed => "set aside: ruled to be nobody"
+    :stray => "set aside: fits no boat"
+  }
 }

@@ -1,0 +1,31 @@
+import ./samples { fireflies, firefly_log, one_race }
+
+// Adds a line to a clean log, and returns the fate of its sighting.
+fn fate_with(line: Str, entries: Str = one_race) -> Fate {
+  day = samples.reconstruct(entries, "{line}\n{firefly_log()}")
+  id = day.book.sightings.find_where(sighting => sighting.source.line == 1) else panic("it's read")
+  of(day)[id]
+}
+
+expect fate_with("10:04:30 top {each("1234", "234", "1243")}")
+  == :double(Place { history: 0, stage: 0 })
+
+expect fate_with("10:04:14 top 34") == :double(Place { history: 1, stage: 0 })
+expect fate_with("10:04:05 top 1234=nobody") == :dismissed
+
+expect fate_with(
+  each("10:04:05 top ?", "10:04:05 top 9999", "10:06:00 top 1234", "09:59:00 top 1234")
+) == :stray
+
+test "the first of a double counts, even if the second suits her pace better" {
+  expect fate_with("10:19:45 line 1234") == :counted(Place { history: 0, stage: 4 })
+}
+
+test "a whole number counts ahead of an earlier part of it" {
+  expect fate_with("10:19:58 line 234") == :double(Place { history: 0, stage: 4 })
+}
+
+test "whatever a boat does between an abandoned start and its restart is set aside" {
+  line = each("09:54:00 top 1234", "09:50:10 line 1234", "10:00:00 bottom 34")
+  expect fate_with(line, "{fireflies}\nstart 09:50:00 abandoned\nstart 10:00:00") == :abandoned
+}
