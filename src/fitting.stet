@@ -9,9 +9,16 @@ import ./track { Candidate, Plan, Step, Track }
 pub type RunId = Size
 
 // There's a run for each boat in each of her fleet's starts, and `legs` has its expected times.
-pub data Fit { runs: List<Run>, legs: List<List<F64>> }
+// `rivals` has, for each sighting, the runs that it fits nearly as well as the one that has it.
+pub data Fit { runs: List<Run>, legs: List<List<F64>>, rivals: List<List<RunId>> }
 
 const rounds = 3
+
+// A fit that's less than about twenty times as likely as another is a close call.
+const close_margin = 3.0
+
+// Sailing on is rare, but it would win the race, so it's worth asking whenever the times allow it.
+const sailing_on_margin = track.sailing_on_cost + 1.0
 
 // A change has to gain more than rounding could, or two equal fits might be swapped forever.
 const least_gain = 0.001
@@ -50,7 +57,9 @@ pub fn fit(regatta: Regatta, book: Logbook) -> Fit {
     runs = fitter.entries.map(entry => entry.run(entry.track))
   }
 
-  Fit { runs, legs }
+  var rivals = List<List<RunId>>()
+  for sighting in 0..book.sightings.size { rivals.push(fitter.close_rivals(sighting)) }
+  Fit { runs, legs, rivals }
 }
 
 fn Entry.run(self, found: Track) -> Run { Run { start: @start, boat: @boat, steps: found.steps } }
@@ -62,7 +71,8 @@ fn Fitter.new(regatta: Regatta, book: Logbook) -> Fitter {
     for boat_id, boat in regatta.boats {
       if boat.fleet != start.fleet { continue }
       attempts.get_or_insert((boat_id, start.race), []).push(entries.size)
-      entries.push(Entry { start: start_id, boat: boat_id, plan })
+      has_retired = start.retired.has(boat_id)
+      entries.push(Entry { start: start_id, boat: boat_id, plan: Plan { ..plan, has_retired } })
     }
   }
 
@@ -222,20 +232,38 @@ fn Fitter.refit(edit self, run: RunId) -> Bool {
 // hands.
 fn Fitter.contest(edit self, sighting: SightingId) -> Bool {
   holder = @holders[sighting] else return false
-  for Contender { run: rival, candidate, .. } in copy @contenders[sighting] {
-    if rival == holder { continue }
-    for takes_rest in [false, true] {
-      // A guess is no reason to think that two boats have been confused.
-      is_same_boat = @entries[rival].boat == @entries[holder].boat
-      if takes_rest and candidate.reading.is_guess() and not is_same_boat { continue }
-      trade = @trade(holder, rival, candidate, takes_rest) else continue
-      if trade.gain < least_gain { continue }
-      @set_tracks(holder, trade.holder, rival, trade.rival)
-      return true
-    }
+  for rival in copy @contenders[sighting] {
+    trade = @best_trade(holder, rival) else continue
+    if trade.gain < least_gain { continue }
+    @set_tracks(holder, trade.holder, rival.run, trade.rival)
+    return true
   }
 
   false
+}
+
+fn Fitter.close_rivals(edit self, sighting: SightingId) -> List<RunId> {
+  var close = List<RunId>()
+  holder = @holders[sighting] else return close
+  is_her_first = @entries[holder].track.steps[0].sighting == sighting
+  for rival in copy @contenders[sighting] {
+    is_her_earlier_attempt = rival.is_sailing_on and @entries[holder].attempts.has(rival.run)
+    margin = if is_her_earlier_attempt and is_her_first { sailing_on_margin } else { close_margin }
+    if @best_trade(holder, rival) is some(trade) and trade.gain > -margin { close.push(rival.run) }
+  }
+
+  close
+}
+
+fn Fitter.best_trade(edit self, holder: RunId, rival: Contender) -> Trade? {
+  if rival.run == holder { return none }
+  single = @trade(holder, rival.run, rival.candidate, takes_rest: false)
+
+  // A guess is no reason to think that two boats have been confused.
+  is_same_boat = @entries[rival.run].boat == @entries[holder].boat
+  if rival.candidate.reading.is_guess() and not is_same_boat { return single }
+  rest = @trade(holder, rival.run, rival.candidate, takes_rest: true) else return single
+  if single is some(trade) and trade.gain >= rest.gain { trade } else { rest }
 }
 
 // The tracks that two runs would have if a sighting changed hands.

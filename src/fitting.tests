@@ -150,3 +150,38 @@ test "in simulated recalls, a boat that's logged at both ends is put in the righ
     }
   }
 }
+
+// Returns each close call, as what was typed and the rival's position among the runs.
+fn close_calls(entries: Str, log: Str) -> List<Text> {
+  (regatta, book) = samples.read(entries, log)
+  var found = List<Text>()
+  for id, rivals in fit(regatta, book).rivals {
+    for run in rivals { found.push("{book.sightings[id].typed} {run}") }
+  }
+
+  found
+}
+
+expect close_calls(each(one_race, recalled), firefly_log()) == []
+
+test "two like numbers close together are close calls, until one is ruled on" {
+  log = edited(firefly_log(), [
+    ("04:00 top 1234", "04:00 top 34"),
+    ("04:12 top 5634", "04:12 top ?34"),
+  ])
+  expect close_calls(one_race, log) == ["34 1", "?34 0"]
+  expect close_calls(one_race, edited(log, [("?34", "?34=5634")])) == []
+}
+
+test "a partial number isn't a close call if the other boat was seen there" {
+  expect close_calls(one_race, edited(firefly_log(), [("04:00 top 1234", "04:10 top 34")])) == []
+}
+
+test "a boat that retired leaves a vague finish to one that didn't" {
+  log = edited(firefly_log(), [
+    ("10:20:00 line 1234", "10:20:20 line 34"),
+    ("10:21:00 line 5634", ""),
+  ])
+  expect fitted(one_race, log)[0].ends_with("20:20")
+  expect fitted("{one_race}\nretired 1234", log)[1].ends_with("20:20")
+}

@@ -4,12 +4,14 @@ import ./history { History }
 import ./logs { Logbook }
 import ./regatta { Regatta }
 
-// `legs` has the expected times that each history was fitted with.
+// `legs` has the expected times that each history was fitted with. `rivals` has, for each sighting,
+// the other histories that it would fit nearly as well.
 pub type Reconstruction {
   pub readonly regatta: Regatta,
   pub readonly book: Logbook,
   pub readonly histories: List<History>,
   pub readonly legs: List<List<F64>>,
+  pub readonly rivals: List<List<Size>>,
 }
   claim history.counts_sightings_once(@histories)
   claim every one in @histories { history.is_sound(one, @regatta.starts, @book.sightings) }
@@ -24,7 +26,7 @@ pub fn Reconstruction.new(take regatta: Regatta, take book: Logbook) -> Reconstr
     panic("the fit broke a rule, so its results can't be trusted")
   }
 
-  Reconstruction { regatta, book, histories, legs: fit.legs }
+  Reconstruction { regatta, book, histories, legs: fit.legs, rivals: fit.rivals }
 }
 
 // Names a rounding, as in "3412 at windward on lap 2".

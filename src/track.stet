@@ -30,6 +30,7 @@ pub data Plan {
   is_watched: List<Bool>,  // It costs nothing to go unseen at a mark that nobody is watching.
   // The seconds that she should take to reach each stage, once that's known
   legs: List<F64>? = none,
+  has_retired: Bool = false,
   restart: Time? = none,  // If the start was abandoned, the time of the next one
 }
 
@@ -46,9 +47,10 @@ pub table evidence(reading: Reading) -> F64 {
 const miss_cost = 2.3
 const max_gap_cost = 6.0
 
-// Most boats finish, and nearly all of them come back for a restart.
+// Most boats finish, unless they're known to have retired, and nearly all come back for a restart.
 const finish_bonus = 2.3
-const sailing_on_cost = 5.0
+const retired_finish_cost = 5.0
+pub const sailing_on_cost = 5.0
 
 // No gust gets a boat anywhere in less than this share of her expected time.
 const quickest_share = 0.4
@@ -122,8 +124,11 @@ fn extend(plan: Plan, edit nodes: List<Node>, first_new: Size, from: Size, candi
 
     if share < quickest_share and candidate.reading != :ruled { return }
     if plan.marks[stage] == candidate.mark {
-      bonus = if stage == plan.marks.size - 1 { finish_bonus } else { 0.0 }
-      score = base + bonus - gap_cost - timing_cost(share)
+      var score = base - gap_cost - timing_cost(share)
+      if stage == plan.marks.size - 1 {
+        score += if plan.has_retired { -retired_finish_cost } else { finish_bonus }
+      }
+
       step = Step { stage, sighting: candidate.sighting, time: candidate.time }
       keep_better(edit nodes, first_new, Node { step, score, previous: from })
 
