@@ -1,0 +1,141 @@
+// Picks out the sightings that the race officer should settle.
+import ./fates { Fate }
+import ./history { History, Place }
+import ./logs { Sighting, SightingId }
+import ./reconstruction { Reconstruction }
+
+// A Size in a case is a position in the day's histories.
+pub type Reason =
+  | unknown_number
+  | out_of_place
+  | impossible_ruling
+  | missed_nearby(List<Place>)  // Roundings that weren't seen, and that a stray sighting might be
+  | could_be(Size)
+  | may_have_sailed_on
+  | sailed_on
+
+// `histories` are those that the doubt is about. It's urgent if a place could turn on it.
+pub data Doubt {
+  sighting: SightingId,
+  reasons: List<Reason>,
+  histories: List<Size>,
+  is_urgent: Bool,
+}
+
+// A stray sighting is offered to the few boats that were due at its mark within this many seconds.
+const nearby_seconds = 60.0
+const most_suggestions = 3
+
+// Returns the urgent doubts and then the others, each in order of time.
+pub fn find(day: Reconstruction, all_fates: [Fate]) -> List<Doubt> {
+  var reasons = List.filled(all_fates.size, List<Reason>())
+  for id, fate in all_fates {
+    if fate is :stray { reasons[id] = stray_reasons(day, day.book.sightings[id]) }
+  }
+
+  for one in day.histories {
+    if day.regatta.starts[one.start].is_abandoned {
+      if first_after_restart(day, one) is some(id) { reasons[id].push(:sailed_on) }
+    } else {
+      for id in one.roundings.filter_map(rounding => rounding.sighting) {
+        reasons[id].append(day.rivals[id].map(rival => rivalry(day, one, rival)))
+      }
+    }
+  }
+
+  places = history.places(day.histories)
+  var found = List<Doubt>()
+  for id, about in reasons {
+    if not about.is_empty() { found.push(doubt(day, id, places.get(id), about)) }
+  }
+
+  found.sorted_by(each_doubt => not each_doubt.is_urgent)
+}
+
+fn doubt(day: Reconstruction, id: SightingId, place: Place?, reasons: [Reason]) -> Doubt {
+  var histories = List<Size>(), is_urgent = false
+  if place is some(counted) {
+    histories.push(counted.history)
+    is_urgent = is_finish(day, counted)
+  } else {
+    mark = day.book.sightings[id].mark
+    is_urgent = day.regatta.starts.any(start => start.course[start.finish()].mark == mark)
+  }
+
+  for reason in reasons {
+    match reason {
+      :unknown_number | :out_of_place => {}
+      :missed_nearby(places) => histories.append(places.map(missed => missed.history))
+      :could_be(rival) => {
+        histories.push(rival)
+        if would_be_finish(day, rival, day.book.sightings[id]) { is_urgent = true }
+      }
+      :impossible_ruling | :may_have_sailed_on | :sailed_on => is_urgent = true
+    }
+  }
+
+  Doubt { sighting: id, reasons, histories, is_urgent }
+}
+
+fn is_finish(day: Reconstruction, place: Place) -> Bool {
+  place.stage == day.regatta.starts[day.histories[place.history].start].finish()
+}
+
+// Whether the sighting is at a rival's finishing mark, and later than all her other roundings.
+fn would_be_finish(day: Reconstruction, rival: Size, sighting: Sighting) -> Bool {
+  one = day.histories[rival]
+  start = day.regatta.starts[one.start]
+  start.course[start.finish()].mark == sighting.mark
+    and one.roundings.first_items(start.finish()).all(rounding => rounding.time < sighting.time)
+}
+
+fn rivalry(day: Reconstruction, holder: History, rival: Size) -> Reason {
+  if day.histories[rival].boat == holder.boat { :may_have_sailed_on } else { :could_be(rival) }
+}
+
+// Returns the first sighting that an abandoned run took after the restart. There's nothing to
+// settle if she's been recorded as retired from that race.
+fn first_after_restart(day: Reconstruction, one: History) -> SightingId? {
+  starts = day.regatta.starts
+  restart = starts[try day.regatta.restart_of(one.start)]
+  if starts.any(start => start.race == restart.race and start.retired.has(one.boat)) { return none }
+  one.roundings.first_where(
+    rounding => rounding.sighting is not none and rounding.time > restart.time
+  )?.sighting
+}
+
+fn stray_reasons(day: Reconstruction, sighting: Sighting) -> List<Reason> {
+  if sighting.is_ruled() { return [:impossible_ruling] }
+  var reasons: List<Reason> = [
+    if sighting.suspects.is_empty() { :unknown_number } else { :out_of_place },
+  ]
+  missed = missed_nearby(day, sighting)
+  if not missed.is_empty() { reasons.push(:missed_nearby(missed)) }
+  reasons
+}
+
+// Returns the unseen roundings of the sighting's mark that were due closest to its time.
+fn missed_nearby(day: Reconstruction, sighting: Sighting) -> List<Place> {
+  var found = List<(F64, Place)>()
+  for index, one in day.histories {
+    start = day.regatta.starts[one.start]
+    if start.is_abandoned or start.retired.has(one.boat) { continue }
+    for stage, planned in start.course.first_items(one.roundings.size + 1) {
+      if planned.mark != sighting.mark { continue }
+      gap = ((unseen_due(day, index, stage) else continue) - F64(sighting.time)).abs()
+      if gap <= nearby_seconds { found.push((gap, Place { history: index, stage })) }
+    }
+  }
+
+  found.sorted_by(((gap, _)) => gap).first_items(most_suggestions).map(((_, place)) => place)
+}
+
+// Returns when she was due at an inferred stage, or at the one after her last sighting.
+fn unseen_due(day: Reconstruction, index: Size, stage: Size) -> F64? {
+  roundings = day.histories[index].roundings
+  if roundings.get(stage) is some(rounding) {
+    return if rounding.sighting is none { F64(rounding.time) } else { none }
+  }
+
+  F64((try roundings.last()).time) + day.legs[index][stage]
+}
