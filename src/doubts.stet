@@ -1,18 +1,27 @@
 // Picks out the sightings that the race officer should settle.
 import ./fates { Fate }
+import ./finish_doubts
 import ./history { History, Place }
 import ./logs { Sighting, SightingId }
 import ./reconstruction { Reconstruction }
 
-// A Size in a case is a position in the day's histories.
 pub type Reason =
   | unknown_number
   | out_of_place
   | impossible_ruling
   | missed_nearby(List<Place>)  // Roundings that weren't seen, and that a stray sighting might be
-  | could_be(Size)
+  | could_be(history: Size)
   | may_have_sailed_on
   | sailed_on
+  | no_finish
+  | guessed_finish
+  | may_be_double(Place)
+  | rarely_named
+  | unseen_lap(stage: Size)
+  | too_quick(stage: Size)
+  | late_finish
+  | dead_heat(ahead: SightingId)
+  | earlier_double(SightingId)
 
 // `histories` are those that the doubt is about. It's urgent if a place could turn on it.
 pub data Doubt {
@@ -44,6 +53,10 @@ pub fn find(day: Reconstruction, all_fates: [Fate]) -> List<Doubt> {
   }
 
   places = history.places(day.histories)
+  for start in 0..day.regatta.starts.size {
+    for (id, reason) in finish_doubts.find(day, places, start) { reasons[id].push(reason) }
+  }
+
   var found = List<Doubt>()
   for id, about in reasons {
     if not about.is_empty() { found.push(doubt(day, id, places.get(id), about)) }
@@ -58,6 +71,7 @@ fn doubt(day: Reconstruction, id: SightingId, place: Place?, reasons: [Reason]) 
     histories.push(counted.history)
     is_urgent = is_finish(day, counted)
   } else {
+    histories = named_histories(day, day.book.sightings[id])
     mark = day.book.sightings[id].mark
     is_urgent = day.regatta.starts.any(start => start.course[start.finish()].mark == mark)
   }
@@ -70,11 +84,26 @@ fn doubt(day: Reconstruction, id: SightingId, place: Place?, reasons: [Reason]) 
         histories.push(rival)
         if would_be_finish(day, rival, day.book.sightings[id]) { is_urgent = true }
       }
-      :impossible_ruling | :may_have_sailed_on | :sailed_on => is_urgent = true
+      :rarely_named => histories.append(named_histories(day, day.book.sightings[id]))
+      else => is_urgent = true
     }
   }
 
   Doubt { sighting: id, reasons, histories, is_urgent }
+}
+
+// Returns the histories of the boats that a sighting's number points to, at its time.
+fn named_histories(day: Reconstruction, sighting: Sighting) -> List<Size> {
+  var named = List<Size>()
+  for boat in sighting.likeliest_boats() {
+    if sighting.reading_for(boat) == :unread { continue }
+    start = day.regatta.current_start(day.regatta.boats[boat].fleet, sighting.time) else continue
+    index = day.histories.find_where(one => one.start == start and one.boat == boat)
+      else panic("a boat has a history in each of her fleet's starts")
+    named.push(index)
+  }
+
+  named
 }
 
 fn is_finish(day: Reconstruction, place: Place) -> Bool {

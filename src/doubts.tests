@@ -1,3 +1,7 @@
+import ./logs { Log }
+import ./regatta_file
+import ./results
+import ./simulator { Conditions, Truth }
 import ./samples { edited, fireflies, firefly_log, one_race, steady_log }
 
 // Returns each doubt, as what was typed, whether it's urgent, and the reasons.
@@ -47,4 +51,93 @@ test "a boat that sailed on is raised until she's retired" {
   log = firefly_log() + steady_log("09:57:00", "top bottom top bottom line", [("99", 240)])
   expect doubts_in(log, entries) == [("99", true, [:sailed_on])]
   expect doubts_in(log, "{entries}\nretired 99") == []
+}
+
+test "a boat with no finish is raised until she's retired" {
+  log = edited(firefly_log(), [("10:22:00 line 7001", "")])
+  expect doubts_in(log) == [("7001", true, [:no_finish])]
+  expect doubts_in(log, "{one_race}\nretired 7001") == []
+}
+
+test "a guessed finish is raised until it's ruled on" {
+  typed = each("?", "7010")
+  expect doubts_after([("line 7001", "line {typed}")]) == [(typed, true, [:guessed_finish])]
+  expect doubts_after([("line 7001", "line {typed}=7001")]) == []
+}
+
+test "a finish that may be another boat's double is raised" {
+  expect doubts_after([("10:21:00 line 5634", "10:20:28 line 34")])
+    == [("34", true, [:may_be_double(Place { history: 0, stage: 4 })])]
+}
+
+test "a finish that rests on a lap that nobody saw is raised" {
+  expect doubts_after([("10:08:48 bottom 7001", ""), ("10:13:12 top 7001", "")])
+    == [("7001", true, [:unseen_lap(3)])]
+}
+
+test "buoys that nobody watched raise no doubts" {
+  expect doubts_in(firefly_log().lines().filter(line => line.contains("line")).join("\n")) == []
+}
+
+test "a finisher that may have cut the course, or that comes in long after, is raised" {
+  expect doubts_after([("10:17:36 bottom 7001", ""), ("10:22:00 line 7001", "10:18:30 line 7001")])
+    == [("7001", true, [:too_quick(4)])]
+  expect doubts_after([("10:22:00 line 7001", "10:50:00 line 7001")])
+    == [("7001", true, [:late_finish])]
+}
+
+test "a finisher that's known only by her timing is raised" {
+  expect doubts_in(firefly_log().replace("5634", "34")).last() == ("34", true, [:rarely_named])
+}
+
+test "a double that would change the places is raised" {
+  expect doubts_after([("10:23:00 line 8002", "10:21:58 line 002\n10:22:10 line 8002")])
+    == [("8002", true, [:earlier_double(18)])]
+}
+
+test "finishes in the same second are raised if they're from different logs" {
+  regatta = regatta_file.parse(one_race)
+  first = Log { name: "a", text: edited(firefly_log(), [("10:23:00 line 8002", "")]) }
+  book = logs.read(regatta, [first, Log { name: "b", text: "10:22:00 line 8002" }])
+  day = Reconstruction(regatta, book)
+  expect find(day, fates.of(day)).map(one => one.reasons) == [[:dead_heat(18)]]
+}
+
+// Returns the boats whose finish in a simulated regatta is wrong or lost, with no doubt to say so.
+fn silent_mistakes(seed: Int, conditions: Conditions) -> List<Text> {
+  simulated = simulator.sail(seed, conditions)
+  day = samples.reconstruct(simulated.entries, simulated.log)
+  urgent = find(day, fates.of(day)).filter(one => one.is_urgent)
+  raised = Set.of(urgent.flat_map(one => one.histories.map(index => day.histories[index].boat)))
+  var silent = List<Text>()
+  for one in day.histories {
+    start = day.regatta.starts[one.start]
+    if start.is_abandoned or raised.has(one.boat) { continue }
+    truth = Truth { start: one.start, boat: one.boat, stage: start.finish() }
+    is_right = if results.finish_of(one, start) is some(finish) {
+      simulated.truths[day.book.sightings[finish.sighting].source.line - 1] == truth
+    } else {
+      not simulated.truths.has(truth)
+    }
+
+    if not is_right { silent.push(day.regatta.label(one.boat)) }
+  }
+
+  silent
+}
+
+test "in simulated regattas, every wrong finish is raised" {
+  set_time_limit(120s)
+  conditions = each(
+    Conditions { sloppiness: 2.5 },
+    Conditions { laps: "5 line" },
+    Conditions { has_club_numbers: true, fleets: 2, laps: "5 line" },
+  )
+  expect silent_mistakes(each(0..4), conditions) == []
+}
+
+test "in simulated recalls, no boat that sailed on is placed in the restart without a doubt" {
+  set_time_limit(120s)
+  conditions = Conditions { fleets: 1, recall_seconds: each(120, 720) }
+  expect silent_mistakes(each(0..20), conditions) == []
 }

@@ -1,0 +1,135 @@
+// Looks at what each boat's result rests on.
+import ./doubts { Reason }
+import ./fates
+import ./history { History, Place }
+import ./logs { Sighting, SightingId }
+import ./reconstruction { Reconstruction }
+import ./regatta { MarkId, StartId }
+import ./results { Finish }
+import ./track
+
+// A finisher is asked about if any stretch took less than this share of its expected time, or her
+// last one took more than that.
+const quick_share = 0.7
+const slow_share = 2.0
+
+// Returns the reasons for doubt in one race. Each is tied to a boat's last sighting.
+pub fn find(
+  day: Reconstruction,
+  places: Map<SightingId, Place>,
+  id: StartId,
+) -> List<(SightingId, Reason)> {
+  start = day.regatta.starts[id]
+  var found = List<(SightingId, Reason)>()
+  if start.is_abandoned { return found }
+
+  finishers = results.finishers(day, id)
+  watched = watched_marks(day, id)
+  for index, one in day.histories {
+    if one.start != id or start.retired.has(one.boat) { continue }
+    last = one.roundings.last()?.sighting else continue
+    if results.finish_of(one, start) is none {
+      found.push((last, :no_finish))
+    } else if not day.book.sightings[last].is_ruled() {
+      for reason in number_reasons(day, places, one, last) + course_reasons(day, index, watched) {
+        found.push((last, reason))
+      }
+    }
+  }
+
+  for i in 1..finishers.size {
+    ahead = finishers[i - 1]
+    if is_dead_heat(day, ahead, finishers[i]) {
+      found.push((finishers[i].sighting, :dead_heat(ahead.sighting)))
+    }
+
+    if earlier_double(day, places, finishers[i], ahead) is some(double) {
+      found.push((finishers[i].sighting, :earlier_double(double)))
+    }
+  }
+
+  found
+}
+
+// Is it really her?
+fn number_reasons(
+  day: Reconstruction,
+  places: Map<SightingId, Place>,
+  one: History,
+  finish: SightingId,
+) -> List<Reason> {
+  sighting = day.book.sightings[finish]
+  reading = sighting.reading_for(one.boat) else panic("a counted sighting could be hers")
+  var reasons = List<Reason>()
+  if reading.is_guess() { reasons.push(:guessed_finish) }
+  for place in fates.repeated_roundings(day, places, finish) {
+    other = sighting.reading_for(day.histories[place.history].boat) else continue
+    if not reading.is_surer_than(other) { reasons.push(:may_be_double(place)) }
+  }
+
+  seen = one.roundings.filter_map(rounding => rounding.sighting)
+  clear = seen.count(id => day.book.sightings[id].likeliest_boats() == [one.boat])
+  if clear * 2 < seen.size { reasons.push(:rarely_named) }
+  reasons
+}
+
+// Did she really sail the course?
+fn course_reasons(day: Reconstruction, index: Size, watched: Set<MarkId>) -> List<Reason> {
+  one = day.histories[index]
+  start = day.regatta.starts[one.start]
+  var reasons = List<Reason>(), first: Size = 0, left = start.time
+  for stage, rounding in one.roundings {
+    if rounding.sighting is none { continue }
+    missed = start.course[first..stage].count(planned => watched.has(planned.mark))
+    if missed > 0 and missed >= watched.size { reasons.push(:unseen_lap(stage)) }
+
+    share = track.share_of_expected(rounding.time - left, day.legs[index][first..stage + 1].sum())
+    if share < quick_share { reasons.push(:too_quick(stage)) }
+    if share > slow_share and stage == start.finish() { reasons.push(:late_finish) }
+    first = stage + 1
+    left = rounding.time
+  }
+
+  reasons
+}
+
+// Returns the marks at which any boat in the race was seen before her finish.
+fn watched_marks(day: Reconstruction, id: StartId) -> Set<MarkId> {
+  start = day.regatta.starts[id]
+  var watched = Set<MarkId>()
+  for one in day.histories {
+    if one.start != id { continue }
+    for stage, rounding in one.roundings.first_items(start.finish()) {
+      if rounding.sighting is not none { watched.add(start.course[stage].mark) }
+    }
+  }
+
+  watched
+}
+
+// Within one log, the order of typing decides. Nothing does between two.
+fn is_dead_heat(day: Reconstruction, ahead: Finish, behind: Finish) -> Bool {
+  ahead.time == behind.time
+    and day.book.sightings[ahead.sighting].source.log
+      != day.book.sightings[behind.sighting].source.log
+}
+
+// Returns a spare sighting that may be her real finish, and would put her past the boat ahead.
+fn earlier_double(
+  day: Reconstruction,
+  places: Map<SightingId, Place>,
+  finish: Finish,
+  ahead: Finish,
+) -> SightingId? {
+  sightings = day.book.sightings
+  if sightings[finish.sighting].is_ruled() { return none }
+  for id in reverse 0..ahead.sighting {
+    if sightings[id].time < finish.time - track.double_seconds { break }
+    is_spare = not places.has(id) and sightings[id].mark == sightings[finish.sighting].mark
+    if is_spare and sightings[id].reading_for(finish.boat) is some(reading) and reading != :unread {
+      return id
+    }
+  }
+
+  none
+}
