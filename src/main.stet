@@ -20,7 +20,7 @@ type LogFiles = List<cli.File> where it.size > 0
 
 Options is cli.Cli { regatta as "REGATTA", logs as "LOG", show as "--show" }
 
-const usual_sections: List<Section> = [:results, :laps]
+const usual_sections: List<Section> = [:results, :doubts, :laps]
 
 // A stray byte spoils only the word that it's in.
 fn read_text(file: cli.File) -> Text { io.read(file.path()).utf8_lossy() }

@@ -35,7 +35,7 @@ test "the results" with scenarios {
     Place  Sail  Name   Finish    Elapsed  Notes
         1  1234  Bath   10:20:00    20:00  1 rounding inferred
         2  5634  Leeds  10:21:00    21:00
-        -  7001  York   -               -  no finish; last seen at bottom on lap 2
+        -  7001  York   -               -  no finish; last seen at bottom on lap 2; see doubt 1
         -  8002  Hull   -               -  not seen
 
     """
@@ -96,13 +96,52 @@ test "the list of sightings says what became of each" with scenarios {
     SIGHTINGS
 
     Where  Time      Mark  Typed     Taken as
-    log:1  10:04:00  top   1234      1234 at top on lap 1, Firefly race 1
-    log:1  10:04:00  top   99        set aside: fits no boat
-    log:2  10:04:03  top   234       set aside: a double of 1234 at top on lap 1
-    log:2  10:04:03  top   7=nobody  set aside: ruled to be nobody
+    log:1  10:04:00  top   1234      1234 at top on lap 1 in Firefly race 1
+    log:1  10:04:00  top   99        set aside, as it fits no boat
+    log:2  10:04:03  top   234       set aside, as a double of 1234 at top on lap 1
+    log:2  10:04:03  top   7=nobody  set aside, as it was ruled to be nobody
 
     """
   with_files(one_race, "10:04:00 top 1234 99\n10:04:03 top 234 7=nobody", () => {
     expect run_command("regatta log --show sightings") == CommandResult { stdout: expected }
   })
+}
+
+test "the doubts, and settling them" with scenarios {
+  expected = """
+    DOUBTS
+
+    These could change the results:
+      1. log:11 "10:17:36 bottom 7001": 7001 at bottom on lap 2 in Firefly race 1
+           She wasn't seen to finish, and this is her last sighting. Did she retire?
+      2. log:14 "10:22:05 line 1234": set aside, as it fits no boat
+           1234 wasn't due here. She had been at the finish at 10:20:00.
+           Due about then, and not seen: 7001 at the finish.
+
+    These are at the buoys:
+      3. log:15 "10:14:00 top 99": set aside, as it fits no boat
+           No boat is entered with a number like that.
+
+    To settle one, add the answer to the number in its log, as in 34=1234 or 34=nobody, and run this
+    again. If a finish was missed, add a line for it. If a boat retired, say so in the regatta file.
+
+    """
+  with_files(one_race, "{rough_log}\n10:22:05 line 1234\n10:14:00 top 99", () => {
+    expect run_command("regatta log --show doubts") == CommandResult { stdout: expected }
+
+    write_file("log", "{rough_log}\n10:22:05 line 1234=7001\n10:14:00 top 99=nobody")
+    expect run_command("regatta log --show doubts").stdout == "DOUBTS\n\nThere are none.\n"
+    expect run_command("regatta log").stdout.contains("3  7001  York   10:22:05    22:05\n")
+  })
+}
+
+test "a log can't put control characters on the terminal" with scenarios {
+  with_files(
+    one_race,
+    "10:04:00 top \u{1b}[2J \u{1b}=1234\n10:05:00 \u{1b} 1\n09:00:00 top \u{1b}=7001",
+    () => {
+      outcome = run_command("regatta log --show doubts --show laps --show sightings")
+      expect outcome.exit_code == 1 and not (outcome.stdout + outcome.stderr).contains("\u{1b}")
+    },
+  )
 }

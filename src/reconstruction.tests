@@ -1,4 +1,5 @@
 import ./clock { Time }
+import ./report
 import ./samples
 
 // Few numbers and marks, so that the sightings compete.
@@ -30,10 +31,14 @@ const entries = """
   """
 
 // `new` panics if a rule is broken.
-test "any log at all is fitted within the rules" (seen: List<(u8, Mark, Typed)>) {
+test "any log at all is fitted within the rules, and can be reported" (
+  seen: List<(u8, Mark, Typed)>,
+) {
   log = seen.map(
     ((tick, mark, typed)) => "{clock.show(Time(Int(tick) * 10))} {mark.name} {typed.text}"
   )
   (regatta, book) = samples.read(entries, log.join("\n"))
-  expect Reconstruction(regatta, book).histories.size == 3 * 4 + 3 * 2
+  day = Reconstruction(regatta, book)
+  expect day.histories.size == 3 * 4 + 3 * 2
+  expect report.write(day, report.Section.all).starts_with("PROVISIONAL RESULTS")
 }

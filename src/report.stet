@@ -2,20 +2,26 @@
 import printf
 import unicode
 import ./clock { Time }
+import ./doubt_report
+import ./doubts { Doubt }
 import ./fates { Fate }
 import ./history { History, Rounding }
 import ./reconstruction { Reconstruction }
 import ./regatta { StartId }
 import ./results
 
-pub type Section = results | laps | sightings
+pub type Section = results | doubts | laps | sightings
 
 pub fn write(day: Reconstruction, sections: [Section]) -> Text {
+  all_fates = fates.of(day)
+  all_doubts = doubts.find(day, all_fates)
+  notes = notes_on(day, all_doubts)
   sections
     .map(section => match section {
-      :results => "PROVISIONAL RESULTS\n{each_start(day, id => results_table(day, id))}"
-      :sightings => "SIGHTINGS\n\n{sightings_table(day)}"
+      :results => "PROVISIONAL RESULTS\n{each_start(day, id => results_table(day, notes, id))}"
+      :doubts => doubt_report.write(day, all_fates, all_doubts)
       :laps => "LAP HISTORIES\n{laps_key}\n{each_start(day, id => laps_table(day, id))}"
+      :sightings => "SIGHTINGS\n\n{sightings_table(day, all_fates)}"
     })
     .join("\n")
 }
@@ -35,40 +41,60 @@ fn each_start(day: Reconstruction, table_for: fn(StartId) -> Text) -> Text {
   text
 }
 
-// The finishers come first, and then the rest, by how far they got.
-fn results_table(day: Reconstruction, id: StartId) -> Text {
-  start = day.regatta.starts[id]
-  racers = day.histories.filter(one => one.start == id)
-  var rows: List<List<Text>> = [["Place", "Sail", "Name", "Finish", "Elapsed", "Notes"]]
-  for index, finish in results.finishers(day, id) {
-    one = racers.first_where(racer => racer.boat == finish.boat) else panic("a finisher raced")
-    times = [clock.show(finish.time), clock.show_elapsed(start.time, finish.time)]
-    rows.push(result_row(day, one, "{index + 1}", times, []))
+// Returns what the results should say beside each history: why she has no place, how much was
+// inferred, and which doubts could change her result.
+fn notes_on(day: Reconstruction, all_doubts: [Doubt]) -> List<Text> {
+  var numbers = List.filled(day.histories.size, List<Text>())
+  for index, doubt in all_doubts {
+    if not doubt.is_urgent { continue }
+    for about in doubt.histories { numbers[about].push_unique("{index + 1}") }
   }
 
-  for one in racers.sorted_by(racer => -racer.roundings.size) {
-    if results.finish_of(one, start) is none {
-      rows.push(result_row(day, one, "-", ["-", "-"], [why_unplaced(day, one)]))
+  List.filled_by(day.histories.size, index => {
+    one = day.histories[index]
+    var notes = List<Text>()
+    if results.finish_of(one, day.regatta.starts[one.start]) is none {
+      notes.push(why_unplaced(day, one))
     }
+
+    inferred = one.roundings.count(rounding => rounding.sighting is none)
+    if inferred > 0 {
+      notes.push("{inferred.with_noun("rounding", "roundings")} inferred")
+    }
+
+    if not numbers[index].is_empty() { notes.push("see doubt {numbers[index].join(", ")}") }
+    notes.join("; ")
+  })
+}
+
+// The finishers come first, and then the rest, by how far they got.
+fn results_table(day: Reconstruction, notes: [Text], id: StartId) -> Text {
+  start = day.regatta.starts[id]
+  var unplaced = List
+    .filled_by(day.histories.size, index => index)
+    .filter(index => day.histories[index].start == id)
+  var rows: List<List<Text>> = [["Place", "Sail", "Name", "Finish", "Elapsed", "Notes"]]
+  for ahead, finish in results.finishers(day, id) {
+    at = unplaced.find_where(index => day.histories[index].boat == finish.boat)
+      else panic("a finisher raced")
+    boat = day.regatta.boats[finish.boat]
+    elapsed = clock.show_elapsed(start.time, finish.time)
+    rows.push([
+      "{ahead + 1}",
+      boat.sail,
+      boat.name,
+      clock.show(finish.time),
+      elapsed,
+      notes[unplaced.remove(at)],
+    ])
+  }
+
+  for index in unplaced.sorted_by(index => -day.histories[index].roundings.size) {
+    boat = day.regatta.boats[day.histories[index].boat]
+    rows.push(["-", boat.sail, boat.name, "-", "-", notes[index]])
   }
 
   unicode.format_table(rows, [:right, :left, :left, :left, :right])
-}
-
-fn result_row(
-  day: Reconstruction,
-  one: History,
-  place: Str,
-  times: [Text; 2],
-  take notes: List<Text>,
-) -> List<Text> {
-  boat = day.regatta.boats[one.boat]
-  inferred = one.roundings.count(rounding => rounding.sighting is none)
-  if inferred > 0 {
-    notes.push("{inferred.with_noun("rounding", "roundings")} inferred")
-  }
-
-  [place, boat.sail, boat.name, times[0], times[1], notes.join("; ")]
 }
 
 fn why_unplaced(day: Reconstruction, one: History) -> Text {
@@ -121,29 +147,18 @@ fn rounding_text(day: Reconstruction, sail: Str, rounding: Rounding) -> Text {
   if typed.equals_no_case_ascii(sail) { " {time}" } else { " {time} [{typed}]" }
 }
 
-fn sightings_table(day: Reconstruction) -> Text {
+fn sightings_table(day: Reconstruction, all_fates: [Fate]) -> Text {
   var rows: List<List<Text>> = [["Where", "Time", "Mark", "Typed", "Taken as"]]
-  for id, fate in fates.of(day) {
+  for id, fate in all_fates {
     sighting = day.book.sightings[id]
     rows.push([
       sighting.source.show(),
       clock.show(sighting.time),
       day.regatta.marks[sighting.mark],
       sighting.typed,
-      fate_text(day, fate),
+      doubt_report.fate_text(day, fate),
     ])
   }
 
   unicode.format_table(rows, [])
-}
-
-fn fate_text(day: Reconstruction, fate: Fate) -> Text {
-  match fate {
-    :counted(place) =>
-      "{day.describe(place)}, {day.regatta.race_name(day.histories[place.history].start)}"
-    :double(place) => "set aside: a double of {day.describe(place)}"
-    :abandoned => "set aside: from an abandoned start"
-    :dismissed => "set aside: ruled to be nobody"
-    :stray => "set aside: fits no boat"
-  }
 }
