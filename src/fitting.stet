@@ -158,7 +158,7 @@ fn Fitter.share_out(edit self, legs: [List<F64>]) {
   }
 
   for run in 0..@entries.size {
-    clear = @open_to(run).filter(candidate => @favorites[candidate.sighting] == [run])
+    clear = @open_to(run).filter(candidate => @is_clearly(run, candidate.sighting))
     @set_track(run, track.best(@entries[run].plan, clear))
   }
 
@@ -256,7 +256,7 @@ fn Fitter.close_rivals(edit self, sighting: SightingId) -> List<RunId> {
 }
 
 fn Fitter.best_trade(edit self, holder: RunId, rival: Contender) -> Trade? {
-  if rival.run == holder { return none }
+  if rival.run == holder or not @has_room_for(rival.run, rival.candidate) { return none }
   single = @trade(holder, rival.run, rival.candidate, takes_rest: false)
 
   // A guess is no reason to think that two boats have been confused.
@@ -264,6 +264,22 @@ fn Fitter.best_trade(edit self, holder: RunId, rival: Contender) -> Trade? {
   if rival.candidate.reading.is_guess() and not is_same_boat { return single }
   rest = @trade(holder, rival.run, rival.candidate, takes_rest: true) else return single
   if single is some(trade) and trade.gain >= rest.gain { trade } else { rest }
+}
+
+// Whether her course has this mark between the sightings either side that are clearly hers. Most
+// rivals fail this, which saves fitting them: a bare ? has every boat on the water as a rival.
+fn Fitter.has_room_for(self, run: RunId, candidate: Candidate) -> Bool {
+  entry = @entries[run]
+  steps = entry.track.steps
+  at = steps.partition_point(step => step.sighting < candidate.sighting)
+  before = steps[..at].last_where(step => @is_clearly(run, step.sighting))
+  after = steps[at..].first_where(step => @is_clearly(run, step.sighting))
+  first = if before is some(step) { step.stage + 1 } else { 0 }
+  entry.plan.marks[first..(after?.stage else entry.plan.marks.size)].has(candidate.mark)
+}
+
+fn Fitter.is_clearly(self, run: RunId, sighting: SightingId) -> Bool {
+  @favorites[sighting] is [only] and only == run
 }
 
 // The tracks that two runs would have if a sighting changed hands.
