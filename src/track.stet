@@ -114,6 +114,9 @@ fn extend(plan: Plan, edit nodes: List<Node>, first_new: Size, from: Size, candi
   var base = nodes[from].score + candidate.evidence, expected = 0.0, gap_cost = 0.0
   if plan.restart is some(restart) and since <= restart < candidate.time { base -= sailing_on_cost }
 
+  // Of the stages at this mark, only three are worth trying: the next one, and those that she was
+  // due at just before and just after the sighting.
+  var tries = List<Node>()
   first_stage = if last is some(step) { step.stage + 1 } else { 0 }
   for stage in first_stage..plan.marks.size {
     var share = 1.0
@@ -122,7 +125,7 @@ fn extend(plan: Plan, edit nodes: List<Node>, first_new: Size, from: Size, candi
       share = share_of_expected(taken, expected)
     }
 
-    if share < quickest_share and candidate.reading != :ruled { return }
+    if share < quickest_share and candidate.reading != :ruled { break }
     if plan.marks[stage] == candidate.mark {
       var score = base - gap_cost - timing_cost(share)
       if stage == plan.marks.size - 1 {
@@ -130,14 +133,17 @@ fn extend(plan: Plan, edit nodes: List<Node>, first_new: Size, from: Size, candi
       }
 
       step = Step { stage, sighting: candidate.sighting, time: candidate.time }
-      keep_better(edit nodes, first_new, Node { step, score, previous: from })
+      if share > 1.0 { tries.truncate(1) }
+      tries.push(Node { step, score, previous: from })
 
       // Without a pace, nothing can show that a whole lap went unseen.
-      if plan.legs is none { return }
+      if plan.legs is none or (share <= 1.0 and tries.size > 1) { break }
     }
 
     if plan.is_watched[stage] { gap_cost = min(gap_cost + miss_cost, max_gap_cost) }
   }
+
+  for node in tries { keep_better(edit nodes, first_new, node) }
 }
 
 fn keep_better(edit nodes: List<Node>, first_new: Size, node: Node) {

@@ -65,3 +65,9 @@ test "any track follows the course, forward in time" (marks: List<u8>, seen: Lis
     }
   }
 }
+
+test "a course of thousands of laps doesn't take forever" {
+  marks = List.filled(20_000, MarkId(0))
+  plan = Plan { ..plan_of(marks), legs: marks.map(_ => 1.0) }
+  expect fitted(plan, [(0, 5000), (0, 9000), (0, 15_000)]).size == 3
+}
