@@ -153,7 +153,11 @@ fn crossings_of(
 fn wind(crossings: [Crossing], run: Size, left: F64) -> F64 {
   at = crossings.partition_point(crossing => crossing.left < left)
   ahead = crossings[..at].last_items(neighbors_each_side + 1).filter(other => other.run != run)
-  behind = crossings[at..].first_items(neighbors_each_side + 1).filter(other => other.run != run)
+
+  // On the first leg the whole fleet sets out together, so they're all her neighbors.
+  alongside = crossings[at..].partition_point(crossing => crossing.left <= left)
+  behind = crossings[at..].first_items(max(alongside, neighbors_each_side + 1))
+    .filter(other => other.run != run)
   shares = (ahead + behind).map(other => other.share)
   if shares.size < fewest_neighbors { return 1.0 }
   median(shares) else 1.0

@@ -45,3 +45,10 @@ test "when the wind drops for the boats around her, it drops for her" {
   expect legs_of("4 line", boats, false)[3] == [300, 300, 300, 300]
   expect legs_of("4 line", boats, true)[3] == [300, 300, 300, 600]
 }
+
+test "the first leg is judged by the whole fleet, and not by whoever was entered first" {
+  late: List<Time> = [600, 900, 1200]
+  usual: List<Time> = [300, 600, 900]
+  boats = List.filled(3, late) + List.filled(6, usual)
+  expect legs_of("3 line", boats, true)[8] == [300, 300, 300]
+}
