@@ -85,6 +85,10 @@ fn doubt(day: Reconstruction, id: SightingId, place: Place?, reasons: [Reason]) 
         if would_be_finish(day, rival, day.book.sightings[id]) { is_urgent = true }
       }
       :rarely_named => histories.append(named_histories(day, day.book.sightings[id]))
+      :sailed_on => {
+        histories.append(same_race(day, day.histories[histories[0]]))
+        is_urgent = true
+      }
       else => is_urgent = true
     }
   }
@@ -104,6 +108,14 @@ fn named_histories(day: Reconstruction, sighting: Sighting) -> List<Size> {
   }
 
   named
+}
+
+// Returns her histories in all the starts of this race.
+fn same_race(day: Reconstruction, one: History) -> List<Size> {
+  race = day.regatta.starts[one.start].race
+  day.find_histories(
+    other => other.boat == one.boat and day.regatta.starts[other.start].race == race
+  )
 }
 
 fn is_finish(day: Reconstruction, place: Place) -> Bool {

@@ -1,6 +1,6 @@
 // These tests run the real main on a simulated machine.
 import server/scenarios { CommandResult, run_command, write_file }
-import ./samples { edited, firefly_log, one_race }
+import ./samples { edited, fireflies, firefly_log, one_race, steady_log }
 
 fn with_files(entries: Str, log: Str, scene: fn()) {
   scenarios.run(main, autostart: false, () => {
@@ -144,4 +144,15 @@ test "a log can't put control characters on the terminal" with scenarios {
       expect outcome.exit_code == 1 and not (outcome.stdout + outcome.stderr).contains("\u{1b}")
     },
   )
+}
+
+test "a boat that sailed on has no place in the restart, and her row says where to look"
+    with scenarios {
+  entries = "{fireflies}\nboat 99 Kent\nstart 09:57:00 abandoned\nstart 10:00:00"
+  log = firefly_log() + steady_log("09:57:00", "top bottom top bottom line", [("99", 240)])
+  with_files(entries, log, () => {
+    printed = run_command("regatta log --show results").stdout
+    expect printed.contains("started 09:57:00: abandoned\n") and printed.contains("1  1234  Bath")
+    expect printed.ends_with("-  99    Kent   -               -  not seen; see doubt 1\n")
+  })
 }

@@ -34,3 +34,13 @@ pub fn Reconstruction.describe(self, place: history.Place) -> Text {
   one = @histories[place.history]
   "{@regatta.label(one.boat)} at {@regatta.stage_name(one.start, place.stage)}"
 }
+
+// Returns the positions of the histories that are wanted.
+pub fn Reconstruction.find_histories(self, is_wanted: fn(History) -> Bool) -> List<Size> {
+  var found = List<Size>()
+  for index, one in @histories {
+    if is_wanted(one) { found.push(index) }
+  }
+
+  found
+}

@@ -70,9 +70,7 @@ fn notes_on(day: Reconstruction, all_doubts: [Doubt]) -> List<Text> {
 // The finishers come first, and then the rest, by how far they got.
 fn results_table(day: Reconstruction, notes: [Text], id: StartId) -> Text {
   start = day.regatta.starts[id]
-  var unplaced = List
-    .filled_by(day.histories.size, index => index)
-    .filter(index => day.histories[index].start == id)
+  var unplaced = day.find_histories(one => one.start == id)
   var rows: List<List<Text>> = [["Place", "Sail", "Name", "Finish", "Elapsed", "Notes"]]
   for ahead, finish in results.finishers(day, id) {
     at = unplaced.find_where(index => day.histories[index].boat == finish.boat)
