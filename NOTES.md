@@ -5,6 +5,11 @@
   the second and a mark, and that the volunteers' clocks agree to within a few seconds.
 - **Can a boat be placed if nobody saw her finish?** We say no: she gets no time and no place until
   the race officer adds a sighting of her finish.
+- **Whose race is a boat in if she misses a recall?** Only her timing can say. If it fits the
+  abandoned start much better, she's left out of the restart. If it fits both, she's placed in the
+  restart. Either way the race officer is asked.
+- **Can a fleet's races overlap?** We say no: a race that wasn't abandoned ends at the fleet's next
+  start, so a tail-ender who finishes after that gets no place in it.
 - **Are handicaps or series points wanted?** The brief names neither, so each fleet's race is ranked
   by the order of finishing, and races aren't added up.
 
@@ -16,3 +21,23 @@
 5. A sighting from an abandoned start never counts toward the restarted race.
 6. Nobody is placed ahead of a boat that finished before her.
 7. No sighting vanishes: it's counted, or set aside for a reason that the race officer can see.
+
+## Other rules
+- Sightings of a boat at one mark within 30 seconds are one rounding. The surest number counts, and
+  of equally sure ones, the first.
+- Boats that finish in the same second are placed in the order they were typed, taking the logs in
+  the order they were given. If they're from different logs, that's a doubt.
+- A sighting in the very second of a start is from before that start.
+- A number is only repaired as a slip if it has three characters or more, and isn't the whole or a
+  part of any entered sail.
+- A boat can't reach a mark in much under 40% of her expected time, unless the sighting is ruled on.
+  That's why a boat that comes in a lap short gets no finish.
+- A finish is a doubt if its number is a slip or a bare `?`, if it may be another boat's double, or
+  if an earlier double of it would gain her a place. So it is if most of her sightings fit another
+  boat's number as well, if a whole lap went unseen, if any stretch took under 70% of her expected
+  time, or if the last took over twice that. A ruling on her finish settles all of these.
+- A boat that was seen racing but has no finish is a doubt until she has one or is retired.
+- A retired boat has no place, even if she was seen to finish.
+- An abandoned start has no lap histories in the report. Its sightings are listed as set aside.
+- Names of fleets, marks and sails are compared without regard to ASCII case.
+- A course can't have more roundings than a day has seconds.
