@@ -86,8 +86,7 @@ fn explain(day: Reconstruction, doubt: Doubt, reason: Reason) -> Text {
     :too_quick(stage) =>
       "She reached {stage_name(day, doubt, stage)} much too soon. Did she sail the whole course?"
     :late_finish => "She finished long after she was due."
-    :dead_heat(ahead) =>
-      "It's in the same second as {quote(day, day.book.sightings[ahead])}. Who was first?"
+    :dead_heat(ahead) => "It's in the same second as {quote(day, day.book.sightings[ahead])}. Put both in one log, in order."
     :earlier_double(other) =>
       "She gains a place if {quote(day, day.book.sightings[other])} was her finish."
   }
