@@ -7,7 +7,9 @@
   the race officer adds a sighting of her finish.
 - **Whose race is a boat in if she misses a recall?** Only her timing can say. If it fits the
   abandoned start much better, she's left out of the restart. If it fits both, she's placed in the
-  restart. Either way the race officer is asked.
+  restart. Either way the race officer is asked, however much of the fleet sailed on with her.
+- **How long is the first leg?** Nobody tells us, and a short one looks just like a fleet that
+  sailed on. After a recall we ask about both alike, and one ruling can settle it for the fleet.
 - **Can a fleet's races overlap?** We say no: a race that wasn't abandoned ends at the fleet's next
   start, so a tail-ender who finishes after that gets no place in it.
 - **Are handicaps or series points wanted?** The brief names neither, so each fleet's race is ranked
@@ -36,6 +38,13 @@
   if an earlier double of it would gain her a place. So it is if most of her sightings fit another
   boat's number as well, if a whole lap went unseen, if any stretch took under 70% of her expected
   time, or if the last took over twice that. A ruling on her finish settles all of these.
+- A boat in a restart is asked about if, going by her later legs, she set off early by 40% of the
+  time between the guns. That's measured from the restart's gun, and from the tail of the fleet,
+  leaving out its latest eighth. So she is if her time from the abandoned gun is under 135% of
+  what's expected, or if she was seen before the restart and seems to have left out part of it.
+- A ruling on a boat's first sighting after a restart also says that she restarted. Boats that set
+  off about when she did, or later, then no longer count as early. Retiring a boat settles it for
+  her alone, and leaves her lap history where it is.
 - A boat that was seen racing but has no finish is a doubt until she has one or is retired.
 - A retired boat has no place, even if she was seen to finish.
 - An abandoned start has no lap histories in the report. Its sightings are listed as set aside.

@@ -47,14 +47,14 @@ pub fn find(day: Reconstruction, all_fates: [Fate]) -> List<Doubt> {
       if first_after_restart(day, one) is some(id) { reasons[id].push(:sailed_on) }
     } else {
       for id in one.roundings.filter_map(rounding => rounding.sighting) {
-        reasons[id].append(day.rivals[id].map(rival => rivalry(day, one, rival)))
+        reasons[id].append(rivalries(day, one, id))
       }
     }
   }
 
   places = history.places(day.histories)
   for start in 0..day.regatta.starts.size {
-    for (id, reason) in finish_doubts.find(day, places, start) { reasons[id].push(reason) }
+    for (id, reason) in finish_doubts.find(day, places, start) { reasons[id].push_unique(reason) }
   }
 
   var found = List<Doubt>()
@@ -130,8 +130,18 @@ fn would_be_finish(day: Reconstruction, rival: Size, sighting: Sighting) -> Bool
     and one.roundings.first_items(start.finish()).all(rounding => rounding.time < sighting.time)
 }
 
-fn rivalry(day: Reconstruction, holder: History, rival: Size) -> Reason {
-  if day.histories[rival].boat == holder.boat { :may_have_sailed_on } else { :could_be(rival) }
+// Once she's been recorded as retired, it no longer matters which start she took.
+fn rivalries(day: Reconstruction, holder: History, id: SightingId) -> List<Reason> {
+  var reasons = List<Reason>()
+  for rival in day.rivals[id] {
+    if day.histories[rival].boat != holder.boat {
+      reasons.push(:could_be(rival))
+    } else if not day.regatta.starts[holder.start].retired.has(holder.boat) {
+      reasons.push_unique(:may_have_sailed_on)
+    }
+  }
+
+  reasons
 }
 
 // Returns the first sighting that an abandoned run took after the restart. There's nothing to

@@ -141,3 +141,27 @@ test "in simulated recalls, no boat that sailed on is placed in the restart with
   conditions = Conditions { fleets: 1, recall_seconds: each(120, 720) }
   expect silent_mistakes(each(0..20), conditions) == []
 }
+
+// A capsize before she's first seen can use up her head start, and leave no sign of it in the log.
+fn lost_her_head_start(simulated: simulator.Day, sail: Str) -> Bool {
+  boat = regatta_file.parse(simulated.entries).boats_labeled(sail)[0]
+  first = simulated.truths.first_where(truth => truth.boat == boat) else return false
+  simulated.capsizes.any(capsize => capsize.boat == boat and capsize.stage <= first.stage)
+}
+
+test "in simulated recalls that most of the fleet misses, only a capsize hides a boat that did" {
+  set_time_limit(120s)
+  conditions = Conditions {
+    fleets: 1,
+    laps: each("3 top wing bottom", "1 top wing bottom", "5 line"),
+    recall_seconds: each(240, 720),
+    sailing_on: each(0.6, 1.0),
+  }
+
+  for seed in 0..10 {
+    simulated = simulator.sail(seed, conditions)
+    expect silent_mistakes(seed, conditions)
+        .filter(sail => not lost_her_head_start(simulated, sail))
+      == []
+  }
+}

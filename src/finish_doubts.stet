@@ -90,7 +90,24 @@ fn course_reasons(day: Reconstruction, index: Size, watched: Set<MarkId>) -> Lis
     left = rounding.time
   }
 
+  // What she seems to have left out, she may have sailed before the restart.
+  if reasons.any(reason => reason is :unseen_lap(_) | :too_quick(_)) and was_under_way(day, one) {
+    reasons.push(:may_have_sailed_on)
+  }
+
   reasons
+}
+
+// Whether she was seen sailing in an abandoned start of this race.
+fn was_under_way(day: Reconstruction, one: History) -> Bool {
+  race = day.regatta.starts[one.start].race
+  day.histories.any(other => {
+    start = day.regatta.starts[other.start]
+    other.boat == one.boat
+      and start.race == race
+      and start.is_abandoned
+      and not other.roundings.is_empty()
+  })
 }
 
 // Returns the marks at which any boat in the race was seen before her finish.

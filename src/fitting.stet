@@ -2,6 +2,7 @@
 // make them. Pace comes from the fit and the fit from pace, so it's done in rounds.
 import ./logs { Logbook, SightingId }
 import ./pace { Run }
+import ./recalls
 import ./regatta { BoatId, MarkId, Regatta, StartId }
 import ./track { Candidate, Plan, Step, Track }
 
@@ -59,6 +60,12 @@ pub fn fit(regatta: Regatta, book: Logbook) -> Fit {
 
   var rivals = List<List<RunId>>()
   for sighting in 0..book.sightings.size { rivals.push(fitter.close_rivals(sighting)) }
+  for run in recalls.early_runs(regatta, book, runs) {
+    abandoned = fitter.entries[run].attempts.last_where(other => other < run)
+      else panic("a restart follows an abandoned start")
+    rivals[runs[run].steps[0].sighting].push_unique(abandoned)
+  }
+
   Fit { runs, legs, rivals }
 }
 

@@ -50,6 +50,24 @@ pub fn expected_legs(regatta: Regatta, runs: [Run], follows_neighbors: Bool) -> 
   expected
 }
 
+// `legs` has each run's expected times. They're mere guesses unless her fleet is in `timed_fleets`.
+pub data Paces { legs: List<List<F64>>, timed_fleets: Set<FleetId> }
+
+// Works out the legs' times without supposing that we know which start of a race a boat took.
+pub fn regardless_of_recalls(regatta: Regatta, runs: [Run]) -> Paces {
+  var spans = List<List<Span>>(), timed_fleets = Set<FleetId>()
+  for run in runs {
+    start = regatta.starts[run.start]
+    has_one_gun =
+      regatta.starts.count(other => other.fleet == start.fleet and other.race == start.race) == 1
+    sure = spans_of(start, run).filter(span => has_one_gun or span.first > 0)
+    if not sure.is_empty() { timed_fleets.add(start.fleet) }
+    spans.push(sure)
+  }
+
+  Paces { legs: own_legs(runs, spans, usual_legs(regatta, runs, spans)), timed_fleets }
+}
+
 fn median(values: [F64]) -> F64? {
   if values.is_empty() { return none }
   in_order = values.sorted_by(value => value)
@@ -95,16 +113,20 @@ fn usual_legs(regatta: Regatta, runs: [Run], spans: [List<Span>]) -> List<List<F
     fleet_medians = by_fleet.map(times => median(times) else first_guess_seconds)
     for id, start in regatta.starts {
       for stage in 0..start.course.size {
-        usual[id][stage] = if leg_medians.get(leg_to(start, stage)) is some(some(seconds)) {
-          seconds
-        } else {
-          fleet_medians[start.fleet]
-        }
+        usual[id][stage] = measured_leg(leg_medians, start, stage) else fleet_medians[start.fleet]
       }
     }
   }
 
   usual
+}
+
+// If nobody was timed from the gun, the next leg to the first mark stands in for the first leg.
+fn measured_leg(medians: Map<Leg, F64?>, start: Start, stage: Size) -> F64? {
+  if medians.get(leg_to(start, stage)) is some(seconds) { return seconds }
+  if stage > 0 { return none }
+  again = try start.course[1..].find_where(later => later.mark == start.course[0].mark)
+  try medians.get(leg_to(start, again + 1))
 }
 
 // Scales the usual legs by each boat's pace. The pace of her race as a whole counts as two of her

@@ -9,16 +9,23 @@ pub data Conditions {
   laps: Str = "3 top wing bottom",
   lap_seconds: F64 = 720.0,
   has_club_numbers: Bool = false,  // Every fleet's sails are numbered from 1.
-  // Each start follows a recalled one, which a tenth of the boats sail on from.
+  // Each start follows a recalled one, which this share of the boats sail on from.
   recall_seconds: Int? = none,
+  sailing_on: F64 = 0.1,
   sloppiness: F64 = 1.0,  // At 1, about a third of the roundings are logged wrongly or not at all.
 }
 
 // What a line of the log really was. The numbers are positions in the parsed regatta.
 pub data Truth { start: Size, boat: Size, stage: Size }
 
-// Each line of the log has one sighting, and an item in `truths`.
-pub data Day { entries: Text = "", log: Text = "", truths: List<Truth> = [] }
+// Each line of the log has one sighting, and an item in `truths`. `capsizes` has the roundings
+// that one delayed, whether or not they were logged.
+pub data Day {
+  entries: Text = "",
+  log: Text = "",
+  truths: List<Truth> = [],
+  capsizes: List<Truth> = [],
+}
 
 pub fn sail(seed: Int, conditions: Conditions) -> Day {
   var rng = random.new(seed), day = Day {}
@@ -45,15 +52,16 @@ pub fn sail(seed: Int, conditions: Conditions) -> Day {
       day.entries.add("boat {sail_number}\n")
       var start = fleet, set_off = gun
       if conditions.recall_seconds is some(seconds) {
-        (start, set_off) = if rng.chance(0.1) {
+        (start, set_off) = if rng.chance(conditions.sailing_on) {
           (2 * fleet, gun - seconds)
         } else {
           (2 * fleet + 1, gun)
         }
       }
 
-      for stage, time in race(edit rng, set_off, leg_seconds, course.size) {
+      for stage, (time, has_capsized) in race(edit rng, set_off, leg_seconds, course.size) {
         truth = Truth { start, boat: fleet * conditions.boats + index, stage }
+        if has_capsized { day.capsizes.push(truth) }
         day.watch(edit rng, conditions.sloppiness, truth, time, "{course[stage]}", sail_number)
       }
     }
@@ -62,15 +70,17 @@ pub fn sail(seed: Int, conditions: Conditions) -> Day {
   day
 }
 
-// Returns the times of one boat's roundings, which stop early if she retires.
-fn race(edit rng: Rng, gun: Int, leg_seconds: F64, stages: Size) -> List<Int> {
+// Returns the times of one boat's roundings, which stop early if she retires, and whether she
+// capsized on the way to each.
+fn race(edit rng: Rng, gun: Int, leg_seconds: F64, stages: Size) -> List<(Int, Bool)> {
   pace = 0.92 + 0.2 * rng.float()
-  var times = List<Int>(), now = F64(gun)
+  var times = List<(Int, Bool)>(), now = F64(gun)
   while times.size < stages and not rng.chance(0.005) {
     wind = 1.0 + 0.15 * (now / 500.0).sin()
     now += leg_seconds * pace * wind * (0.93 + 0.14 * rng.float())
-    if rng.chance(0.02) { now += 60.0 + 180.0 * rng.float() }
-    times.push(now.round().to_int() else panic("a race's times are finite"))
+    has_capsized = rng.chance(0.02)
+    if has_capsized { now += 60.0 + 180.0 * rng.float() }
+    times.push((now.round().to_int() else panic("a race's times are finite"), has_capsized))
   }
 
   times

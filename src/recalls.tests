@@ -1,0 +1,129 @@
+import ./clock { Time }
+import ./doubts
+import ./fates
+import ./results
+import ./samples { edited, steady_log }
+
+const sails: List<Text> = ["1111", "2222", "3333", "4444", "5555", "6666", "7777", "8888"]
+
+table Course  | laps: Str | watched: Str {
+  two_laps    | "2 w l"   | "w l w l line"
+  one_lap     | "1 w l"   | "w l line"
+  one_mark    | "5 line"  | "line line line line line"
+  no_windward | "2 w l"   | "- l - l line"
+  finish_only | "2 w l"   | "- - - - line"
+}
+
+// A start at 10:00:00 is abandoned, and restarted `gap` seconds later. The boats that sail on are
+// entered first. Each boat is 15 seconds behind the one before, and a leg takes five minutes.
+data Recall {
+  sailing_on: Size,
+  restarting: Size,
+  gap: Int = 240,
+  course: Course = :two_laps,
+  first_leg: Int = 300,
+}
+
+fn Recall.boats(self) -> List<Text> { sails[..@sailing_on + @restarting] }
+
+fn Recall.entries(self) -> Text {
+  boats = @boats().map(sail => "boat {sail}\n").join("")
+  starts = "start 10:00:00 abandoned\nstart {clock.show(Time(36_000 + @gap))}\n"
+  "fleet A\nlaps {@course.laps}\nfinish line\n{boats}{starts}"
+}
+
+fn Recall.log(self) -> Text {
+  var log = ""
+  for index, sail in @boats() {
+    delay = if index < @sailing_on { 15 * index } else { @gap + 15 * (index - @sailing_on) }
+    set_off = clock.show(Time(36_000 + delay + @first_leg - 300))
+    log.add(steady_log(set_off, @course.watched, [(sail, 300)]))
+  }
+
+  log
+}
+
+// Returns the boats that are placed in the restart with no question of their having sailed on.
+fn unquestioned(entries: Str, log: Str) -> List<Text> {
+  day = samples.reconstruct(entries, log)
+  asked = doubts.find(day, fates.of(day))
+    .filter(
+      doubt => doubt.is_urgent and doubt.reasons.any(why => why is :may_have_sailed_on | :sailed_on)
+    )
+    .flat_map(doubt => doubt.histories.map(index => day.histories[index].boat))
+  results.finishers(day, day.regatta.starts.size - 1)
+    .filter(finish => not asked.has(finish.boat))
+    .map(finish => day.regatta.label(finish.boat))
+}
+
+fn doubted(entries: Str, log: Str) -> List<Text> {
+  day = samples.reconstruct(entries, log)
+  doubts.find(day, fates.of(day)).map(doubt => day.book.sightings[doubt.sighting].typed)
+}
+
+test "two boats of three that sail on are asked about, until they're retired" {
+  recall = Recall { sailing_on: 2, restarting: 1 }
+  expect unquestioned(recall.entries(), recall.log()) == ["3333"]
+  expect doubted(recall.entries(), recall.log()) == ["1111", "2222"]
+  expect doubted("{recall.entries()}retired 1111 2222", recall.log()) == []
+}
+
+test "however many boats sail on, none is placed in the restart without a doubt" {
+  set_time_limit(120s)
+  (sailing_on, restarting) = each((1, 1), (2, 1), (5, 1), (4, 4), (1, 6))
+  recall = Recall {
+    sailing_on,
+    restarting,
+    gap: each(20, 120, 240, 290, 300, 330, 600, 1400),
+    course: each(Course.all),
+    first_leg: each(150, 300, 540),
+  }
+
+  expect unquestioned(recall.entries(), recall.log()).filter(sail => sails[..sailing_on].has(sail))
+    == []
+}
+
+test "if the whole fleet sails on, its later legs give it away" {
+  course = each(Course.two_laps, :one_lap, :one_mark, :no_windward)
+  recall = Recall { sailing_on: each(1, 3), restarting: 0, gap: each(60, 240, 300, 1400), course }
+  expect unquestioned(recall.entries(), recall.log()) == []
+}
+
+test "boats that sail on through two recalls are asked about" {
+  recall = Recall { sailing_on: 2, restarting: 1 }
+  entries = edited(recall.entries(), [("abandoned\n", "abandoned\nstart 10:02:00 abandoned\n")])
+  expect not unquestioned(entries, recall.log()).has(each("1111", "2222"))
+}
+
+test "a fleet that restarts together isn't asked about" {
+  recall = Recall {
+    sailing_on: 0,
+    restarting: each(1, 5),
+    gap: each(300, 600, 3600),
+    course: each(Course.all),
+    first_leg: each(240, 300, 540),
+  }
+
+  expect unquestioned(recall.entries(), recall.log()) == recall.boats()
+}
+
+test "one late boat in eight doesn't put the others in doubt" {
+  recall = Recall { sailing_on: 0, restarting: 7 }
+  late = steady_log("10:08:00", Course.two_laps.watched, [("8888", 300)])
+  expect doubted("{recall.entries()}boat 8888", recall.log() + late) == []
+}
+
+test "if the first leg really was short, a ruling on the leader settles it for the fleet" {
+  recall = Recall { sailing_on: 0, restarting: 3, first_leg: 60 }
+  expect unquestioned(recall.entries(), recall.log()) == []
+  log = edited(recall.log(), [("10:05:00 w 1111", "10:05:00 w 1111=1111")])
+  expect unquestioned(recall.entries(), log) == recall.boats()
+}
+
+test "a ruling on a boat that's far behind, or retired, clears nobody else" {
+  recall = Recall { sailing_on: 2, restarting: 1 }
+  behind = edited(recall.log(), [("10:09:00 w 3333", "10:09:00 w 3333=3333")])
+  expect unquestioned(recall.entries(), behind) == ["3333"]
+  ahead = edited(recall.log(), [("10:05:00 w 1111", "10:05:00 w 1111=1111")])
+  expect unquestioned("{recall.entries()}retired 1111", ahead) == ["3333"]
+}
