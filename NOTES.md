@@ -23,6 +23,8 @@
 5. A sighting from an abandoned start never counts toward the restarted race.
 6. Nobody is placed ahead of a boat that finished before her.
 7. No sighting vanishes: it's counted, or set aside for a reason that the race officer can see.
+8. A race has one history and one row of results for each boat of its fleet, and none for any other.
+9. A race takes nothing from after its fleet's next start, and a boat sails one start at a time.
 
 ## Other rules
 - Sightings of a boat at one mark within 30 seconds are one rounding. The surest number counts, and

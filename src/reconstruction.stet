@@ -14,7 +14,10 @@ pub type Reconstruction {
   pub readonly rivals: List<List<Size>>,
 }
   claim history.counts_sightings_once(@histories)
-  claim every one in @histories { history.is_sound(one, @regatta.starts, @book.sightings) }
+  claim every one in @histories { history.is_sound(one, @regatta, @book.sightings) }
+  claim history.has_no_boat_twice(@histories)
+  claim history.has_every_boat(@histories, @regatta)
+  claim history.sails_one_start_at_a_time(@histories)
 
 pub fn Reconstruction.new(take regatta: Regatta, take book: Logbook) -> Reconstruction {
   fit = fitting.fit(regatta, book)
@@ -22,7 +25,7 @@ pub fn Reconstruction.new(take regatta: Regatta, take book: Logbook) -> Reconstr
     history.of(fit.runs[id], regatta.starts[fit.runs[id].start].time, fit.legs[id])
   })
 
-  if not history.keeps_rules(histories, regatta.starts, book.sightings) {
+  if not history.keeps_rules(histories, regatta, book.sightings) {
     panic("the fit broke a rule, so its results can't be trusted")
   }
 
