@@ -44,8 +44,23 @@ pub fn Sighting.likeliest_boats(self) -> List<BoatId> {
 
 pub fn Sighting.is_ruled(self) -> Bool { @suspects.first()?.reading == :ruled }
 
-// A bad line doesn't stop the rest, since results are wanted while the logs are still rough.
 pub fn read(regatta: Regatta, logs: [Log]) -> Logbook {
+  spec typed = read_as_typed(regatta, logs)
+  claim every i in 1..result.sightings.size {
+    result.sightings[i - 1].time <= result.sightings[i].time
+  }
+
+  // Merging the logs loses nothing, and keeps the order within each second.
+  claim is_permutation(result.sightings, typed.sightings) and result.unreadable == typed.unreadable
+  claim keeps_ties(result.sightings, typed.sightings, (a, b) => a.time < b.time)
+
+  var book = read_as_typed(regatta, logs)
+  book.sightings.sort_by_int(sighting => sighting.time)
+  book
+}
+
+// A bad line doesn't stop the rest, since results are wanted while the logs are still rough.
+fn read_as_typed(regatta: Regatta, logs: [Log]) -> Logbook {
   var book = Logbook {}, known = Map<Text, List<Suspect>>()
   for log in logs {
     for line in lines.split(log.text) {
@@ -56,7 +71,6 @@ pub fn read(regatta: Regatta, logs: [Log]) -> Logbook {
     }
   }
 
-  book.sightings.sort_by_int(sighting => sighting.time)
   book
 }
 

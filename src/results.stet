@@ -19,11 +19,23 @@ pub fn finishers(day: Reconstruction, id: StartId) -> List<Finish> {
   require id < day.regatta.starts.size
   spec start = day.regatta.starts[id]
 
-  // A finish time is never invented, and never comes from before the race's own start.
+  // A finish time is never invented, and never comes from another race.
   claim every finish in result { was_seen(day, start, finish) }
 
+  // Only a boat of this fleet is placed, and only by the end of her own history in this start.
+  claim every finish in result { history.is_entered(finish.boat, start, day.regatta) }
+  claim every finish in result {
+    any one in day.histories { one.start == id and ends_with(one, start, finish) }
+  }
+
+  // No boat has two places, and no sighting gives two.
+  claim result.all_distinct(finish => finish.boat)
+  claim result.all_distinct(finish => finish.sighting)
+
   // Nobody is placed ahead of a boat that finished before her.
-  claim every i in 1..result.size { result[i - 1].time <= result[i].time }
+  claim every behind in 0..result.size {
+    every ahead in 0..behind { beats(result[ahead], result[behind]) }
+  }
 
   // An abandoned start has no results, and a boat that retired has no place.
   claim every finish in result {
@@ -40,20 +52,44 @@ pub fn finishers(day: Reconstruction, id: StartId) -> List<Finish> {
   }
 
   var found = List<Finish>()
-  for one in day.histories {
+  for at, one in day.histories {
+    invariant every finish in found {
+      any done in day.histories[..at] { done.start == id and ends_with(done, start, finish) }
+    }
+
+    invariant found.all_distinct(finish => finish.boat)
+    invariant found.all_distinct(finish => finish.sighting)
+
     if one.start == id and finish_of(one, day.regatta.starts[id]) is some(finish) {
       found.push(finish)
     }
   }
 
-  found.sorted_by(finish => (finish.time, finish.sighting))
+  spec unsorted = found
+  placed = found.sorted_by(finish => (finish.time, finish.sighting))
+  proof permutation_distinct(placed, unsorted, finish => finish.boat)
+  proof permutation_distinct(placed, unsorted, finish => finish.sighting)
+  placed
 }
 
-// Somebody logged a number that could be hers, at the finishing mark, at that time, after the gun.
+// The logbook has the sightings of one second in the order they were typed.
+spec fn beats(one: Finish, other: Finish) -> Bool {
+  one.time < other.time or (one.time == other.time and one.sighting < other.sighting)
+}
+
+spec fn ends_with(one: History, start: Start, finish: Finish) -> Bool {
+  one.boat == finish.boat
+    and one.roundings.size == start.course.size
+    and one.roundings.last()?.sighting == finish.sighting
+}
+
+// Somebody logged a number that could be hers, at the finishing mark, at that time, after the gun
+// and no later than the fleet's next one.
 spec fn was_seen(day: Reconstruction, start: Start, finish: Finish) -> Bool {
   day.book.sightings.get(finish.sighting) is some(sighting)
     and sighting.time == finish.time
     and sighting.time > start.time
+    and history.is_open_at(start, sighting.time, day.regatta)
     and start.course.last()?.mark == sighting.mark
     and any suspect in sighting.suspects { suspect.boat == finish.boat }
 }
