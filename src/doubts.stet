@@ -37,6 +37,13 @@ const most_suggestions = 3
 
 // Returns the urgent doubts and then the others, each in order of time.
 pub fn find(day: Reconstruction, all_fates: [Fate]) -> List<Doubt> {
+  // A sighting that nothing explains is always put to the race officer.
+  claim every id, fate in all_fates {
+    if fate is :stray {
+      any one in result { one.sighting == id }
+    }
+  }
+
   var reasons = List.filled(all_fates.size, List<Reason>())
   for id, fate in all_fates {
     if fate is :stray { reasons[id] = stray_reasons(day, day.book.sightings[id]) }

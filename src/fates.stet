@@ -1,7 +1,9 @@
 // What became of each sighting.
+import ./clock { Time }
 import ./history { Place }
 import ./logs { Sighting, SightingId }
 import ./reconstruction { Reconstruction }
+import ./regatta { BoatId }
 import ./track
 
 pub type Fate =
@@ -15,11 +17,80 @@ pub fn of(day: Reconstruction) -> List<Fate> {
   // No sighting vanishes.
   claim result.size == day.book.sightings.size
 
+  // One that's in a history is listed as counted just there, unless that start was abandoned.
+  claim every index, one in day.histories {
+    every stage, rounding in one.roundings {
+      if rounding.sighting is some(id) {
+        result[id] == fate_at(day, Place { history: index, stage })
+      }
+    }
+  }
+
+  // Whatever is said of a sighting is so.
+  claim every id, fate in result { is_true_of(day, id, fate) }
+
   places = history.places(day.histories)
   List.filled_by(day.book.sightings.size, id => fate_of(day, places, id))
 }
 
+spec fn fate_at(day: Reconstruction, place: Place) -> Fate {
+  if stands(day, place) { :counted(place) } else { :abandoned }
+}
+
+spec fn is_true_of(day: Reconstruction, id: Int, fate: Fate) -> Bool {
+  sighting = day.book.sightings.get(id) else return false
+  if sighting.is_dismissed { return fate is :dismissed }
+  match fate {
+    :counted(place) => stands(day, place) and history.is_counted_at(day.histories, place, id)
+    :double(place) => stands(day, place) and repeats(day, id, place)
+    :abandoned => any suspect in sighting.suspects {
+      awaits_restart(day, suspect.boat, sighting.time)
+        or could_sail_on(day, suspect.boat, sighting.time)
+    }
+    :dismissed => false
+    :stray => true  // `doubts.find` claims that it's raised.
+  }
+}
+
+// The rounding is in a start that wasn't abandoned.
+spec fn stands(day: Reconstruction, place: Place) -> Bool {
+  day.histories.get(place.history) is some(one)
+    and day.regatta.starts.get(one.start)?.is_abandoned == false
+}
+
+// Another sighting gave that rounding, at this mark, within 30 seconds, and this could be her too.
+spec fn repeats(day: Reconstruction, id: Int, place: Place) -> Bool {
+  day.book.sightings.get(id) is some(sighting)
+    and day.histories.get(place.history) is some(one)
+    and one.roundings.get(place.stage)?.sighting is some(other)
+    and other != id
+    and day.book.sightings.get(other) is some(counted)
+    and counted.mark == sighting.mark
+    and -30 <= counted.time - sighting.time <= 30
+    and any suspect in sighting.suspects { suspect.boat == one.boat }
+}
+
+spec fn awaits_restart(day: Reconstruction, boat: BoatId, time: Time) -> Bool {
+  day.regatta.boats.get(boat) is some(entry)
+    and day.regatta.current_start(entry.fleet, time) is some(id)
+    and day.regatta.starts[id].is_abandoned
+}
+
+// A start of her fleet's was abandoned, and its race was on at this time, give or take a double.
+spec fn could_sail_on(day: Reconstruction, boat: BoatId, time: Int) -> Bool {
+  any start in day.regatta.starts {
+    start.is_abandoned
+      and history.is_entered(boat, start, day.regatta)
+      and start.time < time + 30
+      and history.is_open_at(start, time - 30, day.regatta)
+  }
+}
+
 fn fate_of(day: Reconstruction, places: Map<SightingId, Place>, id: SightingId) -> Fate {
+  proved require history.are_places_in(day.histories, places)
+  claim if places.get(id) is some(place) { result == fate_at(day, place) }
+  claim is_true_of(day, id, result)
+
   sighting = day.book.sightings[id]
   if sighting.is_dismissed { return :dismissed }
   if places.get(id) is some(place) {
@@ -44,12 +115,20 @@ pub fn repeated_roundings(
   places: Map<SightingId, Place>,
   id: SightingId,
 ) -> List<Place> {
+  claim if history.are_places_in(day.histories, places) {
+    every place in result { repeats(day, id, place) }
+  }
+
   sightings = day.book.sightings
   sighting = sightings[id]
   from = sightings.partition_point(other => other.time < sighting.time - track.double_seconds)
   to = sightings.partition_point(other => other.time <= sighting.time + track.double_seconds)
   var found = List<(Int, Int, Place)>()
   for other in from..to {
+    invariant if history.are_places_in(day.histories, places) {
+      every each_found in found { repeats(day, id, each_found.2) }
+    }
+
     if other == id or sightings[other].mark != sighting.mark { continue }
     place = places.get(other) else continue
     reading = sighting.reading_for(day.histories[place.history].boat) else continue
@@ -64,6 +143,10 @@ pub fn repeated_roundings(
 // Whether every boat that the number best fits was in an abandoned start at the time. Such boats
 // wander about, so nothing that they do needs explaining.
 fn is_between_attempts(day: Reconstruction, sighting: Sighting) -> Bool {
+  claim if result {
+    any suspect in sighting.suspects { awaits_restart(day, suspect.boat, sighting.time) }
+  }
+
   likeliest = sighting.likeliest_boats()
   not likeliest.is_empty() and likeliest.all(boat => {
     start = day.regatta.current_start(day.regatta.boats[boat].fleet, sighting.time)

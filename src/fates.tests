@@ -29,3 +29,13 @@ test "whatever a boat does between an abandoned start and its restart is set asi
   line = each("09:54:00 top 1234", "09:50:10 line 1234", "10:00:00 bottom 34")
   expect fate_with(line, "{fireflies}\nstart 09:50:00 abandoned\nstart 10:00:00") == :abandoned
 }
+
+test "a double is within 30 seconds, and at the same mark" {
+  expect fate_with(each("10:04:31 top 1234", "10:04:05 bottom 1234")) == :stray
+}
+
+test "a double of a rounding that was sailed on from an abandoned start is set aside with it" {
+  entries = "{fireflies}\nboat 99\nstart 09:57:00 abandoned\nstart 10:00:00"
+  straggler = samples.steady_log("09:57:00", "top bottom top bottom line", [("99", 240)])
+  expect fate_with("10:05:10 bottom 99\n{straggler}", entries) == :abandoned
+}

@@ -85,7 +85,7 @@ pub spec fn follows_its_gun(history: History, start: Start) -> Bool {
 
 // A race takes nothing from after its fleet's next start. A boat may sail on from an abandoned
 // start through its restarts, but not into the next race.
-pub spec fn is_open_at(start: Start, time: Time, regatta: Regatta) -> Bool {
+pub spec fn is_open_at(start: Start, time: Int, regatta: Regatta) -> Bool {
   every later in regatta.starts {
     if later.fleet == start.fleet and start.time < later.time < time {
       start.is_abandoned and later.race == start.race
@@ -234,8 +234,27 @@ fn check_history(history: History, regatta: Regatta, sightings: [Sighting]) -> B
 // A position in a list of histories, and one in that history's roundings.
 pub data Place { history: Size, stage: Size }
 
+pub spec fn is_counted_at(histories: [History], place: Place, id: Int) -> Bool {
+  place.history < histories.size
+    and place.stage < histories[place.history].roundings.size
+    and histories[place.history].roundings[place.stage].sighting is some(counted)
+    and counted == id
+}
+
+// The map has just the sightings that are counted, each with a place where it is.
+pub spec fn are_places_in(histories: [History], found: Map<SightingId, Place>) -> Bool {
+  (every id, place in found { is_counted_at(histories, place, id) })
+    and every history in histories {
+      every rounding in history.roundings {
+        if rounding.sighting is some(id) { found.has(id) }
+      }
+    }
+}
+
 // Says where each sighting is counted.
 pub fn places(histories: [History]) -> Map<SightingId, Place> {
+  claim are_places_in(histories, result)
+
   var found = Map<SightingId, Place>()
   for index, history in histories {
     for stage, rounding in history.roundings {

@@ -30,6 +30,8 @@ pub data Unreadable { source: Source, reason: Text }
 // typed.
 pub data Logbook { sightings: List<Sighting> = [], unreadable: List<Unreadable> = [] }
 
+pub spec fn Logbook.is_in_order(self) -> Bool { @sightings.sorted((a, b) => a.time < b.time) }
+
 pub fn Source.show(self) -> Text { "{@log}:{@line}" }
 
 pub fn Sighting.reading_for(self, boat: BoatId) -> Reading? {
@@ -38,6 +40,10 @@ pub fn Sighting.reading_for(self, boat: BoatId) -> Reading? {
 
 // Returns the boats that the number fits best.
 pub fn Sighting.likeliest_boats(self) -> List<BoatId> {
+  claim every boat in result {
+    any suspect in @suspects { suspect.boat == boat }
+  }
+
   surest = @suspects.min_by(suspect => Int(suspect.reading))?.reading
   @suspects.filter(suspect => suspect.reading == surest).map(suspect => suspect.boat)
 }
@@ -46,9 +52,7 @@ pub fn Sighting.is_ruled(self) -> Bool { @suspects.first()?.reading == :ruled }
 
 pub fn read(regatta: Regatta, logs: [Log]) -> Logbook {
   spec typed = read_as_typed(regatta, logs)
-  claim every i in 1..result.sightings.size {
-    result.sightings[i - 1].time <= result.sightings[i].time
-  }
+  claim result.is_in_order()
 
   // Merging the logs loses nothing, and keeps the order within each second.
   claim is_permutation(result.sightings, typed.sightings) and result.unreadable == typed.unreadable

@@ -13,6 +13,7 @@ pub type Reconstruction {
   pub readonly legs: List<List<F64>>,
   pub readonly rivals: List<List<Size>>,
 }
+  claim @book.is_in_order()
   claim history.counts_sightings_once(@histories)
   claim every one in @histories { history.is_sound(one, @regatta, @book.sightings) }
   claim history.has_no_boat_twice(@histories)
@@ -20,6 +21,8 @@ pub type Reconstruction {
   claim history.sails_one_start_at_a_time(@histories)
 
 pub fn Reconstruction.new(take regatta: Regatta, take book: Logbook) -> Reconstruction {
+  proved require book.is_in_order()
+
   fit = fitting.fit(regatta, book)
   histories = List.filled_by(fit.runs.size, id => {
     history.of(fit.runs[id], regatta.starts[fit.runs[id].start].time, fit.legs[id])

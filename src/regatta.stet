@@ -36,6 +36,14 @@ pub fn Regatta.find_mark(self, name: Str) -> MarkId? {
 
 // Returns the start that a fleet was sailing at this time, which is its latest one before it.
 pub fn Regatta.current_start(self, fleet: FleetId, time: Time) -> StartId? {
+  claim if result is some(id) {
+    id < @starts.size and @starts[id].fleet == fleet and @starts[id].time < time
+  }
+
+  claim every id, start in @starts {
+    if start.fleet == fleet and start.time < time { result is some(latest) and id <= latest }
+  }
+
   @starts.find_last_where(start => start.fleet == fleet and start.time < time)
 }
 
