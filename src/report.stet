@@ -7,7 +7,7 @@ import ./doubts { Doubt }
 import ./fates { Fate }
 import ./history { History, Rounding }
 import ./reconstruction { Reconstruction }
-import ./regatta { StartId }
+import ./regatta { Start, StartId }
 import ./results
 
 pub type Section = results | doubts | laps | sightings
@@ -110,29 +110,96 @@ fn laps_table(day: Reconstruction, id: StartId) -> Text {
   unicode.format_table(rows, [:left, :right, :right])
 }
 
-// A lap that she didn't complete has no lap time.
+// The stages in `first..=last`, which are a lap, or as much of one as she sailed.
+data Lap { first: Size, last: Size }
+
 fn lap_rows(day: Reconstruction, one: History) -> List<List<Text>> {
-  start = day.regatta.starts[one.start]
-  sail = day.regatta.boats[one.boat].sail
-  if one.roundings.is_empty() { return [[sail, "-", "-", "not seen"]] }
+  require one.start < day.regatta.starts.size
+  spec laps = laps_in(day.regatta.starts[one.start], one.roundings.size)
+  claim every row, lap in laps { is_marked(result[row], day, one, lap) }
 
-  var rows = List<List<Text>>(), cells = List<Text>(), began = start.time, is_estimate = false
-  for index, rounding in one.roundings {
-    stage = start.course[index]
-    cells.push("{day.regatta.marks[stage.mark]} {rounding_text(day, sail, rounding)}")
-    ends_lap = start.course.get(index + 1)?.lap != stage.lap
-    if not ends_lap and index < one.roundings.size - 1 { continue }
-
-    sign = if is_estimate or rounding.sighting is none { "~" } else { "" }
-    lap_time = if ends_lap { "{sign}{clock.show_elapsed(began, rounding.time)}" } else { "-" }
-    var row: List<Text> = [if rows.is_empty() { sail } else { "" }, "{stage.lap}", lap_time]
-    row.append(replace(edit cells, []))
-    rows.push(row)
-    began = rounding.time
-    is_estimate = rounding.sighting is none
+  if one.roundings.is_empty() {
+    return [[day.regatta.boats[one.boat].sail, "-", "-", "not seen"]]
   }
 
-  rows
+  laps_in(day.regatta.starts[one.start], one.roundings.size).map(lap => lap_row(day, one, lap))
+}
+
+// Divides the first stages of a course into laps.
+fn laps_in(start: Start, stages: Size) -> List<Lap> {
+  claim (if result.last() is some(lap) { lap.last + 1 } else { 0 }) == stages
+  claim every at, lap in result {
+    lap.first == if at == 0 { 0 } else { result[at - 1].last + 1 }
+  }
+
+  claim every lap in result { lap.first <= lap.last < stages }
+
+  var laps = List<Lap>(), first: Size = 0
+  for last in 0..stages {
+    if ends_lap(start, last) or last == stages - 1 {
+      laps.push(Lap { first, last })
+      first = last + 1
+    }
+  }
+
+  laps
+}
+
+fn ends_lap(start: Start, stage: Size) -> Bool {
+  start.course.get(stage + 1)?.lap != start.course[stage].lap
+}
+
+// The row has each rounding of the lap, with a ~ just if it's inferred. Any lap time has one just
+// if the rounding at either end of it is.
+spec fn is_marked(row: [Text], day: Reconstruction, one: History, lap: Lap) -> Bool {
+  row.size == 4 + lap.last - lap.first
+    and lap.first <= lap.last
+    and (row[2] == "-"
+      or row[2].starts_with("~") == (is_inferred(one, lap.first - 1) or is_inferred(one, lap.last)))
+    and every stage in lap.first..lap.last + 1 {
+      has_sign(row[3 + stage - lap.first], day, one, stage)
+    }
+}
+
+// The sign follows the mark's name and a space.
+spec fn has_sign(cell: Str, day: Reconstruction, one: History, stage: Int) -> Bool {
+  day.regatta.starts.get(one.start) is some(start)
+    and start.course.get(stage) is some(planned)
+    and day.regatta.marks.get(planned.mark) is some(mark)
+    and (cell.get(mark.size + 1) == '~') == is_inferred(one, stage)
+}
+
+spec fn is_inferred(one: History, stage: Int) -> Bool {
+  one.roundings.get(stage) is some(rounding) and rounding.sighting is none
+}
+
+fn lap_row(day: Reconstruction, one: History, lap: Lap) -> List<Text> {
+  require lap.first <= lap.last
+  claim is_marked(result, day, one, lap)
+
+  start = day.regatta.starts[one.start]
+  sail = day.regatta.boats[one.boat].sail
+  var row: List<Text> = [
+    if lap.first == 0 { sail } else { "" },
+    "{start.course[lap.last].lap}",
+    lap_time(start, one, lap),
+  ]
+  for stage in lap.first..lap.last + 1 {
+    mark = day.regatta.marks[start.course[stage].mark]
+    row.push("{mark} {rounding_text(day, sail, one.roundings[stage])}")
+  }
+
+  row
+}
+
+// A lap that she didn't complete has no lap time.
+fn lap_time(start: Start, one: History, lap: Lap) -> Text {
+  if not ends_lap(start, lap.last) { return "-" }
+  before = one.roundings.get(lap.first - 1)
+  last = one.roundings[lap.last]
+  elapsed = clock.show_elapsed(before?.time else start.time, last.time)
+  is_estimate = last.sighting is none or (before is some(rounding) and rounding.sighting is none)
+  if is_estimate { "~{elapsed}" } else { elapsed }
 }
 
 fn rounding_text(day: Reconstruction, sail: Str, rounding: Rounding) -> Text {
