@@ -43,6 +43,12 @@ pub fn Reconstruction.describe(self, place: history.Place) -> Text {
 
 // Returns the positions of the histories that are wanted.
 pub fn Reconstruction.find_histories(self, is_wanted: fn(History) -> Bool) -> List<Size> {
+  claim result.all_distinct(index => index)
+  claim every index in result { index < @histories.size and is_wanted(@histories[index]) }
+  claim every index, one in @histories {
+    if is_wanted(one) { result.has(index) }
+  }
+
   var found = List<Size>()
   for index, one in @histories {
     if is_wanted(one) { found.push(index) }

@@ -8,17 +8,17 @@ import ./fates { Fate }
 import ./history { History, Rounding }
 import ./reconstruction { Reconstruction }
 import ./regatta { Start, StartId }
-import ./results
+import ./results { Finish }
 
 pub type Section = results | doubts | laps | sightings
 
 pub fn write(day: Reconstruction, sections: [Section]) -> Text {
   all_fates = fates.of(day)
   all_doubts = doubts.find(day, all_fates)
-  notes = notes_on(day, all_doubts)
+  numbers = doubt_numbers(day, all_doubts)
   sections
     .map(section => match section {
-      :results => "PROVISIONAL RESULTS\n{each_start(day, id => results_table(day, notes, id))}"
+      :results => "PROVISIONAL RESULTS\n{each_start(day, id => results_table(day, numbers, id))}"
       :doubts => doubt_report.write(day, all_fates, all_doubts)
       :laps => "LAP HISTORIES\n{laps_key}\n{each_start(day, id => laps_table(day, id))}"
       :sightings => "SIGHTINGS\n\n{sightings_table(day, all_fates)}"
@@ -41,58 +41,104 @@ fn each_start(day: Reconstruction, table_for: fn(StartId) -> Text) -> Text {
   text
 }
 
-// Returns what the results should say beside each history: why she has no place, how much was
-// inferred, and which doubts could change her result.
-fn notes_on(day: Reconstruction, all_doubts: [Doubt]) -> List<Text> {
+// Returns, for each history, the numbers of the doubts that could change her result.
+fn doubt_numbers(day: Reconstruction, all_doubts: [Doubt]) -> List<List<Text>> {
   var numbers = List.filled(day.histories.size, List<Text>())
   for index, doubt in all_doubts {
     if not doubt.is_urgent { continue }
     for about in doubt.histories { numbers[about].push_unique("{index + 1}") }
   }
 
-  List.filled_by(day.histories.size, index => {
-    one = day.histories[index]
-    var notes = List<Text>()
-    if results.finish_of(one, day.regatta.starts[one.start]) is none {
-      notes.push(why_unplaced(day, one))
-    }
+  numbers
+}
 
-    inferred = one.roundings.count(rounding => rounding.sighting is none)
-    if inferred > 0 {
-      notes.push("{inferred.with_noun("rounding", "roundings")} inferred")
-    }
+fn results_table(day: Reconstruction, numbers: [List<Text>], id: StartId) -> Text {
+  var rows: List<List<Text>> = [["Place", "Sail", "Name", "Finish", "Elapsed", "Notes"]]
+  rows.append(result_rows(day, numbers, id))
+  unicode.format_table(rows, [:right, :left, :left, :left, :right])
+}
 
-    if not numbers[index].is_empty() { notes.push("see doubt {numbers[index].join(", ")}") }
-    notes.join("; ")
+fn result_rows(day: Reconstruction, numbers: [List<Text>], id: StartId) -> List<List<Text>> {
+  require id < day.regatta.starts.size
+  spec order = results.standings(day, id)
+  spec placed = results.finishers(day, id)
+  claim result.size == order.size
+  claim every at, index in order { is_row_of(result[at], day, day.histories[index]) }
+
+  // A finisher's row has her place and her time, and no other row has either.
+  claim every at, row in result {
+    row.size == 6
+      and if placed.get(at) is some(finish) {
+        row[0] == "{at + 1}" and row[3] == clock.show(finish.time)
+      } else {
+        row[0] == "-" and row[3] == "-" and row[4] == "-"
+      }
+  }
+
+  finishers = results.finishers(day, id)
+  standings = results.standings(day, id)
+  List.filled_by(standings.size, at => {
+    result_row(day, day.histories[standings[at]], at + 1, finishers.get(at), numbers[standings[at]])
   })
 }
 
-// The finishers come first, and then the rest, by how far they got.
-fn results_table(day: Reconstruction, notes: [Text], id: StartId) -> Text {
-  start = day.regatta.starts[id]
-  var unplaced = day.find_histories(one => one.start == id)
-  var rows: List<List<Text>> = [["Place", "Sail", "Name", "Finish", "Elapsed", "Notes"]]
-  for ahead, finish in results.finishers(day, id) {
-    at = unplaced.find_where(index => day.histories[index].boat == finish.boat)
-      else panic("a finisher raced")
-    boat = day.regatta.boats[finish.boat]
-    elapsed = clock.show_elapsed(start.time, finish.time)
-    rows.push([
-      "{ahead + 1}",
-      boat.sail,
-      boat.name,
-      clock.show(finish.time),
-      elapsed,
-      notes[unplaced.remove(at)],
-    ])
+// The row has her sail, and its notes say how many of her roundings were inferred, if any were.
+spec fn is_row_of(row: [Text], day: Reconstruction, one: History) -> Bool {
+  row.size == 6
+    and day.regatta.boats.get(one.boat) is some(boat)
+    and row[1] == boat.sail
+    and counts_inferred(row[5], one)
+}
+
+spec fn counts_inferred(notes: Str, one: History) -> Bool {
+  count = one.roundings.count(rounding => rounding.sighting is none)
+  note = decimal_with_commas(count)
+    + if count == 1 { " rounding inferred" } else { " roundings inferred" }
+  count == 0 or notes.starts_with(note) or notes.contains("; " + note)
+}
+
+fn result_row(
+  day: Reconstruction,
+  one: History,
+  place: Int,
+  finish: Finish?,
+  numbers: [Text],
+) -> List<Text> {
+  claim is_row_of(result, day, one)
+
+  boat = day.regatta.boats[one.boat]
+  notes = notes_on(day, one, numbers)
+  time = finish?.time else return ["-", boat.sail, boat.name, "-", "-", notes]
+  elapsed = clock.show_elapsed(day.regatta.starts[one.start].time, time)
+  ["{place}", boat.sail, boat.name, clock.show(time), elapsed, notes]
+}
+
+// Says why she has no place, how much was inferred, and which doubts could change her result.
+fn notes_on(day: Reconstruction, one: History, numbers: [Text]) -> Text {
+  claim counts_inferred(result, one)
+
+  var notes = List<Text>()
+  if results.finish_of(one, day.regatta.starts[one.start]) is none {
+    notes.push(why_unplaced(day, one))
   }
 
-  for index in unplaced.sorted_by(index => -day.histories[index].roundings.size) {
-    boat = day.regatta.boats[day.histories[index].boat]
-    rows.push(["-", boat.sail, boat.name, "-", "-", notes[index]])
+  inferred = one.roundings.count(rounding => rounding.sighting is none)
+  if inferred > 0 {
+    notes.push("{inferred.with_noun("rounding", "roundings")} inferred")
   }
 
-  unicode.format_table(rows, [:right, :left, :left, :left, :right])
+  if not numbers.is_empty() { notes.push("see doubt {numbers.join(", ")}") }
+  proof second_is_kept(notes)
+  notes.join("; ")
+}
+
+proof fn second_is_kept(notes: [Text]) {
+  claim if 2 <= notes.size <= 3 { notes.join("; ").contains("; " + notes[1]) }
+
+  if 2 <= notes.size <= 3 {
+    at = notes[0].size
+    prove notes.join("; ")[at..at + 2 + notes[1].size] == "; " + notes[1]
+  }
 }
 
 fn why_unplaced(day: Reconstruction, one: History) -> Text {

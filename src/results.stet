@@ -72,6 +72,44 @@ pub fn finishers(day: Reconstruction, id: StartId) -> List<Finish> {
   placed
 }
 
+// Returns the positions of a race's histories: the finishers', and then the rest by how far they
+// got.
+pub fn standings(day: Reconstruction, id: StartId) -> List<Size> {
+  require id < day.regatta.starts.size
+
+  // Each boat in the race is listed just once, and no other is.
+  claim every index in result { day.histories.get(index)?.start == id }
+  claim every index, one in day.histories {
+    if one.start == id { result.has(index) }
+  }
+
+  claim result.all_distinct(index => index)
+
+  claim every place, finish in finishers(day, id) {
+    place < result.size and day.histories.get(result[place])?.boat == finish.boat
+  }
+
+  var unplaced = day.find_histories(one => one.start == id)
+  spec entered = unplaced
+  unplaced.sort_by_int(index => -day.histories[index].roundings.size)
+  var placed = List<Size>()
+  finishes = finishers(day, id)
+  for done, finish in finishes {
+    invariant is_permutation(placed + unplaced, entered)
+    invariant placed.size == done
+    invariant every place in 0..done {
+      day.histories.get(placed[place])?.boat == finishes[place].boat
+    }
+
+    at = unplaced.find_where(index => day.histories[index].boat == finish.boat)
+      else panic("a finisher raced")
+    placed.push(unplaced.remove(at))
+  }
+
+  proof permutation_distinct(placed + unplaced, entered, index => index)
+  placed + unplaced
+}
+
 // The logbook has the sightings of one second in the order they were typed.
 spec fn beats(one: Finish, other: Finish) -> Bool {
   one.time < other.time or (one.time == other.time and one.sighting < other.sighting)
