@@ -1,6 +1,9 @@
+import random
+import ./audit
 import ./clock { Time }
 import ./report
-import ./samples
+import ./samples { firefly_log, steady_log }
+import ./simulator { Conditions }
 
 // Few numbers and marks, so that the sightings compete.
 table Typed | text: Str {
@@ -19,6 +22,7 @@ const entries = """
   {samples.fireflies}
   start 00:00:00 abandoned
   start 00:05:00
+  retired 7001
   start 00:30:00 shortened 1
   fleet Laser
   laps 3 line
@@ -31,14 +35,52 @@ const entries = """
   """
 
 // `new` panics if a rule is broken.
-test "any log at all is fitted within the rules, and can be reported" (
+fn audited(regatta_text: Str, log: Str) -> Reconstruction {
+  day = samples.reconstruct(regatta_text, log)
+  printed = report.write(day, report.Section.all)
+  expect printed.starts_with("PROVISIONAL RESULTS")
+  audit.check(day.regatta, log, printed)
+  day
+}
+
+fn log_of(seen: [(u8, Mark, Typed)]) -> Text {
+  seen
+    .map(((tick, mark, typed)) => "{clock.show(Time(Int(tick) * 10))} {mark.name} {typed.text}\n")
+    .join("")
+}
+
+test "any log at all is fitted within the rules, and its report agrees with it" (
   seen: List<(u8, Mark, Typed)>,
 ) {
-  log = seen.map(
-    ((tick, mark, typed)) => "{clock.show(Time(Int(tick) * 10))} {mark.name} {typed.text}"
+  expect audited(entries, log_of(seen)).histories.size == 3 * 4 + 3 * 2
+}
+
+// Drawn logs are short, and few boats finish in them. Here every race is sailed, and one is a tie.
+test "a day's racing with gaps and noise is reported as it was logged" (seed: Int) {
+  set_time_limit(120s)
+  sailed = firefly_log("00:05:00")
+    + steady_log("00:30:00", "top bottom line", [("8002", 200), ("1234", 200), ("5634", 200)])
+    + steady_log("00:03:00", "line line line", [("34", 400)])
+    + steady_log("00:09:00", "line line line", [("1234", 420)])
+  var rng = random.new(seed), log = "", noise = List<(u8, Mark, Typed)>()
+  for line in sailed.lines() {
+    if rng.chance(0.75) { log.add("{line}\n") }
+  }
+
+  for _ in 0..rng.below(30) {
+    noise.push((u8(rng.below(256)), Mark.all[rng.below(3)], Typed.all[rng.below(Typed.all.size)]))
+  }
+
+  _ = audited(entries, log + log_of(noise))
+}
+
+test "a simulated regatta is reported as it was logged" {
+  set_time_limit(120s)
+  conditions = each(
+    Conditions { sloppiness: 2.5 },
+    Conditions { has_club_numbers: true, fleets: 2, laps: "5 line" },
+    Conditions { fleets: 2, recall_seconds: 240, sailing_on: 0.5 },
   )
-  (regatta, book) = samples.read(entries, log.join("\n"))
-  day = Reconstruction(regatta, book)
-  expect day.histories.size == 3 * 4 + 3 * 2
-  expect report.write(day, report.Section.all).starts_with("PROVISIONAL RESULTS")
+  simulated = simulator.sail(each(0..2), conditions)
+  _ = audited(simulated.entries, simulated.log)
 }
