@@ -29,7 +29,12 @@ data Crossing { left: F64, run: Size, share: F64 }
 // fleet's usual time, scaled by the boat's own pace. With `follows_neighbors`, that's also scaled
 // by how the boats around her fared on that leg, since they had the same wind.
 pub fn expected_legs(regatta: Regatta, runs: [Run], follows_neighbors: Bool) -> List<List<F64>> {
-  spans = runs.map(run => spans_of(regatta.starts[run.start], run))
+  spans = runs.map(run => if sets_pace(regatta, run) {
+    spans_of(regatta.starts[run.start], run)
+  } else {
+    List<Span>()
+  })
+
   usual = usual_legs(regatta, runs, spans)
   var expected = own_legs(runs, spans, usual)
   if not follows_neighbors { return expected }
@@ -48,6 +53,12 @@ pub fn expected_legs(regatta: Regatta, runs: [Run], follows_neighbors: Bool) -> 
   }
 
   expected
+}
+
+// A boat that's retired from a restart may have been sailing the abandoned race.
+fn sets_pace(regatta: Regatta, run: Run) -> Bool {
+  is_restart = run.start > 0 and regatta.restart_of(run.start - 1) is not none
+  not (is_restart and regatta.starts[run.start].retired.has(run.boat))
 }
 
 // `legs` has each run's expected times. They're mere guesses unless her fleet is in `timed_fleets`.

@@ -127,3 +127,21 @@ test "a ruling on a boat that's far behind, or retired, clears nobody else" {
   ahead = edited(recall.log(), [("10:05:00 w 1111", "10:05:00 w 1111=1111")])
   expect unquestioned("{recall.entries()}retired 1111", ahead) == ["3333"]
 }
+
+test "a boat that sails the whole course isn't placed unasked in a shortened restart" {
+  entries = edited(Recall { sailing_on: 2, restarting: 1 }.entries(), [
+    ("10:04:00", "10:04:00 shortened 1"),
+  ])
+  log = Recall { sailing_on: 2, restarting: 0 }.log()
+    + steady_log("10:04:00", "w l line", [("3333", 300)])
+  expect not unquestioned(entries, log).has(each("1111", "2222"))
+
+  // Their long last leg makes her finish look too soon, until they're retired.
+  expect unquestioned("{entries}retired 1111 2222", log) == ["3333"]
+}
+
+test "another fleet's start is no restart" {
+  entries =
+    "fleet B\nlaps 1 top\nfinish line\nboat 99\nstart 09:59:50 abandoned\n{samples.one_race}"
+  expect doubted(entries, "{samples.firefly_log()}10:04:00 top 99") == []
+}
