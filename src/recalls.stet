@@ -53,7 +53,7 @@ pub fn early_runs(regatta: Regatta, book: Logbook, runs: [Run]) -> List<Size> {
 
 // A boat is held against the guns, in case most of the fleet sailed on, and against the tail of the
 // fleet, in case the first leg is longer than we think. Only the race officer can say that it's
-// shorter. The guns are no guide unless the fleet's legs have been timed.
+// shorter. If none of the fleet's legs has been timed, any time fits either gun.
 fn early_among(
   departures: [Departure],
   abandoned: F64,
@@ -67,7 +67,7 @@ fn early_among(
   departures
     .filter(one => {
       fits_abandoned = one.time < max(restart - lead, abandoned + wind_share * one.sailed)
-      ((is_timed and fits_abandoned) or one.time < tail.time - lead) and one.time < vouched - lead
+      (not is_timed or fits_abandoned or one.time < tail.time - lead) and one.time < vouched - lead
     })
     .map(one => one.run)
 }

@@ -83,8 +83,8 @@ test "however many boats sail on, none is placed in the restart without a doubt"
     == []
 }
 
-test "if the whole fleet sails on, its later legs give it away" {
-  course = each(Course.two_laps, :one_lap, :one_mark, :no_windward)
+test "if the whole fleet sails on, all of it is asked about" {
+  course = each(Course.all)
   recall = Recall { sailing_on: each(1, 3), restarting: 0, gap: each(60, 240, 300, 1400), course }
   expect unquestioned(recall.entries(), recall.log()) == []
 }
@@ -100,11 +100,25 @@ test "a fleet that restarts together isn't asked about" {
     sailing_on: 0,
     restarting: each(1, 5),
     gap: each(300, 600, 3600),
-    course: each(Course.all),
+    course: each(Course.two_laps, :one_lap, :one_mark, :no_windward),
     first_leg: each(240, 300, 540),
   }
 
   expect unquestioned(recall.entries(), recall.log()) == recall.boats()
+}
+
+test "if only the finish was watched, the fleet is asked about until the winner is ruled on" {
+  recall = Recall {
+    sailing_on: 0,
+    restarting: each(1, 5),
+    gap: each(300, 600, 3600),
+    course: :finish_only,
+    first_leg: each(240, 300, 540),
+  }
+
+  expect unquestioned(recall.entries(), recall.log()) == []
+  log = edited(recall.log(), [("line 1111", "line 1111=1111")])
+  expect unquestioned(recall.entries(), log) == recall.boats()
 }
 
 test "one late boat in eight doesn't put the others in doubt" {
