@@ -132,13 +132,9 @@ fn notes_on(day: Reconstruction, one: History, numbers: [Text]) -> Text {
   notes.join("; ")
 }
 
+// The count of inferred roundings is the second note if she has no place.
 proof fn second_is_kept(notes: [Text]) {
   claim if 2 <= notes.size <= 3 { notes.join("; ").contains("; " + notes[1]) }
-
-  if 2 <= notes.size <= 3 {
-    at = notes[0].size
-    prove notes.join("; ")[at..at + 2 + notes[1].size] == "; " + notes[1]
-  }
 }
 
 fn why_unplaced(day: Reconstruction, one: History) -> Text {

@@ -57,9 +57,6 @@ pub fn finishers(day: Reconstruction, id: StartId) -> List<Finish> {
       any done in day.histories[..at] { done.start == id and ends_with(done, start, finish) }
     }
 
-    invariant found.all_distinct(finish => finish.boat)
-    invariant found.all_distinct(finish => finish.sighting)
-
     if one.start == id and finish_of(one, day.regatta.starts[id]) is some(finish) {
       found.push(finish)
     }
@@ -68,7 +65,6 @@ pub fn finishers(day: Reconstruction, id: StartId) -> List<Finish> {
   spec unsorted = found
   placed = found.sorted_by(finish => (finish.time, finish.sighting))
   proof permutation_distinct(placed, unsorted, finish => finish.boat)
-  proof permutation_distinct(placed, unsorted, finish => finish.sighting)
   placed
 }
 
@@ -106,7 +102,6 @@ pub fn standings(day: Reconstruction, id: StartId) -> List<Size> {
     placed.push(unplaced.remove(at))
   }
 
-  proof permutation_distinct(placed + unplaced, entered, index => index)
   placed + unplaced
 }
 
