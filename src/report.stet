@@ -158,6 +158,7 @@ data Lap { first: Size, last: Size }
 fn lap_rows(day: Reconstruction, one: History) -> List<List<Text>> {
   require one.start < day.regatta.starts.size
   spec laps = laps_in(day.regatta.starts[one.start], one.roundings.size)
+  claim result.size == max(laps.size, 1)
   claim every row, lap in laps { is_marked(result[row], day, one, lap) }
 
   if one.roundings.is_empty() {
