@@ -1,0 +1,34 @@
+import ./doubts
+import ./samples { steady_log }
+
+// Returns the boats that are placed in the last start with no doubt beside their names.
+fn unquestioned(day: Reconstruction) -> List<Text> {
+  asked = doubts.find(day, fates.of(day))
+    .filter(doubt => doubt.is_urgent)
+    .flat_map(doubt => doubt.histories.map(index => day.histories[index].boat))
+  results.finishers(day, day.regatta.starts.size - 1)
+    .filter(finish => not asked.has(finish.boat))
+    .map(finish => day.regatta.label(finish.boat))
+}
+
+table Lap  | marks: Str {
+  triangle | "top wing bottom"
+  sausage  | "top bottom"
+  outer    | "wing far"
+  one_buoy | "far"
+}
+
+fn route(laps: [Lap]) -> Text { "{laps.map(lap => lap.marks).join(" ")} line" }
+
+// Three boats sail the whole course, and `her_log` has whatever is logged of 1234.
+fn race_with(laps: [Lap], her_log: Str) -> Reconstruction {
+  course = laps.map(lap => "laps 1 {lap.marks}\n").join("")
+  boats = "boat 1234\nboat 5634\nboat 7001\nboat 8002\n"
+  others = steady_log("10:00:00", route(laps), [("5634", 240), ("7001", 252), ("8002", 264)])
+  samples.reconstruct("fleet A\n{course}finish line\n{boats}start 10:00:00", others + her_log)
+}
+
+test "a boat that sails the triangle and leaves out the sausage is asked about" {
+  her_log = "{steady_log("10:00:00", "top wing bottom", [("1234", 240)])}10:21:00 line 1234"
+  expect unquestioned(race_with([:triangle, :sausage], her_log)) == ["5634", "7001", "8002"]
+}
