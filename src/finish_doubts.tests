@@ -32,3 +32,24 @@ test "a boat that sails the triangle and leaves out the sausage is asked about" 
   her_log = "{steady_log("10:00:00", "top wing bottom", [("1234", 240)])}10:21:00 line 1234"
   expect unquestioned(race_with([:triangle, :sausage], her_log)) == ["5634", "7001", "8002"]
 }
+
+type Laps = List<Lap> where 2 <= it.size <= 4
+
+// From a boat that keeps up with the leader to one so slow that she comes in with the fleet.
+type LegSeconds = Int where 240 <= it <= 600
+
+test "a boat that leaves out any lap of any course is never placed unasked" (
+  laps: Laps,
+  left_out: u8,
+  seconds: LegSeconds,
+) {
+  var sailed: List<Lap> = laps
+  sailed.remove(left_out % laps.size)
+  her_log = steady_log("10:00:00", route(sailed), [("1234", seconds)])
+  expect not unquestioned(race_with(laps, her_log)).has("1234")
+}
+
+test "a boat that sails every lap of any course is placed unasked" (laps: Laps) {
+  her_log = steady_log("10:00:00", route(laps), [("1234", 230)])
+  expect unquestioned(race_with(laps, her_log)) == ["1234", "5634", "7001", "8002"]
+}
