@@ -24,14 +24,14 @@ pub fn find(
   if start.is_abandoned { return found }
 
   finishers = results.finishers(day, id)
-  watched = watched_marks(day, id)
+  laps = watched_laps(day, id)
   for index, one in day.histories {
     if one.start != id or start.retired.has(one.boat) { continue }
     last = one.roundings.last()?.sighting else continue
     if results.finish_of(one, start) is none {
       found.push((last, :no_finish))
     } else if not day.book.sightings[last].is_ruled() {
-      for reason in number_reasons(day, places, one, last) + course_reasons(day, index, watched) {
+      for reason in number_reasons(day, places, one, last) + course_reasons(day, index, laps) {
         found.push((last, reason))
       }
     }
@@ -74,14 +74,14 @@ fn number_reasons(
 }
 
 // Did she really sail the course?
-fn course_reasons(day: Reconstruction, index: Size, watched: Set<MarkId>) -> List<Reason> {
+fn course_reasons(day: Reconstruction, index: Size, laps: [Set<MarkId>]) -> List<Reason> {
   one = day.histories[index]
   start = day.regatta.starts[one.start]
   var reasons = List<Reason>(), first: Size = 0, left = start.time
   for stage, rounding in one.roundings {
     if rounding.sighting is none { continue }
-    missed = start.course[first..stage].count(planned => watched.has(planned.mark))
-    if missed > 0 and missed >= watched.size { reasons.push(:unseen_lap(stage)) }
+    missed = Set.of(start.course[first..stage].map(planned => planned.mark))
+    if laps.any(lap => missed.has_all(lap)) { reasons.push(:unseen_lap(stage)) }
 
     share = track.share_of_expected(rounding.time - left, day.legs[index][first..stage + 1].sum())
     if share < quick_share { reasons.push(:too_quick(stage)) }
@@ -108,6 +108,18 @@ fn was_under_way(day: Reconstruction, one: History) -> Bool {
       and start.is_abandoned
       and not other.roundings.is_empty()
   })
+}
+
+// Returns the watched marks of each kind of lap that has any.
+fn watched_laps(day: Reconstruction, id: StartId) -> List<Set<MarkId>> {
+  watched = watched_marks(day, id)
+  var laps = List<Set<MarkId>>()
+  for stages in day.regatta.starts[id].course.chunks_by(stage => stage.lap) {
+    marks = Set.of(stages.map(stage => stage.mark)).intersection(watched)
+    if not marks.is_empty() { laps.push_unique(marks) }
+  }
+
+  laps
 }
 
 // Returns the marks at which any boat in the race was seen before her finish.
