@@ -53,3 +53,8 @@ test "a boat that sails every lap of any course is placed unasked" (laps: Laps) 
   her_log = steady_log("10:00:00", route(laps), [("1234", 230)])
   expect unquestioned(race_with(laps, her_log)) == ["1234", "5634", "7001", "8002"]
 }
+
+test "a bare ? doesn't show that a boat sailed her last lap" {
+  her_log = "10:04:00 top 1234\n10:08:00 bottom 1234\n10:11:30 top ?\n10:18:30 line 1234"
+  expect unquestioned(race_with([:sausage, :sausage], her_log)) == ["5634", "7001", "8002"]
+}

@@ -159,3 +159,16 @@ test "another fleet's start is no restart" {
     "fleet B\nlaps 1 top\nfinish line\nboat 99\nstart 09:59:50 abandoned\n{samples.one_race}"
   expect doubted(entries, "{samples.firefly_log()}10:04:00 top 99") == []
 }
+
+// 1111 sails on, taking `seconds` over each leg, and is missed at her first few marks.
+fn log_with_straggler(recall: Recall, seconds: Int, missed: Size) -> Text {
+  others = recall.log().lines().filter(line => not line.ends_with("1111"))
+  hers = steady_log("10:00:00", recall.course.watched, [("1111", seconds)])
+  (others + hers.lines()[missed..]).join("\n")
+}
+
+test "a bare ? at the first buoy doesn't show that a boat restarted" {
+  recall = Recall { sailing_on: 1, restarting: 6 }
+  log = "{log_with_straggler(recall, 320, 2)}\n10:09:00 w ?"
+  expect not unquestioned(recall.entries(), log).has("1111")
+}
