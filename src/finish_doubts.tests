@@ -58,3 +58,23 @@ test "a bare ? doesn't show that a boat sailed her last lap" {
   her_log = "10:04:00 top 1234\n10:08:00 bottom 1234\n10:11:30 top ?\n10:18:30 line 1234"
   expect unquestioned(race_with([:sausage, :sausage], her_log)) == ["5634", "7001", "8002"]
 }
+
+table Guess | text: Str {
+  unread    | "?"
+  slip      | "1243"
+}
+
+// The guesses are just where she'd be, had she sailed the whole course in the same time.
+test "no guesses make up for a lap that she left out" (
+  laps: Laps,
+  left_out: u8,
+  seconds: LegSeconds,
+  guess: Guess,
+) {
+  var sailed: List<Lap> = laps
+  sailed.remove(left_out % laps.size)
+  hurried = seconds * route(sailed).words().count() / route(laps).words().count()
+  guesses = steady_log("10:00:00", route(laps).trim_suffix(" line"), [(guess.text, hurried)])
+  her_log = steady_log("10:00:00", route(sailed), [("1234", seconds)])
+  expect not unquestioned(race_with(laps, her_log + guesses)).has("1234")
+}

@@ -172,3 +172,21 @@ test "a bare ? at the first buoy doesn't show that a boat restarted" {
   log = "{log_with_straggler(recall, 320, 2)}\n10:09:00 w ?"
   expect not unquestioned(recall.entries(), log).has("1111")
 }
+
+type Gap = Int where 60 <= it <= 600
+type LegSeconds = Int where 280 <= it <= 360
+
+// The guesses are just where she'd be at the marks where she was missed, had she restarted.
+test "no guesses make a boat that sailed on seem to have restarted" (
+  gap: Gap,
+  seconds: LegSeconds,
+) {
+  set_time_limit(120s)
+  course = each(Course.two_laps, :one_lap, :one_mark)
+  recall = Recall { sailing_on: 1, restarting: 6, gap, course }
+  missed = each(1, 2)
+  marks = course.watched.words().list()[..each(1, missed)].join(" ")
+  guesses = steady_log(clock.show(Time(36_000 + gap)), marks, [(each("?", "1112"), 300)])
+  log = "{log_with_straggler(recall, seconds, missed)}\n{guesses}"
+  expect not unquestioned(recall.entries(), log).has("1111")
+}
