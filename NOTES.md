@@ -40,6 +40,8 @@
   if an earlier double of it would gain her a place. So it is if most of her sightings fit another
   boat's number as well, if a whole lap went unseen, if any stretch took under 70% of her expected
   time, or if the last took over twice that. A ruling on her finish settles all of these.
+- A slip or a bare `?` is a guess. Until it's ruled on, it doesn't show that she sailed that lap, or
+  that she restarted.
 - A boat in a restart is asked about if, going by her later legs, she set off early by 40% of the
   time between the guns. That's measured from the restart's gun, and from the tail of the fleet,
   leaving out its latest eighth. So she is if her time from the abandoned gun is under 135% of

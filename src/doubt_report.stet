@@ -82,7 +82,8 @@ fn explain(day: Reconstruction, doubt: Doubt, reason: Reason) -> Text {
     :guessed_finish => "The number is a guess, from when she was due."
     :may_be_double(place) => "It may be a double of {day.describe(place)}."
     :rarely_named => "Most of her sightings have a number that fits another boat as well."
-    :unseen_lap(stage) => "Nobody saw her for a whole lap before {stage_name(day, doubt, stage)}."
+    :unseen_lap(stage) =>
+      "Nobody made out her number for a whole lap before {stage_name(day, doubt, stage)}."
     :too_quick(stage) =>
       "She reached {stage_name(day, doubt, stage)} much too soon. Did she sail the whole course?"
     :late_finish => "She finished long after she was due."

@@ -77,12 +77,9 @@ fn number_reasons(
 fn course_reasons(day: Reconstruction, index: Size, laps: [Set<MarkId>]) -> List<Reason> {
   one = day.histories[index]
   start = day.regatta.starts[one.start]
-  var reasons = List<Reason>(), first: Size = 0, left = start.time
+  var reasons = unseen_laps(day, one, laps), first: Size = 0, left = start.time
   for stage, rounding in one.roundings {
     if rounding.sighting is none { continue }
-    missed = Set.of(start.course[first..stage].map(planned => planned.mark))
-    if laps.any(lap => missed.has_all(lap)) { reasons.push(:unseen_lap(stage)) }
-
     share = track.share_of_expected(rounding.time - left, day.legs[index][first..stage + 1].sum())
     if share < quick_share { reasons.push(:too_quick(stage)) }
     if share > slow_share and stage == start.finish() { reasons.push(:late_finish) }
@@ -93,6 +90,23 @@ fn course_reasons(day: Reconstruction, index: Size, laps: [Set<MarkId>]) -> List
   // What she seems to have left out, she may have sailed before the restart.
   if reasons.any(reason => reason is :unseen_lap(_) | :too_quick(_)) and was_under_way(day, one) {
     reasons.push(:may_have_sailed_on)
+  }
+
+  reasons
+}
+
+// A guess is hers only because she was due, so it can't show that she was there.
+fn unseen_laps(day: Reconstruction, one: History, laps: [Set<MarkId>]) -> List<Reason> {
+  start = day.regatta.starts[one.start]
+  var reasons = List<Reason>(), missed = Set<MarkId>()
+  for stage, rounding in one.roundings {
+    is_named = rounding.sighting is some(id) and day.book.sightings[id].names(one.boat)
+    if is_named or stage == start.finish() {
+      if laps.any(lap => missed.has_all(lap)) { reasons.push(:unseen_lap(stage)) }
+      missed.clear()
+    } else {
+      missed.add(start.course[stage].mark)
+    }
   }
 
   reasons

@@ -38,6 +38,11 @@ pub fn Sighting.reading_for(self, boat: BoatId) -> Reading? {
   @suspects.first_where(suspect => suspect.boat == boat)?.reading
 }
 
+// Whether the number speaks for this boat, and isn't just a guess at her.
+pub fn Sighting.names(self, boat: BoatId) -> Bool {
+  @reading_for(boat) is some(reading) and not reading.is_guess()
+}
+
 // Returns the boats that the number fits best.
 pub fn Sighting.likeliest_boats(self) -> List<BoatId> {
   claim every boat in result {

@@ -16,7 +16,7 @@ const wind_share = 0.35
 // One boat in this many may be late through a mishap, and so says nothing about the first leg.
 const boats_per_mishap = 8
 
-// A run seems to have set off at `time`, which is `sailed` seconds before she was first seen. It's
+// A run seems to have set off at `time`, going by her first `sailed` seconds of racing. It's
 // vouched for if the race officer says that she restarted.
 data Departure { run: Size, time: F64, sailed: F64, is_vouched_for: Bool }
 
@@ -33,15 +33,10 @@ pub fn early_runs(regatta: Regatta, book: Logbook, runs: [Run]) -> List<Size> {
     for index, run in runs {
       if run.start != restart_id { continue }
       first = run.steps.first() else continue
-      sailed = paces.legs[index][..first.stage + 1].sum()
+      (time, sailed) = set_off(book, run, paces.legs[index])
       is_vouched_for =
         book.sightings[first.sighting].is_ruled() and not restart.retired.has(run.boat)
-      departures.push(Departure {
-        run: index,
-        time: F64(first.time) - sailed,
-        sailed,
-        is_vouched_for,
-      })
+      departures.push(Departure { run: index, time, sailed, is_vouched_for })
     }
 
     is_timed = paces.timed_fleets.has(restart.fleet)
@@ -49,6 +44,19 @@ pub fn early_runs(regatta: Regatta, book: Logbook, runs: [Run]) -> List<Size> {
   }
 
   early
+}
+
+// Returns a departure's `time` and `sailed`. A guess may be some other boat, so it can show that
+// she was early, but only the first sighting that names her can show that she wasn't.
+fn set_off(book: Logbook, run: Run, legs: [F64]) -> (F64, F64) {
+  var earliest = F64.infinity(), sailed = 0.0
+  for step in run.steps {
+    sailed = legs[..step.stage + 1].sum()
+    earliest = min(earliest, F64(step.time) - sailed)
+    if book.sightings[step.sighting].names(run.boat) { break }
+  }
+
+  (earliest, sailed)
 }
 
 // A boat is held against the guns, in case most of the fleet sailed on, and against the tail of the
