@@ -1,5 +1,7 @@
 import ./doubts
-import ./samples { steady_log }
+import ./logs { Log }
+import ./regatta_file
+import ./samples { one_race, steady_log }
 
 // Returns the boats that are placed in the last start with no doubt beside their names.
 fn unquestioned(day: Reconstruction) -> List<Text> {
@@ -77,4 +79,21 @@ test "no guesses make up for a lap that she left out" (
   guesses = steady_log("10:00:00", route(laps).trim_suffix(" line"), [(guess.text, hurried)])
   her_log = steady_log("10:00:00", route(sailed), [("1234", seconds)])
   expect not unquestioned(race_with(laps, her_log + guesses)).has("1234")
+}
+
+// The Fireflies sail close together, and each of `finishes` is one volunteer's log of the finish.
+fn finish_logged_by(finishes: [Str]) -> Reconstruction {
+  regatta = regatta_file.parse(one_race)
+  boats = regatta.boats.map(boat => (boat.sail[..], 240))
+  var files: List<Log> = [
+    Log { name: "buoys", text: steady_log("10:00:00", "top bottom top bottom", boats) },
+  ]
+  for index, text in finishes { files.push(Log { name: "finish{index}", text }) }
+  Reconstruction(regatta, logs.read(regatta, files))
+}
+
+test "a boat isn't put ahead unasked because only one of two volunteers saw her rival finish" {
+  both = "10:20:03 line 1234\n10:20:04 line 5634\n10:20:40 line 7001"
+  slow_clock = "10:20:01 line 5634\n10:20:37 line 7001"
+  expect unquestioned(finish_logged_by([both, slow_clock])) == ["7001"]
 }
