@@ -1,3 +1,5 @@
+import random
+import ./clock { Time }
 import ./doubts
 import ./logs { Log }
 import ./regatta_file
@@ -96,4 +98,56 @@ test "a boat isn't put ahead unasked because only one of two volunteers saw her 
   both = "10:20:03 line 1234\n10:20:04 line 5634\n10:20:40 line 7001"
   slow_clock = "10:20:01 line 5634\n10:20:37 line 7001"
   expect unquestioned(finish_logged_by([both, slow_clock])) == ["7001"]
+}
+
+// A clock runs this many seconds fast, and its owner logs this share of the finishers.
+data Volunteer { fast_by: Int, share_seen: F64 }
+
+// The boats finish in a drawn order, some of them in the same second. Returns that order, and the
+// day as these volunteers log it.
+fn close_finish(edit rng: random.Rng, volunteers: [Volunteer]) -> (List<Text>, Reconstruction) {
+  var order: List<Text> = ["1234", "5634", "7001", "8002"], now = 37_200
+  rng.shuffle(edit order)
+  var finishes = List.filled(volunteers.size, Text(""))
+  for sail in order {
+    now += rng.below(7)
+    for index, volunteer in volunteers {
+      if not rng.chance(volunteer.share_seen) { continue }
+      finishes[index].add("{clock.show(Time(now + volunteer.fast_by))} line {sail}\n")
+    }
+  }
+
+  (order, finish_logged_by(finishes.map(text => text[..])))
+}
+
+fn expect_wrong_places_are_raised(order: [Text], day: Reconstruction) {
+  placed = results.finishers(day, 0).map(finish => day.regatta.label(finish.boat))
+  expected = order.filter(sail => placed.has(sail))
+  for sail in unquestioned(day) { expect placed.find(sail) == expected.find(sail) }
+}
+
+test "if the clocks are within five seconds, no wrong place goes unasked" (seed: Int) {
+  var rng = random.new(seed), volunteers = List<Volunteer>()
+  for _ in 0..each(2, 3) {
+    volunteers.push(Volunteer { fast_by: rng.below(6), share_seen: 0.6 })
+  }
+
+  (order, day) = close_finish(edit rng, volunteers)
+  expect_wrong_places_are_raised(order, day)
+}
+
+test "if one volunteer saw every finish, no wrong place goes unasked, though another's clock is out" (
+  seed: Int,
+) {
+  var rng = random.new(seed)
+  other = Volunteer { fast_by: rng.below(61) - 30, share_seen: 0.5 }
+  (order, day) = close_finish(edit rng, [Volunteer { fast_by: 0, share_seen: 1.0 }, other])
+  expect_wrong_places_are_raised(order, day)
+}
+
+test "two volunteers who both saw every finish raise no doubts" (seed: Int) {
+  var rng = random.new(seed)
+  other = Volunteer { fast_by: rng.below(61) - 30, share_seen: 1.0 }
+  (order, day) = close_finish(edit rng, [Volunteer { fast_by: 0, share_seen: 1.0 }, other])
+  expect unquestioned(day) == order
 }
