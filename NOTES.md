@@ -2,7 +2,7 @@
 
 ## Open questions about the spec
 - **What does a sighting look like?** The brief gives no format. We assume that each has a time to
-  the second and a mark, and that the volunteers' clocks agree to within a few seconds.
+  the second and a mark, and that the volunteers' clocks agree to within 5 seconds.
 - **Can a boat be placed if nobody saw her finish?** We say no: she gets no time and no place until
   the race officer adds a sighting of her finish.
 - **Whose race is a boat in if she misses a recall?** Only her timing can say. If it fits the
@@ -30,7 +30,9 @@
 - Sightings of a boat at one mark within 30 seconds are one rounding. The surest number counts, and
   of equally sure ones, the first.
 - Boats that finish in the same second are placed in the order they were typed, taking the logs in
-  the order they were given. If they're from different logs, that's a doubt.
+  the order they were given.
+- Two finishers are both in doubt if any log has them the other way round, or if they're within 5
+  seconds and no one log has them both.
 - A sighting in the very second of a start is from before that start.
 - A number is only repaired as a slip if it has three characters or more, and isn't the whole or a
   part of any entered sail.

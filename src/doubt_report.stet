@@ -87,7 +87,8 @@ fn explain(day: Reconstruction, doubt: Doubt, reason: Reason) -> Text {
     :too_quick(stage) =>
       "She reached {stage_name(day, doubt, stage)} much too soon. Did she sail the whole course?"
     :late_finish => "She finished long after she was due."
-    :dead_heat(ahead) => "It's in the same second as {quote(day, day.book.sightings[ahead])}. Put both in one log, in order."
+    :too_close(ahead) => "By another clock, she could be ahead of {quote(day, day.book.sightings[ahead])}. Put both in one log, in order."
+    :logs_disagree(ahead, log) => "{log} has her ahead of the boat in {quote(day, day.book.sightings[ahead])}. Add =nobody to the sighting that's wrong."
     :earlier_double(other) =>
       "She gains a place if {quote(day, day.book.sightings[other])} was her finish."
   }

@@ -20,7 +20,8 @@ pub type Reason =
   | unseen_lap(stage: Size)
   | too_quick(stage: Size)
   | late_finish
-  | dead_heat(ahead: SightingId)
+  | too_close(ahead: SightingId)
+  | logs_disagree(ahead: SightingId, log: Text)
   | earlier_double(SightingId)
 
 // `histories` are those that the doubt is about. It's urgent if a place could turn on it.
@@ -61,20 +62,27 @@ pub fn find(day: Reconstruction, all_fates: [Fate]) -> List<Doubt> {
 
   places = history.places(day.histories)
   for start in 0..day.regatta.starts.size {
-    for (id, reason) in finish_doubts.find(day, places, start) { reasons[id].push_unique(reason) }
+    for (id, reason) in finish_doubts.find(day, all_fates, places, start) {
+      reasons[id].push_unique(reason)
+    }
   }
 
   var found = List<Doubt>()
   for id, about in reasons {
-    if not about.is_empty() { found.push(doubt(day, id, places.get(id), about)) }
+    if not about.is_empty() { found.push(doubt(day, places, id, about)) }
   }
 
   found.sorted_by(each_doubt => not each_doubt.is_urgent)
 }
 
-fn doubt(day: Reconstruction, id: SightingId, place: Place?, reasons: [Reason]) -> Doubt {
+fn doubt(
+  day: Reconstruction,
+  places: Map<SightingId, Place>,
+  id: SightingId,
+  reasons: [Reason],
+) -> Doubt {
   var histories = List<Size>(), is_urgent = false
-  if place is some(counted) {
+  if places.get(id) is some(counted) {
     histories.push(counted.history)
     is_urgent = is_finish(day, counted)
   } else {
@@ -86,7 +94,7 @@ fn doubt(day: Reconstruction, id: SightingId, place: Place?, reasons: [Reason]) 
   for reason in reasons {
     match reason {
       :unknown_number | :out_of_place => {}
-      :missed_nearby(places) => histories.append(places.map(missed => missed.history))
+      :missed_nearby(unseen) => histories.append(unseen.map(missed => missed.history))
       :could_be(rival) => {
         histories.push(rival)
         if would_be_finish(day, rival, day.book.sightings[id]) { is_urgent = true }
@@ -96,6 +104,8 @@ fn doubt(day: Reconstruction, id: SightingId, place: Place?, reasons: [Reason]) 
         histories.append(same_race(day, day.histories[histories[0]]))
         is_urgent = true
       }
+      :too_close(ahead) | :logs_disagree(ahead, _) =>
+        histories.push((places.get(ahead) else panic("a finish is counted")).history)
       else => is_urgent = true
     }
   }

@@ -100,7 +100,7 @@ test "finishes in the same second are raised if they're from different logs" {
   first = Log { name: "a", text: edited(firefly_log(), [("10:23:00 line 8002", "")]) }
   book = logs.read(regatta, [first, Log { name: "b", text: "10:22:00 line 8002" }])
   day = Reconstruction(regatta, book)
-  expect find(day, fates.of(day)).map(one => one.reasons) == [[:dead_heat(18)]]
+  expect find(day, fates.of(day)).map(one => one.reasons) == [[:too_close(18)]]
 }
 
 // Returns the boats whose finish in a simulated regatta is wrong or lost, with no doubt to say so.

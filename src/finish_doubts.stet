@@ -1,6 +1,6 @@
 // Looks at what each boat's result rests on.
 import ./doubts { Reason }
-import ./fates
+import ./fates { Fate }
 import ./history { History, Place }
 import ./logs { Sighting, SightingId }
 import ./reconstruction { Reconstruction }
@@ -13,9 +13,13 @@ import ./track
 const quick_share = 0.7
 const slow_share = 2.0
 
+// The volunteers' clocks are taken to agree to within this many seconds.
+const clock_seconds = 5
+
 // Returns the reasons for doubt in one race. Each is tied to a boat's last sighting.
 pub fn find(
   day: Reconstruction,
+  all_fates: [Fate],
   places: Map<SightingId, Place>,
   id: StartId,
 ) -> List<(SightingId, Reason)> {
@@ -37,13 +41,9 @@ pub fn find(
     }
   }
 
+  found.append(order_reasons(day, all_fates, finishers))
   for i in 1..finishers.size {
-    ahead = finishers[i - 1]
-    if is_dead_heat(day, ahead, finishers[i]) {
-      found.push((finishers[i].sighting, :dead_heat(ahead.sighting)))
-    }
-
-    if earlier_double(day, places, finishers[i], ahead) is some(double) {
+    if earlier_double(day, places, finishers[i], finishers[i - 1]) is some(double) {
       found.push((finishers[i].sighting, :earlier_double(double)))
     }
   }
@@ -150,11 +150,56 @@ fn watched_marks(day: Reconstruction, id: StartId) -> Set<MarkId> {
   watched
 }
 
-// Within one log, the order of typing decides. Nothing does between two.
-fn is_dead_heat(day: Reconstruction, ahead: Finish, behind: Finish) -> Bool {
-  ahead.time == behind.time
-    and day.book.sightings[ahead.sighting].source.log
-      != day.book.sightings[behind.sighting].source.log
+// Are they in the right order? Each volunteer has their own clock, so a close finish can only be
+// called by a log that has both boats, and then by the order of typing.
+fn order_reasons(
+  day: Reconstruction,
+  all_fates: [Fate],
+  finishers: [Finish],
+) -> List<(SightingId, Reason)> {
+  logged = in_each_log(day, all_fates, finishers)
+  var found = List<(SightingId, Reason)>()
+  for place, behind in finishers {
+    for better, ahead in finishers[..place] {
+      var has_witness = false
+      for log, hers in logged[place] {
+        theirs = logged[better].get(log) else continue
+        has_witness = true
+        if hers < theirs {
+          found.push((behind.sighting, :logs_disagree(ahead.sighting, log)))
+        }
+      }
+
+      if not has_witness and behind.time - ahead.time <= clock_seconds {
+        found.push((behind.sighting, :too_close(ahead.sighting)))
+      }
+    }
+  }
+
+  found
+}
+
+// Returns, for each finisher, her finish in each log that has it: the sighting that counts, or else
+// the first of its doubles.
+fn in_each_log(
+  day: Reconstruction,
+  all_fates: [Fate],
+  finishers: [Finish],
+) -> List<Map<Text, SightingId>> {
+  var doubles = Map<Place, List<SightingId>>()
+  for id, fate in all_fates {
+    if fate is :double(place) { doubles.get_or_insert(place, []).push(id) }
+  }
+
+  finishers.map(finish => {
+    :counted(place) = all_fates[finish.sighting] else panic("a finish is counted")
+    var by_log = Map<Text, SightingId>()
+    for id in [finish.sighting] + (doubles.get(place) else []) {
+      _ = by_log.get_or_insert(day.book.sightings[id].source.log, id)
+    }
+
+    by_log
+  })
 }
 
 // Returns a spare sighting that may be her real finish, and would put her past the boat ahead.

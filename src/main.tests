@@ -156,3 +156,18 @@ test "a boat that sailed on has no place in the restart, and her row says where 
     expect printed.ends_with("-  99    Kent   -               -  not seen; see doubt 1\n")
   })
 }
+
+test "logs that disagree about a finish, and settling them" with scenarios {
+  log = edited(firefly_log(), [("10:20:00 line 1234", "10:20:59 line 1234")])
+  with_files(one_race, log, () => {
+    write_file("other", "10:20:57 line 5634")
+    printed = run_command("regatta log other").stdout
+    expect printed.contains("1  5634  Leeds  10:20:57    20:57  see doubt 1\n")
+    expect printed.contains("2  1234  Bath   10:20:59    20:59  see doubt 1\n")
+    expect printed.contains(`log has her ahead of the boat in other:1 "10:20:57 line 5634".`)
+
+    write_file("other", "10:20:57 line 5634=nobody")
+    settled = run_command("regatta log other").stdout
+    expect settled.contains("1  1234  Bath") and settled.contains("There are none.")
+  })
+}
