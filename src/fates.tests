@@ -39,3 +39,33 @@ test "a double of a rounding that was sailed on from an abandoned start is set a
   straggler = samples.steady_log("09:57:00", "top bottom top bottom line", [("99", 240)])
   expect fate_with("10:05:10 bottom 99\n{straggler}", entries) == :abandoned
 }
+
+// A clean log up to the last buoy, which is 30 seconds from the line, and the others' finishes.
+fn short_last_leg() -> Text {
+  boats: List<(Str, Int)> = [("1234", 240), ("5634", 241), ("7001", 242), ("8002", 243)]
+  samples.steady_log("10:00:00", "top bottom top bottom", boats)
+    + "10:16:34 line 5634\n10:16:38 line 7001\n10:16:42 line 8002\n"
+}
+
+// Returns the fates of the sightings in `lines`, in order of time.
+fn fates_of(lines: [Str], rest: Str) -> List<Fate> {
+  day = samples.reconstruct(one_race, "{lines.join("\n")}\n{rest}")
+  var found = List<Fate>()
+  for id, fate in of(day) {
+    if day.book.sightings[id].source.line <= lines.size { found.push(fate) }
+  }
+
+  found
+}
+
+const her_finish = Place { history: 0, stage: 4 }
+
+test "a whole number counts ahead of a part of it, even if the part suits her pace better" {
+  expect fates_of(["10:16:30 line 234", "10:16:58 line 1234"], short_last_leg())
+    == [:double(her_finish), :counted(her_finish)]
+}
+
+test "an earlier bare ? doesn't take the place of a slip" {
+  expect fates_of(["10:16:20 line ?", "10:16:30 line 1243"], short_last_leg())
+    == [:stray, :counted(her_finish)]
+}
