@@ -1,3 +1,4 @@
+import ./clock
 import ./samples { fireflies, firefly_log, one_race }
 
 // Adds a line to a clean log, and returns the fate of its sighting.
@@ -68,4 +69,29 @@ test "a whole number counts ahead of a part of it, even if the part suits her pa
 test "an earlier bare ? doesn't take the place of a slip" {
   expect fates_of(["10:16:20 line ?", "10:16:30 line 1243"], short_last_leg())
     == [:stray, :counted(her_finish)]
+}
+
+// From the surest to the least sure.
+table Typed | text: Str {
+  ruled     | "34=1234"
+  whole     | "1234"
+  piece     | "234"
+  slip      | "1243"
+  unread    | "?"
+}
+
+type Second = Int where 0 <= it <= 90
+
+test "however a rounding is logged, none of its doubles is surer, or as sure and earlier" (
+  seen: List<(Second, Typed)>,
+) {
+  (mark, from) = each(("line", 36_970), ("top", 36_200))
+  in_order = seen.sorted_by(((second, _)) => second)
+  lines = in_order.map(((second, typed)) => "{clock.show(Time(from + second))} {mark} {typed.text}")
+  found = fates_of(lines.map(line => line[..]), short_last_leg().replace("10:04:00 top 1234", ""))
+  for at, fate in found {
+    :double(place) = fate else continue
+    counted = found.find(:counted(place)) else panic("only these lines could be that rounding")
+    expect (Int(in_order[counted].1), counted) < (Int(in_order[at].1), at)
+  }
 }
