@@ -28,7 +28,7 @@
 
 ## Other rules
 - Sightings of a boat at one mark within 30 seconds are one rounding. The surest number counts, and
-  of equally sure ones, the first.
+  of equally sure ones, the first. A bare `?` is never taken for a double.
 - Boats that finish in the same second are placed in the order they were typed, taking the logs in
   the order they were given.
 - Two finishers are both in doubt if any log has them the other way round, or if they're within 5

@@ -89,9 +89,21 @@ test "however a rounding is logged, none of its doubles is surer, or as sure and
   in_order = seen.sorted_by(((second, _)) => second)
   lines = in_order.map(((second, typed)) => "{clock.show(Time(from + second))} {mark} {typed.text}")
   found = fates_of(lines.map(line => line[..]), short_last_leg().replace("10:04:00 top 1234", ""))
+  counted = List.filled_by(found.size, at => at).filter(at => found[at] is :counted(_))
   for at, fate in found {
-    :double(place) = fate else continue
-    counted = found.find(:counted(place)) else panic("only these lines could be that rounding")
-    expect (Int(in_order[counted].1), counted) < (Int(in_order[at].1), at)
+    (second, typed) = in_order[at]
+    near = counted.filter(other => (in_order[other].0 - second).abs() <= 30)
+    if fate is :counted(_) { expect near == [at] }
+
+    // Rulings can make two roundings of one burst, and a sighting between them repeats either.
+    if fate is :double(_) {
+      expect near.any(other => (Int(in_order[other].1), other) < (Int(typed), at))
+    }
   }
+}
+
+test "a double of one rounding isn't counted as the next" {
+  lines = ["10:03:23", "10:03:25", "10:03:55"].map(time => "{time} top 34=1234")
+  found = fates_of(lines.map(line => line[..]), short_last_leg().replace("10:04:00 top 1234", ""))
+  expect found[1] == :double(Place { history: 0, stage: 0 })
 }

@@ -181,28 +181,48 @@ fn Fitter.share_out(edit self, legs: [List<F64>]) {
     }
   }
 
-  for run in 0..@entries.size { @prefer_first_doubles(run) }
+  for run in 0..@entries.size { @prefer_surest_doubles(run) }
 }
 
-// When a boat is typed twice, the first time is the truer one, whichever suits her pace better.
-fn Fitter.prefer_first_doubles(edit self, run: RunId) {
+// When a boat is typed twice, the surer number is the truer one, and then the first, whichever
+// suits her pace better. A bare ? repeats nobody.
+fn Fitter.prefer_surest_doubles(edit self, run: RunId) {
   open = @open_to(run)
-  var found = @entries[run].track, since = @entries[run].plan.gun
-  for edit step in found.steps {
+  marks = @entries[run].plan.marks
+  var found = @entries[run].track
+  for at, step in @entries[run].track.steps {
     used = open.first_where(candidate => candidate.sighting == step.sighting)
       else panic("a run's own sightings are open to it")
-    first = open.first_where(other => {
-      other.mark == used.mark
-        and other.time > since
-        and other.time >= used.time - track.double_seconds
-        and not used.reading.is_surer_than(other.reading)
-    }) else panic("the one that she used qualifies")
 
-    step = Step { stage: step.stage, sighting: first.sighting, time: first.time }
-    since = used.time
+    // It has to stay in order, and not become a double of her rounding before or after.
+    var others = open.filter(other => other.mark == used.mark and other.reading != :unread)
+    if found.steps.get(at - 1) is some(before) {
+      others.retain(
+        other => track.can_follow(marks[before.stage], before.time, other.mark, other.time)
+      )
+    }
+
+    if found.steps.get(at + 1) is some(after) {
+      others.retain(
+        other => track.can_follow(other.mark, other.time, marks[after.stage], after.time)
+      )
+    }
+
+    surest = surest_double(used, others)
+    found.steps[at] = Step { stage: step.stage, sighting: surest.sighting, time: surest.time }
   }
 
   @set_track(run, found)
+}
+
+// The one that takes its place may have a better double of its own.
+fn surest_double(used: Candidate, others: [Candidate]) -> Candidate {
+  better = others.first_where(other => {
+    (other.time - used.time).abs() <= track.double_seconds
+      and (Int(other.reading), other.sighting) < (Int(used.reading), used.sighting)
+  }) else return used
+
+  surest_double(better, others)
 }
 
 fn Fitter.set_track(edit self, run: RunId, take found: Track) {

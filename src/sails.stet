@@ -5,8 +5,8 @@ pub type Reading =
   | ruled  // The race officer has said whose it is.
   | exact
   | partial  // 412 or 3?12 for 3412
-  | unread   // Only question marks: a boat went by, but nobody could read her number.
   | slip     // One wrong, extra or dropped character, or two swapped ones
+  | unread   // Only question marks: a boat went by, but nobody could read her number.
 
 pub fn Reading.is_surer_than(self, other: Reading) -> Bool { Int(self) < Int(other) }
 

@@ -72,6 +72,11 @@ fn timing_cost(share: F64) -> F64 {
   (freedom + 1.0) / 2.0 * (1.0 + deviations * deviations / freedom).ln()
 }
 
+// Whether a sighting at the second mark and time can be of a later rounding than one at the first.
+pub fn can_follow(mark: MarkId, time: Time, next_mark: MarkId, next_time: Time) -> Bool {
+  next_time - time > if next_mark == mark { double_seconds } else { 0 }
+}
+
 // The end of a partial track. The first node is the start, and has no step.
 data Node { step: Step?, score: F64, previous: Size }
 
@@ -87,6 +92,9 @@ pub fn best(plan: Plan, candidates: [Candidate]) -> Track {
 
     beam.sort_by(id => -nodes[id].score)
     beam.truncate(beam_width)
+
+    // However often her latest rounding is typed, a surer sighting of it may be still to come.
+    beam.push_unique(nodes[beam[0]].previous)
   }
 
   var at = nodes.find_max_by(node => node.score) else panic("the start is always a node")
@@ -107,7 +115,8 @@ fn extend(plan: Plan, edit nodes: List<Node>, first_new: Size, from: Size, candi
   since = last?.time else plan.gun
   taken = candidate.time - since
   if taken <= 0 { return }
-  if last is some(step) and plan.marks[step.stage] == candidate.mark and taken <= double_seconds {
+  if last is some(step)
+      and not can_follow(plan.marks[step.stage], since, candidate.mark, candidate.time) {
     return
   }
 

@@ -71,3 +71,15 @@ test "a course of thousands of laps doesn't take forever" {
   plan = Plan { ..plan_of(marks), legs: marks.map(_ => 1.0) }
   expect fitted(plan, [(0, 5000), (0, 9000), (0, 15_000)]).size == 3
 }
+
+test "a crowd of doubles doesn't shut out a surer one" {
+  var candidates = candidates_of(List.filled(20, (MarkId(0), Time(300))), :partial)
+  candidates.push(Candidate {
+    ..candidates[0],
+    sighting: 20,
+    time: 305,
+    evidence: evidence(:exact),
+  })
+
+  expect best(plan_of([0, 1]), candidates).steps.map(step => step.sighting) == [20]
+}
