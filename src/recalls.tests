@@ -190,3 +190,14 @@ test "no guesses make a boat that sailed on seem to have restarted" (
   log = "{log_with_straggler(recall, seconds, missed)}\n{guesses}"
   expect not unquestioned(recall.entries(), log).has("1111")
 }
+
+fn placed(entries: Str, log: Str) -> List<Text> {
+  day = samples.reconstruct(entries, log)
+  results.finishers(day, day.regatta.starts.size - 1).map(finish => day.regatta.label(finish.boat))
+}
+
+test "to say who it was at the finish isn't to say that she restarted" {
+  recall = Recall { sailing_on: 1, restarting: 6 }
+  log = edited(recall.log(), [("10:25:00 line 1111", "10:25:00 line 11=1111")])
+  expect placed(recall.entries(), log) == sails[1..7]
+}
