@@ -201,3 +201,22 @@ test "to say who it was at the finish isn't to say that she restarted" {
   log = edited(recall.log(), [("10:25:00 line 1111", "10:25:00 line 11=1111")])
   expect placed(recall.entries(), log) == sails[1..7]
 }
+
+test "of the rulings on a boat that sailed on, only one on her first sighting puts her in the restart" (
+  is_ruled: [Bool; 5],
+) {
+  set_time_limit(120s)
+  gap = each(180, 240, 420, 700)
+  recall = Recall { sailing_on: 1, restarting: 6, gap, course: each(Course.two_laps, :one_lap) }
+
+  // She's the first in the log, and her roundings are five minutes apart.
+  var lines: List<Text> = recall.log().lines().map(line => copy line)
+  for stage in 0..recall.course.watched.words().count() {
+    if is_ruled[stage] { lines[stage].add("=1111") }
+  }
+
+  day = samples.reconstruct(recall.entries(), lines.join("\n"))
+  is_in_restart =
+    day.histories.any(one => one.start == 1 and one.boat == 0 and not one.roundings.is_empty())
+  expect is_in_restart == is_ruled[gap / 300]
+}
