@@ -102,10 +102,10 @@ fn Fitter.new(regatta: Regatta, book: Logbook) -> Fitter {
       }
 
       // A boat that misses the signal sails on after the restart, and would seem to be leading it.
-      // So her abandoned run competes for later sightings too, unless the race officer has ruled.
+      // So her abandoned run competes for later sightings too.
       for run in runs {
         is_sailing_on = entries[run].start < start
-        if entries[run].start == start or (is_sailing_on and suspect.reading != :ruled) {
+        if entries[run].start <= start {
           entries[run].candidates.push(candidate)
           contenders[id].push(Contender { run, candidate, is_sailing_on })
         }
@@ -274,6 +274,7 @@ fn Fitter.close_rivals(edit self, sighting: SightingId) -> List<RunId> {
   holder = @holders[sighting] else return close
   is_her_first = @entries[holder].track.steps[0].sighting == sighting
   for rival in copy @contenders[sighting] {
+    if rival.candidate.reading == :ruled { continue }  // There's nothing left to ask about it.
     is_her_earlier_attempt = rival.is_sailing_on and @entries[holder].attempts.has(rival.run)
     margin = if is_her_earlier_attempt and is_her_first { sailing_on_margin } else { close_margin }
     if @best_trade(holder, rival) is some(trade) and trade.gain > -margin { close.push(rival.run) }

@@ -121,7 +121,11 @@ fn extend(plan: Plan, edit nodes: List<Node>, first_new: Size, from: Size, candi
   }
 
   var base = nodes[from].score + candidate.evidence, expected = 0.0, gap_cost = 0.0
-  if plan.restart is some(restart) and since <= restart < candidate.time { base -= sailing_on_cost }
+  if plan.restart is some(restart) and since <= restart < candidate.time {
+    // A ruling on her first sighting after the restart says that she didn't sail on.
+    if candidate.reading == :ruled { return }
+    base -= sailing_on_cost
+  }
 
   // Of the stages at this mark, only three are worth trying: the next one, and those that she was
   // due at just before and just after the sighting.
