@@ -220,3 +220,9 @@ test "of the rulings on a boat that sailed on, only one on her first sighting pu
     day.histories.any(one => one.start == 1 and one.boat == 0 and not one.roundings.is_empty())
   expect is_in_restart == is_ruled[gap / 300]
 }
+
+test "to retire from the abandoned start doesn't settle what she did in the restart" {
+  recall = Recall { sailing_on: 1, restarting: 6 }
+  entries = edited(recall.entries(), [("abandoned\n", "abandoned\nretired 1111\n")])
+  expect doubted(entries, recall.log()) == ["1111"]
+}
