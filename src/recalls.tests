@@ -226,3 +226,20 @@ test "to retire from the abandoned start doesn't settle what she did in the rest
   entries = edited(recall.entries(), [("abandoned\n", "abandoned\nretired 1111\n")])
   expect doubted(entries, recall.log()) == ["1111"]
 }
+
+// One of her starts was abandoned before the one that she sails on from, and another after it.
+test "a boat that's left out of the restart is asked about unless she retired from it" (
+  has_retired: [Bool; 5],
+) {
+  recall = Recall { sailing_on: 1, restarting: 6 }
+  starts = [
+    "09:50:00 abandoned", "10:00:00 abandoned", "10:01:00 abandoned", "10:04:00", "11:00:00",
+  ]
+  var entries: Text = recall.entries().cut_text("start").0
+  for at, start in starts {
+    entries.add("start {start}\n")
+    if has_retired[at] { entries.add("retired 1111\n") }
+  }
+
+  expect doubted(entries, recall.log()).has("1111") == not has_retired[3]
+}
