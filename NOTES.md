@@ -50,9 +50,10 @@
   what's expected, or if she was seen before the restart and seems to have left out part of it.
   If none of her fleet's legs can be timed, as when only the finish was watched, every boat is.
 - A ruling on a boat's first sighting after a restart also says that she restarted. Boats that set
-  off about when she did, or later, then no longer count as early. Retiring a boat settles it for
-  her alone, and stops her times from setting the restart's pace. A ruling on a later sighting
+  off about when she did, or later, then no longer count as early. A ruling on a later sighting
   doesn't say which start she took.
+- Retiring a boat from a restart settles it for her alone, and stops her times from setting its
+  pace. Retiring her from the abandoned start settles nothing.
 - A boat that was seen racing but has no finish is a doubt until she has one or is retired.
 - A retired boat has no place, even if she was seen to finish.
 - An abandoned start has no lap histories in the report. Its sightings are listed as set aside.

@@ -162,11 +162,13 @@ fn rivalries(day: Reconstruction, holder: History, id: SightingId) -> List<Reaso
 }
 
 // Returns the first sighting that an abandoned run took after the restart. There's nothing to
-// settle if she's been recorded as retired from that race.
+// settle if she's been recorded as retired from that race's last start.
 fn first_after_restart(day: Reconstruction, one: History) -> SightingId? {
   starts = day.regatta.starts
   restart = starts[try day.regatta.restart_of(one.start)]
-  if starts.any(start => start.race == restart.race and start.retired.has(one.boat)) { return none }
+  last = starts.last_where(start => start.fleet == restart.fleet and start.race == restart.race)
+    else panic("the restart is one")
+  if last.retired.has(one.boat) { return none }
   one.roundings.first_where(
     rounding => rounding.sighting is not none and rounding.time > restart.time
   )?.sighting
