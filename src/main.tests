@@ -171,3 +171,15 @@ test "logs that disagree about a finish, and settling them" with scenarios {
     expect settled.contains("1  1234  Bath") and settled.contains("There are none.")
   })
 }
+
+test "a ruling that's typed with a space before it is reported, and isn't another boat's finish"
+    with scenarios {
+  log = edited(firefly_log(), [
+    ("10:20:00 line 1234", "10:20:50 line 1234"),
+    ("10:21:00 line 5634", "10:20:40 line 1234 =5634"),
+  ])
+  with_files(one_race, log, () => {
+    outcome = run_command("regatta log --show results")
+    expect outcome.exit_code == 1 and outcome.stderr.contains("=5634")
+  })
+}
