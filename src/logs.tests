@@ -51,3 +51,11 @@ test "every word after the mark is a sighting, or is reported" (words: List<Text
   book = book_of([line])
   expect book.sightings.size + book.unreadable.size == lines.split(line)[0].words.size - 2
 }
+
+test "however a ruling is spaced, it's followed or reported" {
+  number = each("3412", "?")
+  answer = each("3413", "A/12", "nobody")
+  book = book_of(["10:00:00 buoy {number}{each("", " ", ",", "\t")}={each("", " ", ",")}{answer}"])
+  is_followed = book.sightings is [only] and (only.is_ruled() or only.is_dismissed)
+  expect is_followed == book.unreadable.is_empty()
+}
