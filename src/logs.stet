@@ -102,7 +102,11 @@ fn Logbook.add_line(
     (number, ruling) = typed.cut('=')
     var sighting = Sighting { source, time, mark, typed, suspects: [] }
     if ruling is some(label) {
-      if label.equals_no_case_ascii("nobody") {
+      if number.is_empty() {
+        reason = "{typed} has to follow the number that it's about, with no space"
+        @unreadable.push(Unreadable { source, reason })
+        continue
+      } else if label.equals_no_case_ascii("nobody") {
         sighting.is_dismissed = true
       } else if regatta.boats_labeled(label) is [boat] {
         sighting.suspects = [Suspect { boat, reading: :ruled }]
