@@ -77,8 +77,7 @@ fn explain(day: Reconstruction, doubt: Doubt, reason: Reason) -> Text {
       "Due about then, and not seen: {places.map(place => day.describe(place)).join("; ")}."
     :could_be(rival) => "It fits {entrant(day, rival)} nearly as well."
     :may_have_sailed_on => "She may have sailed on from the abandoned start. If so, record her as retired. If not, add = and her sail."
-    :sailed_on =>
-      "She seems to have sailed on after the restart. If so, record her as retired from it."
+    :sailed_on => "She seems to have sailed on after the restart. If so, record her as retired from it. If she came back to start, add =nobody."
     :no_finish => "She wasn't seen to finish, and this is her last sighting. Did she retire?"
     :guessed_finish => "The number is a guess, from when she was due."
     :may_be_double(place) => "It may be a double of {day.describe(place)}."

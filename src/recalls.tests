@@ -243,3 +243,12 @@ test "a boat that's left out of the restart is asked about unless she retired fr
 
   expect doubted(entries, recall.log()).has("1111") == not has_retired[3]
 }
+
+test "a boat that rounds a buoy after the restart, and then comes back to start, can be settled" {
+  recall = Recall { sailing_on: 0, restarting: 7 }
+  entries = "{recall.entries()}boat 8888"
+  log = recall.log() + steady_log("10:08:00", Course.two_laps.watched, [("8888", 300)])
+  expect doubted(entries, "{log}10:04:20 w 8888").has("8888")
+  expect doubted(entries, "{log}10:04:20 w 8888=nobody") == []
+  expect placed(entries, "{log}10:04:20 w 8888=nobody") == sails
+}
