@@ -1,17 +1,27 @@
 # Notes
 
 ## Open questions about the spec
+- **Should a ruling say more than who it was?** We say yes: on a finish it also says that she sailed
+  the course, and on her first sighting after a restart, that she restarted. So if a boat comes in a
+  lap short and the race officer answers `34=1234`, she wins with no doubt left. The alternative is
+  a second kind of ruling, and one more step to settle those doubts.
 - **What does a sighting look like?** The brief gives no format. We assume that each has a time to
   the second and a mark, and that the volunteers' clocks agree to within 5 seconds.
 - **Can a boat be placed if nobody saw her finish?** We say no: she gets no time and no place until
   the race officer adds a sighting of her finish.
 - **Whose race is a boat in if she misses a recall?** Only her timing can say. If it fits the
   abandoned start much better, she's left out of the restart. If it fits both, she's placed in the
-  restart. Either way the race officer is asked, however much of the fleet sailed on with her.
+  restart. Either way the race officer is asked, however much of the fleet sailed on with her. But
+  if she lost her head start before she was first seen, as by a capsize, she can win unasked. Only a
+  log of who crossed the starting line could show that.
 - **How long is the first leg?** Nobody tells us, and a short one looks just like a fleet that
   sailed on. After a recall we ask about both alike, and one ruling can settle it for the fleet.
 - **Can a fleet's races overlap?** We say no: a race that wasn't abandoned ends at the fleet's next
-  start, so a tail-ender who finishes after that gets no place in it.
+  start, so a tail-ender who finishes after that gets no place in it. Her later sightings are taken
+  for the new race, and if that's short she can win it unasked. The alternative is to treat her like
+  a boat that may have sailed on from a recall.
+- **Does a boat's first crossing of the line count?** We say yes, if she's logged twice within 30
+  seconds. So one that takes a penalty turn and crosses again keeps the earlier time, with no doubt.
 - **Are handicaps or series points wanted?** The brief names neither, so each fleet's race is ranked
   by the order of finishing, and races aren't added up.
 
