@@ -183,3 +183,84 @@ test "a ruling that's typed with a space before it is reported, and isn't anothe
     expect outcome.exit_code == 1 and outcome.stderr.contains("=5634")
   })
 }
+
+const three_boats = """
+  fleet Firefly
+  laps 2 w l
+  finish line
+  boat 1101 Bath
+  boat 2202 Leeds
+  boat 3303 York
+  """
+
+const no_doubts = "DOUBTS\n\nThere are none.\n"
+
+fn expect_results(entries: Str, log: Str, races: Str, is_settled: Bool = false) {
+  with_files(entries, log, () => {
+    expect run_command("regatta log --show results")
+      == CommandResult { stdout: "PROVISIONAL RESULTS\n\n{races}\n" }
+    expect (run_command("regatta log --show doubts").stdout == no_doubts) == is_settled
+  })
+}
+
+// 3303 comes in a lap short.
+const lap_short_log = """
+  10:05:00 w 1101
+  10:05:15 w 2202
+  10:08:30 w 3303
+  10:09:00 l 1101
+  10:09:20 l 2202
+  10:14:00 w 1101
+  10:14:25 w 2202
+  10:15:00 l 3303
+  10:18:00 l 1101
+  10:18:30 l 2202
+  10:19:30 line 33=3303
+  10:20:00 line 1101
+  10:20:35 line 2202
+  """
+
+test "to say who finished isn't to say that she sailed the course" with scenarios {
+  expected = """
+    Firefly race 1, started 10:00:00
+    Place  Sail  Name   Finish    Elapsed  Notes
+        1  3303  York   10:19:30    19:30  2 roundings inferred; see doubt 1
+        2  1101  Bath   10:20:00    20:00
+        3  2202  Leeds  10:20:35    20:35
+    """
+  expect_results("{three_boats}\nstart 10:00:00", lap_short_log, expected)
+}
+
+const recalled = "{three_boats}\nstart 09:56:00 abandoned\nstart 10:00:00"
+
+// 3303 sails on from the abandoned start.
+const sailing_on_log = """
+  10:01:10 w 33=3303
+  10:05:00 w 1101
+  10:05:10 l 3303
+  10:05:15 w 2202
+  10:09:00 l 1101
+  10:09:20 l 2202
+  10:10:15 w 3303
+  10:14:00 w 1101
+  10:14:20 l 3303
+  10:14:25 w 2202
+  10:16:20 line 3303
+  10:18:00 l 1101
+  10:18:30 l 2202
+  10:20:00 line 1101
+  10:20:35 line 2202
+  """
+
+test "to say who was first seen after a restart isn't to say that she restarted" with scenarios {
+  expected = """
+    Firefly race 1, started 09:56:00: abandoned
+
+    Firefly race 1, started 10:00:00
+    Place  Sail  Name   Finish    Elapsed  Notes
+        1  1101  Bath   10:20:00    20:00
+        2  2202  Leeds  10:20:35    20:35
+        -  3303  York   -               -  not seen; see doubt 1
+    """
+  expect_results(recalled, sailing_on_log, expected)
+}
