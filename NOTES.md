@@ -1,10 +1,6 @@
 # Notes
 
 ## Open questions about the spec
-- **Should a ruling say more than who it was?** We say yes: on a finish it also says that she sailed
-  the course, and on her first sighting after a restart, that she restarted. So if a boat comes in a
-  lap short and the race officer answers `34=1234`, she wins with no doubt left. The alternative is
-  a second kind of ruling, and one more step to settle those doubts.
 - **What does a sighting look like?** The brief gives no format. We assume that each has a time to
   the second and a mark, and that the volunteers' clocks agree to within 5 seconds.
 - **Can a boat be placed if nobody saw her finish?** We say no: she gets no time and no place until
@@ -35,10 +31,16 @@
 7. No sighting vanishes: it's counted, or set aside for a reason that the race officer can see.
 8. A race has one history and one row of results for each boat of its fleet, and none for any other.
 9. A race takes nothing from after its fleet's next start, and a boat sails one start at a time.
+10. Saying only who a sighting was never settles whether she sailed the course, or which start she
+    took.
 
 ## Other rules
 - Sightings of a boat at one mark within 30 seconds are one rounding. The surest number counts, and
-  of equally sure ones, the first. A bare `?` is never taken for a double.
+  of equally sure ones, the first. A `!` ruling is surer than a plain one. A bare `?` is never taken
+  for a double.
+- Of two sightings that could each be her finish, one that's ruled on counts, however far apart they
+  are. The other is then a doubt, unless it's a double.
+- A `!` can't be read anywhere but at the end of a ruling that names a boat, so not in `33!=3303`.
 - Boats that finish in the same second are placed in the order they were typed, taking the logs in
   the order they were given.
 - Two finishers are both in doubt if any log has them the other way round, or if they're within 5
@@ -46,12 +48,13 @@
 - A sighting in the very second of a start is from before that start.
 - A number is only repaired as a slip if it has three characters or more, and isn't the whole or a
   part of any entered sail.
-- A boat can't reach a mark in much under 40% of her expected time, unless the sighting is ruled on.
+- A boat can't reach a mark in much under 40% of her expected time, unless the sighting has a `!`.
   That's why a boat that comes in a lap short gets no finish.
 - A finish is a doubt if its number is a slip or a bare `?`, if it may be another boat's double, or
   if an earlier double of it would gain her a place. So it is if most of her sightings fit another
   boat's number as well, if a whole lap went unseen, if any stretch took under 70% of her expected
-  time, or if the last took over twice that. A ruling on her finish settles all of these.
+  time, or if the last took over twice that. A `!` ruling on her finish settles all of these. A
+  plain one leaves the unseen lap and the quick stretch.
 - A slip or a bare `?` is a guess. Until it's ruled on, it doesn't show that she sailed that lap, or
   that she restarted.
 - A boat in a restart is asked about if, going by her later legs, she set off early by 40% of the
@@ -59,9 +62,9 @@
   leaving out its latest eighth. So she is if her time from the abandoned gun is under 135% of
   what's expected, or if she was seen before the restart and seems to have left out part of it.
   If none of her fleet's legs can be timed, as when only the finish was watched, every boat is.
-- A ruling on a boat's first sighting after a restart also says that she restarted. Boats that set
-  off about when she did, or later, then no longer count as early. A ruling on a later sighting
-  doesn't say which start she took.
+- A `!` ruling on a boat's first sighting after a restart says that she restarted. Boats that set
+  off about when she did, or later, then no longer count as early. One on a later sighting doesn't
+  say which start she took.
 - Retiring a boat from a restart settles it for her alone, and stops her times from setting its
   pace. Retiring her from the abandoned start settles nothing.
 - A boat that was seen racing but has no finish is a doubt until she has one or is retired.

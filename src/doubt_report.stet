@@ -76,7 +76,7 @@ fn explain(day: Reconstruction, doubt: Doubt, reason: Reason) -> Text {
     :missed_nearby(places) =>
       "Due about then, and not seen: {places.map(place => day.describe(place)).join("; ")}."
     :could_be(rival) => "It fits {entrant(day, rival)} nearly as well."
-    :may_have_sailed_on => "She may have sailed on from the abandoned start. If so, record her as retired. If not, add = and her sail."
+    :may_have_sailed_on => "She may have sailed on from the abandoned start. If so, record her as retired. If not, add =, her sail and !."
     :sailed_on => "She seems to have sailed on after the restart. If so, record her as retired from it. If she came back to start, add =nobody."
     :no_finish => "She wasn't seen to finish, and this is her last sighting. Did she retire?"
     :guessed_finish => "The number is a guess, from when she was due."

@@ -86,6 +86,22 @@ test "a finisher that may have cut the course, or that comes in long after, is r
     == [("7001", true, [:late_finish])]
 }
 
+test "saying who it was settles a late finish, but only a ! settles a stretch that's too quick" {
+  expect doubts_after([("10:22:00 line 7001", "10:50:00 line 01=7001{each("", "!")}")]) == []
+  quick = edited(firefly_log(), [
+    ("10:17:36 bottom 7001", ""),
+    ("10:22:00 line 7001", "10:18:30 line 01=7001"),
+  ])
+  expect doubts_in(quick) == [("01=7001", true, [:too_quick(4)])]
+  expect doubts_in(edited(quick, [("=7001", "=7001!")])) == []
+}
+
+test "a finish that's ruled on counts ahead of one that isn't, though that suits her pace better" {
+  other = each("7001", "?")
+  ruled = "{each("10:21:15", "10:22:45", "10:50:00")} line 01=7001{each("", "!")}"
+  expect doubts_after([("line 7001", "line {other}\n{ruled}")]) == [(other, true, [:out_of_place])]
+}
+
 test "a finisher that's known only by her timing is raised" {
   expect doubts_in(firefly_log().replace("5634", "34")).last() == ("34", true, [:rarely_named])
 }

@@ -73,6 +73,7 @@ test "an earlier bare ? doesn't take the place of a slip" {
 
 // From the surest to the least sure.
 table Typed | text: Str {
+  vouched   | "34=1234!"
   ruled     | "34=1234"
   whole     | "1234"
   piece     | "234"
@@ -103,7 +104,8 @@ test "however a rounding is logged, none of its doubles is surer, or as sure and
 }
 
 test "a double of one rounding isn't counted as the next" {
-  lines = ["10:03:23", "10:03:25", "10:03:55"].map(time => "{time} top 34=1234")
+  typed = each("34=1234", "34=1234!")
+  lines = ["10:03:23", "10:03:25", "10:03:55"].map(time => "{time} top {typed}")
   found = fates_of(lines.map(line => line[..]), short_last_leg().replace("10:04:00 top 1234", ""))
   expect found[1] == :double(Place { history: 0, stage: 0 })
 }

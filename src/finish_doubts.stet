@@ -34,7 +34,7 @@ pub fn find(
     last = one.roundings.last()?.sighting else continue
     if results.finish_of(one, start) is none {
       found.push((last, :no_finish))
-    } else if not day.book.sightings[last].is_ruled() {
+    } else if not day.book.sightings[last].is_vouched_for() {
       for reason in number_reasons(day, places, one, last) + course_reasons(day, index, laps) {
         found.push((last, reason))
       }
@@ -61,6 +61,7 @@ fn number_reasons(
   sighting = day.book.sightings[finish]
   reading = sighting.reading_for(one.boat) else panic("a counted sighting could be hers")
   var reasons = List<Reason>()
+  if reading.is_ruling() { return reasons }
   if reading.is_guess() { reasons.push(:guessed_finish) }
   for place in fates.repeated_roundings(day, places, finish) {
     other = sighting.reading_for(day.histories[place.history].boat) else continue
@@ -79,10 +80,13 @@ fn course_reasons(day: Reconstruction, index: Size, laps: [Set<MarkId>]) -> List
   start = day.regatta.starts[one.start]
   var reasons = unseen_laps(day, one, laps), first: Size = 0, left = start.time
   for stage, rounding in one.roundings {
-    if rounding.sighting is none { continue }
+    id = rounding.sighting else continue
     share = track.share_of_expected(rounding.time - left, day.legs[index][first..stage + 1].sum())
     if share < quick_share { reasons.push(:too_quick(stage)) }
-    if share > slow_share and stage == start.finish() { reasons.push(:late_finish) }
+    if share > slow_share and stage == start.finish() and not day.book.sightings[id].is_ruled() {
+      reasons.push(:late_finish)
+    }
+
     first = stage + 1
     left = rounding.time
   }

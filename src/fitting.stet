@@ -181,7 +181,25 @@ fn Fitter.share_out(edit self, legs: [List<F64>]) {
     }
   }
 
-  for run in 0..@entries.size { @prefer_surest_doubles(run) }
+  for run in 0..@entries.size {
+    @prefer_ruled_finish(run)
+    @prefer_surest_doubles(run)
+  }
+}
+
+// Of two sightings that could each be her finish, one that's ruled on is the truer one, however far
+// apart they are.
+fn Fitter.prefer_ruled_finish(edit self, run: RunId) {
+  var found = @entries[run].track
+  finish = found.steps.pop() else return
+  if finish.stage != @entries[run].plan.marks.size - 1 { return }
+  since = found.steps.last()?.time else @entries[run].plan.gun
+  open = @open_to(run).filter(other => other.time <= since or other.reading.is_ruling())
+  if not open.any(other => other.time > since) { return }
+  ruled = track.best(@entries[run].plan, open).steps.last() else return
+  if ruled.stage != finish.stage or ruled.time <= since { return }
+  found.steps.push(ruled)
+  @set_track(run, found)
 }
 
 // When a boat is typed twice, the surer number is the truer one, and then the first, whichever
@@ -274,7 +292,7 @@ fn Fitter.close_rivals(edit self, sighting: SightingId) -> List<RunId> {
   holder = @holders[sighting] else return close
   is_her_first = @entries[holder].track.steps[0].sighting == sighting
   for rival in copy @contenders[sighting] {
-    if rival.candidate.reading == :ruled { continue }  // There's nothing left to ask about it.
+    if rival.candidate.reading == :vouched { continue }  // There's nothing left to ask about it.
     is_her_earlier_attempt = rival.is_sailing_on and @entries[holder].attempts.has(rival.run)
     margin = if is_her_earlier_attempt and is_her_first { sailing_on_margin } else { close_margin }
     if @best_trade(holder, rival) is some(trade) and trade.gain > -margin { close.push(rival.run) }

@@ -1,5 +1,5 @@
 // The volunteers' logs, where a line such as `10:42:13 windward 3412 ?87` has a sighting for each
-// number. The race officer rules on one by writing `?87=3387` or `?87=nobody`.
+// number. The race officer rules on one by writing `?87=3387`, `?87=3387!` or `?87=nobody`.
 import ./clock { Time }
 import ./lines { Line }
 import ./regatta { BoatId, MarkId, Regatta }
@@ -53,7 +53,10 @@ pub fn Sighting.likeliest_boats(self) -> List<BoatId> {
   @suspects.filter(suspect => suspect.reading == surest).map(suspect => suspect.boat)
 }
 
-pub fn Sighting.is_ruled(self) -> Bool { @suspects.first()?.reading == :ruled }
+// Whether the race officer has said whose it is, by either kind of ruling.
+pub fn Sighting.is_ruled(self) -> Bool { @suspects.any(suspect => suspect.reading.is_ruling()) }
+
+pub fn Sighting.is_vouched_for(self) -> Bool { @suspects.first()?.reading == :vouched }
 
 pub fn read(regatta: Regatta, logs: [Log]) -> Logbook {
   spec typed = read_as_typed(regatta, logs)
@@ -106,10 +109,14 @@ fn Logbook.add_line(
         reason = "{typed} has to follow the number that it's about, with no space"
         @unreadable.push(Unreadable { source, reason })
         continue
+      } else if number.has('!') {
+        @unreadable.push(Unreadable { source, reason: "{typed} can only have a ! at its end" })
+        continue
       } else if label.equals_no_case_ascii("nobody") {
         sighting.is_dismissed = true
-      } else if regatta.boats_labeled(label) is [boat] {
-        sighting.suspects = [Suspect { boat, reading: :ruled }]
+      } else if regatta.boats_labeled(label.trim_suffix("!")) is [boat] {
+        reading: Reading = if label.ends_with("!") { :vouched } else { :ruled }
+        sighting.suspects = [Suspect { boat, reading }]
       } else {
         reason = "{typed} has to name exactly one boat, as =SAIL or =FLEET/SAIL, or else =nobody"
         @unreadable.push(Unreadable { source, reason })

@@ -27,6 +27,7 @@ expect suspects_of("12") == "0 partial, 2 exact, 3 exact"
 expect suspects_of("3419") == "0 slip, 1 slip"
 expect suspects_of("999") == ""
 expect suspects_of("12=b/12") == "3 ruled"
+expect suspects_of("12=b/12!") == "3 vouched"
 expect suspects_of("3412=Nobody") == ""
 
 test "logs are merged by time, and a second's sightings stay in the order they were typed" {
@@ -46,6 +47,12 @@ test "a bad word doesn't lose the rest of its line" {
   expect book.sightings.size == 2 and book.unreadable.size == 1
 }
 
+test "a ! can only end a ruling that names a boat" {
+  word = each("3412!", "!", "34=nobody!", "34!=3412", "34!=nobody", "34=!3412", "34=3412!!", "34=!")
+  book = book_of(["10:00:00 buoy {word}"])
+  expect book.sightings.is_empty() and book.unreadable.size == 1
+}
+
 test "every word after the mark is a sighting, or is reported" (words: List<Text>) {
   line = "10:00:00 buoy 1 {words.join(" ").replace("\n", " ").replace("\r", " ")}"
   book = book_of([line])
@@ -54,7 +61,7 @@ test "every word after the mark is a sighting, or is reported" (words: List<Text
 
 test "however a ruling is spaced, it's followed or reported" {
   number = each("3412", "?")
-  answer = each("3413", "A/12", "nobody")
+  answer = each("3413", "A/12", "3413!", "nobody")
   book = book_of(["10:00:00 buoy {number}{each("", " ", ",", "\t")}={each("", " ", ",")}{answer}"])
   is_followed = book.sightings is [only] and (only.is_ruled() or only.is_dismissed)
   expect is_followed == book.unreadable.is_empty()

@@ -231,6 +231,18 @@ test "to say who finished isn't to say that she sailed the course" with scenario
   expect_results("{three_boats}\nstart 10:00:00", lap_short_log, expected)
 }
 
+test "a ! on her finish says that she sailed the course" with scenarios {
+  expected = """
+    Firefly race 1, started 10:00:00
+    Place  Sail  Name   Finish    Elapsed  Notes
+        1  3303  York   10:19:30    19:30  2 roundings inferred
+        2  1101  Bath   10:20:00    20:00
+        3  2202  Leeds  10:20:35    20:35
+    """
+  log = edited(lap_short_log, [("=3303", "=3303!")])
+  expect_results("{three_boats}\nstart 10:00:00", log, expected, is_settled: true)
+}
+
 const recalled = "{three_boats}\nstart 09:56:00 abandoned\nstart 10:00:00"
 
 // 3303 sails on from the abandoned start.
@@ -263,4 +275,17 @@ test "to say who was first seen after a restart isn't to say that she restarted"
         -  3303  York   -               -  not seen; see doubt 1
     """
   expect_results(recalled, sailing_on_log, expected)
+}
+
+test "a ! on her first sighting says that she restarted" with scenarios {
+  expected = """
+    Firefly race 1, started 09:56:00: abandoned
+
+    Firefly race 1, started 10:00:00
+    Place  Sail  Name   Finish    Elapsed  Notes
+        1  3303  York   10:16:20    16:20  see doubt 1
+        2  1101  Bath   10:20:00    20:00
+        3  2202  Leeds  10:20:35    20:35
+    """
+  expect_results(recalled, edited(sailing_on_log, [("=3303", "=3303!")]), expected)
 }

@@ -35,7 +35,7 @@ pub fn early_runs(regatta: Regatta, book: Logbook, runs: [Run]) -> List<Size> {
       first = run.steps.first() else continue
       (time, sailed) = set_off(book, run, paces.legs[index])
       is_vouched_for =
-        book.sightings[first.sighting].is_ruled() and not restart.retired.has(run.boat)
+        book.sightings[first.sighting].is_vouched_for() and not restart.retired.has(run.boat)
       departures.push(Departure { run: index, time, sailed, is_vouched_for })
     }
 

@@ -117,7 +117,7 @@ test "if only the finish was watched, the fleet is asked about until the winner 
   }
 
   expect unquestioned(recall.entries(), recall.log()) == []
-  log = edited(recall.log(), [("line 1111", "line 1111=1111")])
+  log = edited(recall.log(), [("line 1111", "line 1111=1111!")])
   expect unquestioned(recall.entries(), log) == recall.boats()
 }
 
@@ -130,15 +130,17 @@ test "one late boat in eight doesn't put the others in doubt" {
 test "if the first leg really was short, a ruling on the leader settles it for the fleet" {
   recall = Recall { sailing_on: 0, restarting: 3, first_leg: 60 }
   expect unquestioned(recall.entries(), recall.log()) == []
-  log = edited(recall.log(), [("10:05:00 w 1111", "10:05:00 w 1111=1111")])
+  named = edited(recall.log(), [("10:05:00 w 1111", "10:05:00 w 1111=1111")])
+  expect unquestioned(recall.entries(), named) == []
+  log = edited(recall.log(), [("10:05:00 w 1111", "10:05:00 w 1111=1111!")])
   expect unquestioned(recall.entries(), log) == recall.boats()
 }
 
 test "a ruling on a boat that's far behind, or retired, clears nobody else" {
   recall = Recall { sailing_on: 2, restarting: 1 }
-  behind = edited(recall.log(), [("10:09:00 w 3333", "10:09:00 w 3333=3333")])
+  behind = edited(recall.log(), [("10:09:00 w 3333", "10:09:00 w 3333=3333!")])
   expect unquestioned(recall.entries(), behind) == ["3333"]
-  ahead = edited(recall.log(), [("10:05:00 w 1111", "10:05:00 w 1111=1111")])
+  ahead = edited(recall.log(), [("10:05:00 w 1111", "10:05:00 w 1111=1111!")])
   expect unquestioned("{recall.entries()}retired 1111", ahead) == ["3333"]
 }
 
@@ -198,11 +200,11 @@ fn placed(entries: Str, log: Str) -> List<Text> {
 
 test "to say who it was at the finish isn't to say that she restarted" {
   recall = Recall { sailing_on: 1, restarting: 6 }
-  log = edited(recall.log(), [("10:25:00 line 1111", "10:25:00 line 11=1111")])
+  log = edited(recall.log(), [("10:25:00 line 1111", "10:25:00 line 11=1111{each("", "!")}")])
   expect placed(recall.entries(), log) == sails[1..7]
 }
 
-test "of the rulings on a boat that sailed on, only one on her first sighting puts her in the restart" (
+test "of the ! rulings on a boat that sailed on, only one on her first sighting says she restarted" (
   is_ruled: [Bool; 5],
 ) {
   set_time_limit(120s)
@@ -212,7 +214,7 @@ test "of the rulings on a boat that sailed on, only one on her first sighting pu
   // She's the first in the log, and her roundings are five minutes apart.
   var lines: List<Text> = recall.log().lines().map(line => copy line)
   for stage in 0..recall.course.watched.words().count() {
-    if is_ruled[stage] { lines[stage].add("=1111") }
+    if is_ruled[stage] { lines[stage].add("=1111!") }
   }
 
   day = samples.reconstruct(recall.entries(), lines.join("\n"))

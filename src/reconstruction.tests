@@ -13,6 +13,7 @@ table Typed | text: Str {
   unread    | "?"
   slip      | "1243"
   ruled     | "34=Firefly/1234"
+  vouched   | "34=Firefly/1234!"
   nobody    | "34=nobody"
 }
 

@@ -2,13 +2,16 @@
 
 // How a typed number can be read as a sail number, from the surest way to the least sure.
 pub type Reading =
-  | ruled  // The race officer has said whose it is.
+  | vouched  // As `ruled`, and the race officer also answers for how she got there.
+  | ruled    // The race officer has said whose it is.
   | exact
   | partial  // 412 or 3?12 for 3412
   | slip     // One wrong, extra or dropped character, or two swapped ones
   | unread   // Only question marks: a boat went by, but nobody could read her number.
 
 pub fn Reading.is_surer_than(self, other: Reading) -> Bool { Int(self) < Int(other) }
+
+pub fn Reading.is_ruling(self) -> Bool { self is :vouched | :ruled }
 
 // A guess says so little about the boat that only her timing speaks for it.
 pub fn Reading.is_guess(self) -> Bool { self is :unread | :slip }

@@ -34,12 +34,14 @@ pub data Plan {
   restart: Time? = none,  // If the start was abandoned, the time of the next one
 }
 
+// A ruling that only says who it was mustn't pull her round the course, or into a start, any harder
+// than her whole number would.
 pub table evidence(reading: Reading) -> F64 {
-  :ruled   => 100.0
-  :exact   => 12.0
-  :partial => 9.0
-  :unread  => 6.0
-  :slip    => 6.0
+  :vouched         => 100.0
+  :ruled or :exact => 12.0
+  :partial         => 9.0
+  :unread          => 6.0
+  :slip            => 6.0
 }
 
 // About one rounding in ten is missed. But a number that's hard to read is missed again and again,
@@ -122,8 +124,8 @@ fn extend(plan: Plan, edit nodes: List<Node>, first_new: Size, from: Size, candi
 
   var base = nodes[from].score + candidate.evidence, expected = 0.0, gap_cost = 0.0
   if plan.restart is some(restart) and since <= restart < candidate.time {
-    // A ruling on her first sighting after the restart says that she didn't sail on.
-    if candidate.reading == :ruled { return }
+    // To vouch for her first sighting after the restart is to say that she didn't sail on.
+    if candidate.reading == :vouched { return }
     base -= sailing_on_cost
   }
 
@@ -138,7 +140,7 @@ fn extend(plan: Plan, edit nodes: List<Node>, first_new: Size, from: Size, candi
       share = share_of_expected(taken, expected)
     }
 
-    if share < quickest_share and candidate.reading != :ruled { break }
+    if share < quickest_share and candidate.reading != :vouched { break }
     if plan.marks[stage] == candidate.mark {
       var score = base - gap_cost - timing_cost(share)
       if stage == plan.marks.size - 1 {

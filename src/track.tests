@@ -41,8 +41,8 @@ test "a double isn't another lap" {
 test "a boat that comes in a lap short doesn't finish, unless the race officer rules that she did" {
   plan = plan_of([0, 1, 0, 1, 2])
   seen: List<(MarkId, Time)> = [(0, 300), (1, 600), (2, 900)]
-  expect fitted(plan, seen) == [(0, 300), (1, 600)]
-  expect fitted(plan, seen, :ruled) == [(0, 300), (1, 600), (4, 900)]
+  expect fitted(plan, seen, each(Reading.exact, :ruled)) == [(0, 300), (1, 600)]
+  expect fitted(plan, seen, :vouched) == [(0, 300), (1, 600), (4, 900)]
 }
 
 test "a boat that's seen only at the finish still finishes" {
