@@ -289,3 +289,54 @@ test "a ! on her first sighting says that she restarted" with scenarios {
     """
   expect_results(recalled, edited(sailing_on_log, [("=3303", "=3303!")]), expected)
 }
+
+const short_second_race = "{three_boats}\nstart 10:00:00\nretired 3303\nstart 10:22:00 shortened 1"
+
+// 3303 capsizes in race 1, and is still sailing it when race 2 starts.
+const tail_ender_log = """
+  10:05:00 w 1101
+  10:05:15 w 2202
+  10:05:30 w 3303
+  10:09:00 l 1101
+  10:09:20 l 2202
+  10:09:45 l 3303
+  10:14:00 w 1101
+  10:14:25 w 2202
+  10:18:00 l 1101
+  10:18:30 l 2202
+  10:20:00 line 1101
+  10:20:35 line 2202
+  10:26:10 w 3303
+  10:27:00 w 1101
+  10:27:15 w 2202
+  10:30:20 l 3303
+  10:31:00 l 1101
+  10:31:20 l 2202
+  10:32:25 line 3303
+  10:33:00 line 1101
+  10:33:25 line 2202
+  """
+
+test "a tail-ender who seems to win the next race is asked about, until a ! says that she started it"
+    with scenarios {
+  expected = """
+    Firefly race 1, started 10:00:00
+    Place  Sail  Name   Finish    Elapsed  Notes
+        1  1101  Bath   10:20:00    20:00
+        2  2202  Leeds  10:20:35    20:35
+        -  3303  York   -               -  retired
+
+    Firefly race 2, started 10:22:00
+    Place  Sail  Name   Finish    Elapsed  Notes
+        1  3303  York   10:32:25    10:25  see doubt 1
+        2  1101  Bath   10:33:00    11:00
+        3  2202  Leeds  10:33:25    11:25
+    """
+  if each(false, true) {
+    log = edited(tail_ender_log, [("10:26:10 w 3303", "10:26:10 w 3303=3303!")])
+    settled = edited(expected, [("  see doubt 1", "")])
+    expect_results(short_second_race, log, settled, is_settled: true)
+  } else {
+    expect_results(short_second_race, tail_ender_log, expected)
+  }
+}
