@@ -151,3 +151,40 @@ test "two volunteers who both saw every finish raise no doubts" (seed: Int) {
   (order, day) = close_finish(edit rng, [Volunteer { fast_by: 0, share_seen: 1.0 }, other])
   expect unquestioned(day) == order
 }
+
+type LastSeenBefore = Int where 0 <= it <= 1200
+type StagesSailed = Int where 1 <= it <= 5
+
+// 1234 and 5634 both sail the first `stages` of race 1, and are last seen in it `before` seconds
+// ahead of the gun of race 2. There they look like any other boats. The recall may be of either.
+data TailEnders { before: LastSeenBefore, stages: StagesSailed, is_recalled: Bool, retire: Bool }
+
+const second_gun = 39_600  // 11:00:00
+
+fn TailEnders.entries(self) -> Text {
+  first_gun = clock.show(Time(second_gun - @before - 240 * @stages))
+  retired = if @retire { "retired 1234 5634\n" } else { "" }
+  recall = if @is_recalled and @before > 1 {
+    "start {clock.show(Time(second_gun - @before / 2))} abandoned\n"
+  } else {
+    ""
+  }
+
+  "{samples.fireflies}\nstart {first_gun}\n{retired}{recall}start 11:00:00 shortened 1"
+}
+
+fn TailEnders.log(self) -> Text {
+  first_gun = clock.show(Time(second_gun - @before - 240 * @stages))
+  marks = "top bottom top bottom line".words().list()[..@stages].join(" ")
+  steady_log(first_gun, marks, [("1234", 240), ("5634", 240)])
+    + steady_log("11:00:00", "top bottom line", [("1234", 240), ("5634", 242), ("7001", 244)])
+}
+
+test "a finisher is asked about just if she was still sailing the race before, 15 minutes earlier" (
+  tail_enders: TailEnders,
+) {
+  day = samples.reconstruct(tail_enders.entries(), tail_enders.log())
+  was_racing = tail_enders.stages < 5 and tail_enders.before <= 15 * 60
+  expect results.finishers(day, day.regatta.starts.size - 1).size == 3
+  expect unquestioned(day) == if was_racing { ["7001"] } else { ["1234", "5634", "7001"] }
+}
