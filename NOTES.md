@@ -14,8 +14,7 @@
   sailed on. After a recall we ask about both alike, and one ruling can settle it for the fleet.
 - **Can a fleet's races overlap?** We say no: a race that wasn't abandoned ends at the fleet's next
   start, so a tail-ender who finishes after that gets no place in it. Her later sightings are taken
-  for the new race, and if that's short she can win it unasked. The alternative is to treat her like
-  a boat that may have sailed on from a recall.
+  for the new race, and README.md says when she's asked about.
 - **Does a boat's first crossing of the line count?** We say yes, if she's logged twice within 30
   seconds. So one that takes a penalty turn and crosses again keeps the earlier time, with no doubt.
 - **Are handicaps or series points wanted?** The brief names neither, so each fleet's race is ranked

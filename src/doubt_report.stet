@@ -78,6 +78,7 @@ fn explain(day: Reconstruction, doubt: Doubt, reason: Reason) -> Text {
     :could_be(rival) => "It fits {entrant(day, rival)} nearly as well."
     :may_have_sailed_on => "She may have sailed on from the abandoned start. If so, record her as retired. If not, add =, her sail and !."
     :sailed_on => "She seems to have sailed on after the restart. If so, record her as retired from it. If she came back to start, add =nobody."
+    :tail_ender(last, first) => "She may still have been sailing the race before, as at {quote(day, day.book.sightings[last])}. If so, record her as retired from this race. If she started it, add =, her sail and ! to {quote(day, day.book.sightings[first])}."
     :no_finish => "She wasn't seen to finish, and this is her last sighting. Did she retire?"
     :guessed_finish => "The number is a guess, from when she was due."
     :may_be_double(place) => "It may be a double of {day.describe(place)}."
@@ -111,8 +112,7 @@ fn out_of_place(day: Reconstruction, doubt: Doubt) -> Text {
   label = day.regatta.label(boat)
   start = day.regatta.current_start(day.regatta.boats[boat].fleet, sighting.time)
     else return "{label} hadn't started."
-  one = day.histories.first_where(other => other.start == start and other.boat == boat)
-    else panic("a boat has a history in each of her fleet's starts")
+  one = day.history_of(boat, start)
   stage = one.roundings.find_last_where(
     rounding => rounding.sighting is not none and rounding.time <= sighting.time
   )

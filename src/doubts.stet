@@ -13,6 +13,7 @@ pub type Reason =
   | could_be(history: Size)
   | may_have_sailed_on
   | sailed_on
+  | tail_ender(last: SightingId, first: SightingId)  // In the race before, and in this one
   | no_finish
   | guessed_finish
   | may_be_double(Place)

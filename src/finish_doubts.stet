@@ -16,6 +16,9 @@ const slow_share = 2.0
 // The volunteers' clocks are taken to agree to within this many seconds.
 const clock_seconds = 5
 
+// A boat that's seen this many seconds before a gun may still be sailing that race after it.
+const tail_ender_seconds = 15 * 60
+
 // Returns the reasons for doubt in one race. Each is tied to a boat's last sighting.
 pub fn find(
   day: Reconstruction,
@@ -34,11 +37,16 @@ pub fn find(
     last = one.roundings.last()?.sighting else continue
     if results.finish_of(one, start) is none {
       found.push((last, :no_finish))
-    } else if not day.book.sightings[last].is_vouched_for() {
+      continue
+    }
+
+    if not day.book.sightings[last].is_vouched_for() {
       for reason in number_reasons(day, places, one, last) + course_reasons(day, index, laps) {
         found.push((last, reason))
       }
     }
+
+    if tail_ender(day, one) is some(reason) { found.push((last, reason)) }
   }
 
   found.append(order_reasons(day, all_fates, finishers))
@@ -126,6 +134,18 @@ fn was_under_way(day: Reconstruction, one: History) -> Bool {
       and start.is_abandoned
       and not other.roundings.is_empty()
   })
+}
+
+// Did she start this race at all? If she was still sailing the one before, her times can't say.
+fn tail_ender(day: Reconstruction, one: History) -> Reason? {
+  first = try one.roundings.first_where(rounding => rounding.sighting is not none)?.sighting
+  if day.book.sightings[first].is_vouched_for() { return none }
+  previous = try day.regatta.previous_race(one.start)
+  before = day.history_of(one.boat, previous)
+  if before.roundings.size == day.regatta.starts[previous].course.size { return none }
+  last = try before.roundings.last()?.sighting
+  gap = day.regatta.starts[one.start].time - day.book.sightings[last].time
+  if gap <= tail_ender_seconds { :tail_ender(last, first) } else { none }
 }
 
 // Returns the watched marks of each kind of lap that has any.

@@ -9,7 +9,9 @@ import ./samples { one_race, steady_log }
 fn unquestioned(day: Reconstruction) -> List<Text> {
   asked = doubts.find(day, fates.of(day))
     .filter(doubt => doubt.is_urgent)
-    .flat_map(doubt => doubt.histories.map(index => day.histories[index].boat))
+    .flat_map(doubt => doubt.histories)
+    .filter(index => day.histories[index].start == day.regatta.starts.size - 1)
+    .map(index => day.histories[index].boat)
   results.finishers(day, day.regatta.starts.size - 1)
     .filter(finish => not asked.has(finish.boat))
     .map(finish => day.regatta.label(finish.boat))
@@ -156,7 +158,7 @@ type LastSeenBefore = Int where 0 <= it <= 1200
 type StagesSailed = Int where 1 <= it <= 5
 
 // 1234 and 5634 both sail the first `stages` of race 1, and are last seen in it `before` seconds
-// ahead of the gun of race 2. There they look like any other boats. The recall may be of either.
+// ahead of the gun of race 2. There they look like any other boats. A recall may come between.
 data TailEnders { before: LastSeenBefore, stages: StagesSailed, is_recalled: Bool, retire: Bool }
 
 const second_gun = 39_600  // 11:00:00
@@ -186,5 +188,45 @@ test "a finisher is asked about just if she was still sailing the race before, 1
   day = samples.reconstruct(tail_enders.entries(), tail_enders.log())
   was_racing = tail_enders.stages < 5 and tail_enders.before <= 15 * 60
   expect results.finishers(day, day.regatta.starts.size - 1).size == 3
-  expect unquestioned(day) == if was_racing { ["7001"] } else { ["1234", "5634", "7001"] }
+  asked = doubts.find(day, fates.of(day))
+    .filter(doubt => doubt.is_urgent and doubt.reasons.any(why => why is :tail_ender(_, _)))
+    .map(doubt => day.book.sightings[doubt.sighting].typed)
+  expect asked == if was_racing { ["1234", "5634"] } else { [] }
+
+  // A recall just before the gun puts the whole fleet in doubt, by a rule of its own.
+  if not tail_enders.is_recalled {
+    expect unquestioned(day) == if was_racing { ["7001"] } else { ["1234", "5634", "7001"] }
+  }
+}
+
+const just_seen = TailEnders { before: 900, stages: 4, is_recalled: false, retire: true }
+
+test "a tail-ender is asked about if she was seen 15 minutes before the gun, and no earlier" {
+  before = each(900, 901)
+  tail_enders = TailEnders { ..just_seen, before, is_recalled: each(false, true) }
+  day = samples.reconstruct(tail_enders.entries(), tail_enders.log())
+  expect unquestioned(day).has("1234") == (before == 901)
+}
+
+test "only a ! on her first sighting in the new race clears a tail-ender, and it clears no other" {
+  at = each("11:04:00 top 1234", "11:08:00 bottom 1234", "11:12:00 line 1234")
+  ruling = each("=1234", "=1234!")
+  log = samples.edited(just_seen.log(), [(at, "{at}{ruling}")])
+  is_cleared = at.contains("top") and ruling.ends_with("!")
+  expect unquestioned(samples.reconstruct(just_seen.entries(), log))
+    == if is_cleared { ["1234", "7001"] } else { ["7001"] }
+}
+
+test "to retire a tail-ender from the new race settles it" {
+  day = samples.reconstruct("{just_seen.entries()}\nretired 1234 5634", just_seen.log())
+  expect doubts.find(day, fates.of(day)) == []
+}
+
+test "only her own fleet's previous race makes a boat a tail-ender" {
+  other_fleet = "fleet B\nlaps 1 top\nfinish line\nboat 99\nstart 10:00:00"
+  entries =
+    samples.edited(just_seen.entries(), [("start 11:00:00", "start 10:50:00\nstart 11:00:00")])
+  day = samples.reconstruct("{other_fleet}\n{entries}", just_seen.log())
+  expect unquestioned(day) == ["1234", "5634", "7001"]
+  expect day.regatta.previous_race(1) is none
 }

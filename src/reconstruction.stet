@@ -2,7 +2,7 @@
 import ./fitting
 import ./history { History }
 import ./logs { Logbook }
-import ./regatta { Regatta }
+import ./regatta { BoatId, Regatta, StartId }
 
 // `legs` has the expected times that each history was fitted with. `rivals` has, for each sighting,
 // the other histories that it would fit nearly as well.
@@ -33,6 +33,11 @@ pub fn Reconstruction.new(take regatta: Regatta, take book: Logbook) -> Reconstr
   }
 
   Reconstruction { regatta, book, histories, legs: fit.legs, rivals: fit.rivals }
+}
+
+pub fn Reconstruction.history_of(self, boat: BoatId, start: StartId) -> read History {
+  @histories.first_where(one => one.start == start and one.boat == boat)
+    else panic("a boat has a history in each of her fleet's starts")
 }
 
 // Names a rounding, as in "3412 at windward on lap 2".

@@ -54,6 +54,13 @@ pub fn Regatta.restart_of(self, id: StartId) -> StartId? {
   if next.fleet == @starts[id].fleet { id + 1 } else { none }
 }
 
+// Returns the fleet's latest start before this one that wasn't abandoned.
+pub fn Regatta.previous_race(self, id: StartId) -> StartId? {
+  @starts[..id].find_last_where(
+    start => start.fleet == @starts[id].fleet and not start.is_abandoned
+  )
+}
+
 // Names a boat as a ruling can: by her sail, and by her fleet too if another boat has that sail.
 pub fn Regatta.label(self, id: BoatId) -> Text {
   boat = @boats[id]
