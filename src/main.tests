@@ -340,3 +340,46 @@ test "a tail-ender who seems to win the next race is asked about, until a ! says
     expect_results(short_second_race, tail_ender_log, expected)
   }
 }
+
+// 1101 crosses the line, takes a penalty turn, and crosses again behind 2202.
+const penalty_log = """
+  10:05:00 w 1101
+  10:05:10 w 2202
+  10:05:30 w 3303
+  10:09:00 l 1101
+  10:09:10 l 2202
+  10:09:40 l 3303
+  10:14:00 w 1101
+  10:14:10 w 2202
+  10:14:50 w 3303
+  10:18:00 l 1101
+  10:18:10 l 2202
+  10:19:00 l 3303
+  10:20:00 line 1101
+  10:20:10 line 2202
+  10:20:25 line 1101
+  10:21:10 line 3303
+  """
+
+test "a boat that crosses the line again behind another is asked about" with scenarios {
+  expected = """
+    Firefly race 1, started 10:00:00
+    Place  Sail  Name   Finish    Elapsed  Notes
+        1  1101  Bath   10:20:00    20:00  see doubt 1
+        2  2202  Leeds  10:20:10    20:10
+        3  3303  York   10:21:10    21:10
+    """
+  expect_results("{three_boats}\nstart 10:00:00", penalty_log, expected)
+}
+
+test "a ruling on her second crossing makes it her finish" with scenarios {
+  expected = """
+    Firefly race 1, started 10:00:00
+    Place  Sail  Name   Finish    Elapsed  Notes
+        1  2202  Leeds  10:20:10    20:10
+        2  1101  Bath   10:20:25    20:25
+        3  3303  York   10:21:10    21:10
+    """
+  log = edited(penalty_log, [("10:20:25 line 1101", "10:20:25 line 1101=1101")])
+  expect_results("{three_boats}\nstart 10:00:00", log, expected, is_settled: true)
+}
