@@ -230,3 +230,37 @@ test "only her own fleet's previous race makes a boat a tail-ender" {
   expect unquestioned(day) == ["1234", "5634", "7001"]
   expect day.regatta.previous_race(1) is none
 }
+
+table Finisher | sail: Str {
+  bath         | "1234"
+  leeds        | "5634"
+  york         | "7001"
+  hull         | "8002"
+}
+
+type Pause = Int where 0 <= it <= 3
+type Crossings = List<(Pause, Finisher)> where it.size <= 10
+
+// Boats cross the line any number of times within 30 seconds, and any crossing may be the real one.
+test "a finisher is asked about just if another boat finished between two of her crossings" (
+  crossings: Crossings,
+) {
+  var log = "", now = 37_200, in_order = List<Text>()
+  for (pause, boat) in crossings {
+    now += pause
+    log.add("{clock.show(Time(now))} line {boat.sail}\n")
+    in_order.push_unique(boat.sail)
+  }
+
+  sails = crossings.map(((_, boat)) => boat.sail)
+  safe = in_order.filter(sail => {
+    last = sails.find_last_where(other => other == sail) else panic("she crossed")
+    Set.of(sails[..last + 1]).size == (in_order.find(sail) else panic("she crossed")) + 1
+  })
+
+  // Another volunteer, whose log is read first, may have logged it all too, or just the winner.
+  logs: List<Str> = each([log[..]], [log[..], log[..]], [log.cut('\n').0, log[..]])
+  day = finish_logged_by(logs)
+  expect results.finishers(day, 0).map(finish => day.regatta.label(finish.boat)) == in_order
+  expect unquestioned(day) == safe
+}
