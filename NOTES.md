@@ -15,8 +15,6 @@
 - **Can a fleet's races overlap?** We say no: a race that wasn't abandoned ends at the fleet's next
   start, so a tail-ender who finishes after that gets no place in it. Her later sightings are taken
   for the new race, and README.md says when she's asked about.
-- **Does a boat's first crossing of the line count?** We say yes, if she's logged twice within 30
-  seconds. So one that takes a penalty turn and crosses again keeps the earlier time, with no doubt.
 - **Are handicaps or series points wanted?** The brief names neither, so each fleet's race is ranked
   by the order of finishing, and races aren't added up.
 
@@ -44,6 +42,9 @@
   the order they were given.
 - Two finishers are both in doubt if any log has them the other way round, or if they're within 5
   seconds and no one log has them both.
+- Any log that has two crossings of hers raises the doubt about crossing again, even if the finish
+  that counts is from another. The boat between them is timed by that log, if it has her. A number
+  that fits two finishers is a double of just one: the one that it fits better, or else the nearer.
 - A sighting in the very second of a start is from before that start.
 - A number is only repaired as a slip if it has three characters or more, and isn't the whole or a
   part of any entered sail.

@@ -92,6 +92,7 @@ fn explain(day: Reconstruction, doubt: Doubt, reason: Reason) -> Text {
     :logs_disagree(ahead, log) => "{log} has her ahead of the boat in {quote(day, day.book.sightings[ahead])}. Add =nobody to the sighting that's wrong."
     :earlier_double(other) =>
       "She gains a place if {quote(day, day.book.sightings[other])} was her finish."
+    :later_double(other) => "She loses a place if {quote(day, day.book.sightings[other])} was her finish, as after a penalty turn."
   }
 }
 

@@ -24,6 +24,7 @@ pub type Reason =
   | too_close(ahead: SightingId)
   | logs_disagree(ahead: SightingId, log: Text)
   | earlier_double(SightingId)
+  | later_double(SightingId)
 
 // `histories` are those that the doubt is about. It's urgent if a place could turn on it.
 pub data Doubt {

@@ -49,7 +49,10 @@ pub fn find(
     if tail_ender(day, one) is some(reason) { found.push((last, reason)) }
   }
 
-  found.append(order_reasons(day, all_fates, finishers))
+  doubles = doubles_of(all_fates, finishers)
+  logged = in_each_log(day, finishers, doubles)
+  found.append(order_reasons(finishers, logged))
+  found.append(later_doubles(day, finishers, doubles, logged))
   for i in 1..finishers.size {
     if earlier_double(day, places, finishers[i], finishers[i - 1]) is some(double) {
       found.push((finishers[i].sighting, :earlier_double(double)))
@@ -177,11 +180,9 @@ fn watched_marks(day: Reconstruction, id: StartId) -> Set<MarkId> {
 // Are they in the right order? Each volunteer has their own clock, so a close finish can only be
 // called by a log that has both boats, and then by the order of typing.
 fn order_reasons(
-  day: Reconstruction,
-  all_fates: [Fate],
   finishers: [Finish],
+  logged: [Map<Text, SightingId>],
 ) -> List<(SightingId, Reason)> {
-  logged = in_each_log(day, all_fates, finishers)
   var found = List<(SightingId, Reason)>()
   for place, behind in finishers {
     for better, ahead in finishers[..place] {
@@ -203,13 +204,35 @@ fn order_reasons(
   found
 }
 
-// Returns, for each finisher, her finish in each log that has it: the sighting that counts, or else
-// the first of its doubles.
-fn in_each_log(
+// Did she cross again, as after a penalty turn, behind another boat? That takes one log with both
+// crossings, since two volunteers' times for one crossing may differ.
+fn later_doubles(
   day: Reconstruction,
-  all_fates: [Fate],
   finishers: [Finish],
-) -> List<Map<Text, SightingId>> {
+  doubles: [List<SightingId>],
+  logged: [Map<Text, SightingId>],
+) -> List<(SightingId, Reason)> {
+  var found = List<(SightingId, Reason)>()
+  for place, finish in finishers {
+    if day.book.sightings[finish.sighting].is_ruled() { continue }
+    for double in doubles[place].filter(id => id > finish.sighting) {
+      log = day.book.sightings[double].source.log
+      first = logged[place].get(log) else panic("this log has her finish")
+      for behind in place + 1..finishers.size {
+        theirs = logged[behind].get(log) else finishers[behind].sighting
+        if first < theirs < double {
+          found.push((finish.sighting, :later_double(double)))
+          break
+        }
+      }
+    }
+  }
+
+  found
+}
+
+// Returns, for each finisher, the doubles of her finish in order of time.
+fn doubles_of(all_fates: [Fate], finishers: [Finish]) -> List<List<SightingId>> {
   var doubles = Map<Place, List<SightingId>>()
   for id, fate in all_fates {
     if fate is :double(place) { doubles.get_or_insert(place, []).push(id) }
@@ -217,8 +240,20 @@ fn in_each_log(
 
   finishers.map(finish => {
     :counted(place) = all_fates[finish.sighting] else panic("a finish is counted")
+    doubles.get(place) else []
+  })
+}
+
+// Returns, for each finisher, her finish in each log that has it: the sighting that counts, or else
+// the first of its doubles.
+fn in_each_log(
+  day: Reconstruction,
+  finishers: [Finish],
+  doubles: [List<SightingId>],
+) -> List<Map<Text, SightingId>> {
+  List.filled_by(finishers.size, place => {
     var by_log = Map<Text, SightingId>()
-    for id in [finish.sighting] + (doubles.get(place) else []) {
+    for id in [finishers[place].sighting] + doubles[place] {
       _ = by_log.get_or_insert(day.book.sightings[id].source.log, id)
     }
 

@@ -264,3 +264,43 @@ test "a finisher is asked about just if another boat finished between two of her
   expect results.finishers(day, 0).map(finish => day.regatta.label(finish.boat)) == in_order
   expect unquestioned(day) == safe
 }
+
+// Returns the winner, and whether there's any doubt, if 1234 crosses either side of 5634.
+fn after_crossing_twice(first: Str, second: Str) -> (Text, Bool) {
+  day = finish_logged_by([
+    "10:20:00 line {first}\n10:20:10 line 5634\n10:20:25 line {second}\n10:20:40 line 7001 8002",
+  ])
+  winner = results.finishers(day, 0)[0].boat
+  (day.regatta.label(winner), not doubts.find(day, fates.of(day)).is_empty())
+}
+
+test "any ruling on either of two crossings settles which is her finish" {
+  ruled = each("1234=1234", "1234=1234!")
+  expect after_crossing_twice("1234", each("1234", "234", "1243")) == ("1234", true)
+  expect after_crossing_twice(ruled, "1234") == ("1234", false)
+  expect after_crossing_twice("1234", ruled) == ("5634", false)
+  expect after_crossing_twice("1234", "1234=nobody") == ("1234", false)
+  expect after_crossing_twice("1234=nobody", "1234") == ("5634", false)
+}
+
+test "a later double isn't a second crossing if it's all that another log has of her" {
+  day = finish_logged_by(["10:20:00 line 1234\n10:20:10 line 5634", "10:20:25 line 1234"])
+  expect unquestioned(day) == ["1234", "5634"]
+}
+
+test "the boat that finishes between two crossings may be in another log" {
+  day = finish_logged_by(["10:20:00 line 1234\n10:20:25 line 1234", "10:20:10 line 5634"])
+  expect unquestioned(day) == ["5634"]
+}
+
+test "a boat that has no place in her race can't come between two crossings" {
+  entries = each(
+    "{one_race}\nretired 5634",
+    "{samples.edited(one_race, [("boat 5634 Leeds", "")])}\nfleet B\nlaps 2 top bottom\nfinish line\nboat 5634\nstart 10:00:00",
+  )
+  log = samples.edited(samples.firefly_log(), [
+    ("10:21:00 line 5634", "10:20:10 line 5634\n10:20:25 line 1234"),
+  ])
+  day = samples.reconstruct(entries, log)
+  expect doubts.find(day, fates.of(day)) == []
+}

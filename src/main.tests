@@ -370,6 +370,9 @@ test "a boat that crosses the line again behind another is asked about" with sce
         3  3303  York   10:21:10    21:10
     """
   expect_results("{three_boats}\nstart 10:00:00", penalty_log, expected)
+  with_files("{three_boats}\nstart 10:00:00", penalty_log, () => {
+    expect run_command("regatta log --show doubts").stdout.contains(`log:15 "10:20:25 line 1101"`)
+  })
 }
 
 test "a ruling on her second crossing makes it her finish" with scenarios {
