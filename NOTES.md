@@ -30,6 +30,7 @@
 9. A race takes nothing from after its fleet's next start, and a boat sails one start at a time.
 10. Saying only who a sighting was never settles whether she sailed the course, or which start she
     took.
+11. Every doubt can be settled by doing what the report says.
 
 ## Other rules
 - Sightings of a boat at one mark within 30 seconds are one rounding. The surest number counts, and

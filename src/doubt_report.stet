@@ -3,12 +3,15 @@ import printf
 import ./clock
 import ./doubts { Doubt, Reason }
 import ./fates { Fate }
+import ./history { History }
 import ./logs { Sighting }
 import ./reconstruction { Reconstruction }
+import ./track
 
 const how_to_settle = """
-  To settle one, add the answer to the number in its log, as in 34=1234 or 34=nobody, and run this
-  again. If a finish was missed, add a line for it. If a boat retired, say so in the regatta file.
+  To settle one, take the step that it gives, and run this again. If it gives none, add the answer
+  to the number in its log, in place of any that it has: 34=1234 says who it was, 34=1234! makes it
+  count even though she wasn't due, and 34=nobody leaves it out. Retirements go in the regatta file.
   """
 
 // The doubts are numbered from 1, in the order given.
@@ -36,7 +39,13 @@ pub fn write(day: Reconstruction, all_fates: [Fate], all_doubts: [Doubt]) -> Tex
       edit text,
       "{number} {quote(day, sighting)}: {fate_text(day, all_fates[doubt.sighting])}",
     )
-    for reason in doubt.reasons { add_line(edit text, "       {explain(day, doubt, reason)}") }
+    var steps = List<Text>()
+    for reason in doubt.reasons {
+      add_line(edit text, "       {explain(day, doubt, reason)}")
+      if advice(day, doubt, reason) is some(step) { steps.push_unique(step) }
+    }
+
+    for step in steps { add_line(edit text, "       {step}") }
   }
 
   if not all_doubts.is_empty() {
@@ -72,13 +81,13 @@ fn explain(day: Reconstruction, doubt: Doubt, reason: Reason) -> Text {
     :unknown_number => "No boat is entered with a number like that."
     :out_of_place => out_of_place(day, doubt)
     :impossible_ruling =>
-      "The ruling can't be followed: she wasn't racing, or it's out of course order."
+      "The ruling can't be followed: she wasn't racing or wasn't due, or it's out of course order."
     :missed_nearby(places) =>
       "Due about then, and not seen: {places.map(place => day.describe(place)).join("; ")}."
     :could_be(rival) => "It fits {entrant(day, rival)} nearly as well."
-    :may_have_sailed_on => "She may have sailed on from the abandoned start. If so, record her as retired. If not, add =, her sail and !."
-    :sailed_on => "She seems to have sailed on after the restart. If so, record her as retired from it. If she came back to start, add =nobody."
-    :tail_ender(last, first) => "She may still have been sailing the race before, as at {quote(day, day.book.sightings[last])}. If so, record her as retired from this race. If she started it, add =, her sail and ! to {quote(day, day.book.sightings[first])}."
+    :may_have_sailed_on => "She may have sailed on from the abandoned start."
+    :sailed_on => "She seems to have sailed on after the restart."
+    :tail_ender(last, _) => "She may still have been sailing the race before, after {quote(day, day.book.sightings[last])}."
     :no_finish => "She wasn't seen to finish, and this is her last sighting. Did she retire?"
     :guessed_finish => "The number is a guess, from when she was due."
     :may_be_double(place) => "It may be a double of {day.describe(place)}."
@@ -89,12 +98,67 @@ fn explain(day: Reconstruction, doubt: Doubt, reason: Reason) -> Text {
       "She reached {stage_name(day, doubt, stage)} much too soon. Did she sail the whole course?"
     :late_finish => "She finished long after she was due."
     :too_close(ahead) => "By another clock, she could be ahead of {quote(day, day.book.sightings[ahead])}. Put both in one log, in order."
-    :logs_disagree(ahead, log) => "{log} has her ahead of the boat in {quote(day, day.book.sightings[ahead])}. Add =nobody to the sighting that's wrong."
+    :logs_disagree(ahead, log) => "{log} has her ahead of the boat in {quote(day, day.book.sightings[ahead])}. Rule =nobody on the sighting that's wrong."
     :earlier_double(other) =>
       "She gains a place if {quote(day, day.book.sightings[other])} was her finish."
     :later_double(other) => "She loses a place if {quote(day, day.book.sightings[other])} was her finish, as after a penalty turn."
   }
 }
+
+// Returns the steps that settle a reason, unless `how_to_settle` says enough.
+fn advice(day: Reconstruction, doubt: Doubt, reason: Reason) -> Text? {
+  sighting = day.book.sightings[doubt.sighting]
+  dismiss = "write {ruling(sighting, "nobody")} here"
+  if reason is :impossible_ruling {
+    if sighting.is_vouched_for() {
+      return "Correct it, or any ruling that contradicts it, or else {dismiss}."
+    }
+
+    return "If she had sailed the course this far, write {sighting.typed}! here. If not, {dismiss}."
+  }
+
+  one = day.histories[try doubt.histories.first()]
+  label = day.regatta.label(one.boat)
+  vouch = "write {ruling(sighting, label)}! here"
+  start = "the {clock.show(day.regatta.starts[day.regatta.last_attempt(one.start)].time)} start"
+  retire = "list {day.regatta.boats[one.boat].sail} as retired from {start}"
+  match reason {
+    :unseen_lap(_) | :too_quick(_) =>
+      "If she sailed the whole course from {start}, {vouch}. If not, {retire}."
+
+    // One ! on her finish would settle both, so they're asked as one question.
+    :may_have_sailed_on if doubt.reasons.any(other => other is :unseen_lap(_) | :too_quick(_)) =>
+      none
+    :may_have_sailed_on | :sailed_on => "If she had restarted, {vouch}. If she came back to start later, {dismiss}. If she never did, {retire}."
+    :tail_ender(_, id) => {
+      first = day.book.sightings[id]
+      "If she started this race, write {ruling(first, label)}! in {quote(day, first)}. If not, {retire}."
+    }
+    :no_finish => "If her finish was missed, and it was before her fleet's next start, add a line for it. If not, {retire}."
+    :earlier_double(id) | :later_double(id) => {
+      other = day.book.sightings[id]
+      switch = if could_be_finish(day, one, other) {
+        "write {ruling(other, label)} in {quote(day, other)}"
+      } else {
+        dismiss
+      }
+
+      "If this was her finish, write {ruling(sighting, label)} here. If that was, {switch}."
+    }
+    else => none
+  }
+}
+
+// No ruling can make a double her finish if it's after the next start, or too near her last buoy.
+fn could_be_finish(day: Reconstruction, one: History, double: Sighting) -> Bool {
+  start = day.regatta.starts[one.start]
+  before = one.roundings.get(start.finish() - 1)?.time else start.time
+  day.regatta.current_start(start.fleet, double.time) == one.start
+    and double.time > before + track.double_seconds
+}
+
+// Returns a sighting's word with this answer, in place of any that it has.
+fn ruling(sighting: Sighting, answer: Str) -> Text { "{sighting.typed.cut('=').0}={answer}" }
 
 fn stage_name(day: Reconstruction, doubt: Doubt, stage: Size) -> Text {
   day.regatta.stage_name(day.histories[doubt.histories[0]].start, stage)

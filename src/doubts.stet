@@ -168,9 +168,7 @@ fn rivalries(day: Reconstruction, holder: History, id: SightingId) -> List<Reaso
 fn first_after_restart(day: Reconstruction, one: History) -> SightingId? {
   starts = day.regatta.starts
   restart = starts[try day.regatta.restart_of(one.start)]
-  last = starts.last_where(start => start.fleet == restart.fleet and start.race == restart.race)
-    else panic("the restart is one")
-  if last.retired.has(one.boat) { return none }
+  if starts[day.regatta.last_attempt(one.start)].retired.has(one.boat) { return none }
   one.roundings.first_where(
     rounding => rounding.sighting is not none and rounding.time > restart.time
   )?.sighting

@@ -114,6 +114,7 @@ test "the doubts, and settling them" with scenarios {
     These could change the results:
       1. log:11 "10:17:36 bottom 7001": 7001 at bottom on lap 2 in Firefly race 1
            She wasn't seen to finish, and this is her last sighting. Did she retire?
+           If her finish was missed, and it was before her fleet's next start, add a line for it. If not, list 7001 as retired from the 10:00:00 start.
       2. log:14 "10:22:05 line 1234": set aside, as it fits no boat
            1234 wasn't due here. She had been at the finish at 10:20:00.
            Due about then, and not seen: 7001 at the finish.
@@ -122,8 +123,9 @@ test "the doubts, and settling them" with scenarios {
       3. log:15 "10:14:00 top 99": set aside, as it fits no boat
            No boat is entered with a number like that.
 
-    To settle one, add the answer to the number in its log, as in 34=1234 or 34=nobody, and run this
-    again. If a finish was missed, add a line for it. If a boat retired, say so in the regatta file.
+    To settle one, take the step that it gives, and run this again. If it gives none, add the answer
+    to the number in its log, in place of any that it has: 34=1234 says who it was, 34=1234! makes it
+    count even though she wasn't due, and 34=nobody leaves it out. Retirements go in the regatta file.
 
     """
   with_files(one_race, "{rough_log}\n10:22:05 line 1234\n10:14:00 top 99", () => {

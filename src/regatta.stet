@@ -54,6 +54,11 @@ pub fn Regatta.restart_of(self, id: StartId) -> StartId? {
   if next.fleet == @starts[id].fleet { id + 1 } else { none }
 }
 
+// Returns the last start of this start's race, which is the one that a boat retires from.
+pub fn Regatta.last_attempt(self, id: StartId) -> StartId {
+  @last_attempt(@restart_of(id) else return id)
+}
+
 // Returns the fleet's latest start before this one that wasn't abandoned.
 pub fn Regatta.previous_race(self, id: StartId) -> StartId? {
   @starts[..id].find_last_where(

@@ -1,0 +1,161 @@
+// A race officer who knows only the printed report, and does as it says.
+import random { Rng }
+import ./clock { Time }
+import ./report
+import ./samples { steady_log }
+
+// Each line of the log has one sighting.
+data Files { entries: Text, log: List<Text> }
+
+// A doubt as it's printed. `boat` is the label of the boat that its sighting counts for.
+data Asked { line: Int, word: Text, boat: Text?, reasons: List<Text> = [], advice: List<Text> = [] }
+
+type Step = write(line: Int, word: Text) | retire(sail: Text, gun: Text)
+
+fn line_number(source: Str) -> Int {
+  source.trim_prefix("log:").to_int() else panic("it's a line")
+}
+
+fn Files.doubts(self) -> List<Asked> {
+  day = samples.reconstruct(@entries, @log.join("\n"))
+  expect day.book.unreadable == []
+  var found = List<Asked>()
+  for row in report.write(day, [:doubts]).lines() {
+    words = row.words().list()
+    if row.starts_with("       ") {
+      edit asked = found[found.size - 1]
+      if words[0] is "If" | "Correct" { asked.advice.push(row) } else { asked.reasons.push(row) }
+    } else if words.get(1) is some(source) and source.starts_with("log:") {
+      boat: Text? = if words[5] == "set" { none } else { words[5] }
+      found.push(Asked { line: line_number(source), word: words[4].trim_suffix("\":"), boat })
+    }
+  }
+
+  found
+}
+
+// Reads "write WORD here", "write WORD in log:7" and "list SAIL as retired from the TIME start".
+fn steps_in(advice: Str, here: Int) -> List<Step> {
+  words = advice.words().list()
+  var steps = List<Step>()
+  for at, word in words {
+    if word == "list" { steps.push(:retire(words[at + 1], words[at + 6])) }
+    if word == "write" {
+      line = if words[at + 2] == "in" { line_number(words[at + 3]) } else { here }
+      steps.push(:write(line, words[at + 1]))
+    }
+  }
+
+  expect not steps.is_empty()
+  steps
+}
+
+// With no advice of its own, a doubt has the answers at the foot of the report.
+fn Asked.steps(self) -> List<Step> {
+  if not @advice.is_empty() { return @advice.flat_map(advice => steps_in(advice, @line)) }
+  number = @word.cut('=').0
+  answers: List<Text> = if @boat is some(label) { [label, "{label}!"] } else { [] }
+  (answers + ["nobody"]).map(answer => Step.write(@line, "{number}={answer}"))
+}
+
+fn Files.apply(edit self, step: Step) {
+  match step {
+    :write(line, word) => @log[line - 1] = "{@log[line - 1].cut_last(' ').0} {word}"
+    :retire(sail, gun) => {
+      (before, some(rest)) = @entries.cut_text("start {gun}") else panic("that's a start")
+      (kind, after) = rest.cut('\n')
+      @entries = "{before}start {gun}{kind}\nretired {sail}\n{after else ""}"
+    }
+  }
+}
+
+// Takes any of the steps that are offered, until no doubt is left. Each has to change the files,
+// and to settle something that its doubt asked.
+fn settle(edit rng: Rng, edit files: Files) {
+  var open = files.doubts(), done = List<Step>()
+  while not open.is_empty() {
+    asked = open[rng.below(open.size)]
+    steps = asked.steps()
+    step = steps[rng.below(steps.size)]
+    expect not done.has(step)
+    done.push(step)
+    files.apply(step)
+    open = files.doubts()
+    left =
+      open.first_where(other => other.line == asked.line and other.boat == asked.boat) else continue
+
+    // Once a boat is retired, a vague number of hers may be asked about as another boat's.
+    if step is :retire(_, _) and not left.steps().has(step) { continue }
+
+    // A drawn ! may contradict the starts or another ruling. She can't then have sailed that far.
+    if left.boat is none and left.word == "{asked.word}!" { continue }
+    expect asked.reasons.any(reason => not left.reasons.has(reason))
+  }
+}
+
+// Both fleets have a 1234, and no two starts are at the same time.
+const entries = """
+  {samples.fireflies}
+  start 09:54:00 abandoned
+  start 09:57:00 abandoned
+  start 10:00:00
+  start 10:25:00 shortened 1
+  fleet Laser
+  laps 3 line
+  finish line
+  boat 1234
+  boat 99
+  start 10:02:00
+  """
+
+// Boats sail on, cut the course, capsize, run into the next race and cross the line twice. The log
+// has gaps and poor numbers, and some rulings already.
+fn bad_day(edit rng: Rng) -> Files {
+  var sailed = steady_log("10:02:00", "line line line", [("1234", 400), ("99", 420)])
+  for sail in ["1234", "5634", "7001", "8002"] {
+    gun = ["09:54:00", "09:57:00", "10:00:00", "10:00:00", "10:00:00", "10:09:00"][rng.below(6)]
+    marks = if rng.chance(0.2) { "top bottom line" } else { "top bottom top bottom line" }
+    seconds = if rng.chance(0.2) { 400 } else { 240 }
+    sailed.add(steady_log(gun, marks, [(sail, seconds + rng.below(8))]))
+    if rng.chance(0.7) {
+      sailed.add(steady_log("10:25:00", "top bottom line", [(sail, 240 + rng.below(8))]))
+    }
+  }
+
+  var log = List<Text>()
+  for line in sailed.lines() {
+    [time, mark, sail] = line.words().list() else panic("that's a sighting")
+    label = if sail == "1234" { "Firefly/1234" } else { sail }
+    ways: List<Text> = [sail.last_bytes(2), "?", "{sail}0", "?={label}", "?={label}!"]
+    for again in 0..[0, 1, 1, 1, 1, 2][rng.below(6)] {
+      seen = Time((clock.parse(time) else panic("that's a time")) + again * rng.below(40))
+      typed = if rng.chance(0.3) { ways[rng.below(ways.size)] } else { sail }
+      log.push("{clock.show(seen)} {mark} {typed}")
+    }
+  }
+
+  Files { entries, log }
+}
+
+test "whichever of the report's steps are taken, every doubt is settled" (seed: Int) {
+  set_time_limit(120s)
+  var rng = random.new(seed)
+  var files = bad_day(edit rng)
+  settle(edit rng, edit files)
+}
+
+test "a second crossing can be settled either way, even if it's after the next start" {
+  gun = each("10:20:20", "11:00:00")
+  boats: List<(Str, Int)> = [("1234", 240), ("5634", 242)]
+  course = "top bottom top bottom line"
+  log =
+    "{steady_log("10:00:00", course, boats)}10:20:25 line 1234\n{steady_log(gun, course, boats)}"
+  var files = Files {
+    entries: "{samples.one_race}\nstart {gun}",
+    log: log.lines().map(line => copy line),
+  }
+
+  [asked] = files.doubts() else panic("there's one doubt")
+  files.apply(asked.steps()[each(0, 1)])
+  expect not files.doubts().any(left => left.reasons == asked.reasons)
+}
