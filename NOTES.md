@@ -38,6 +38,8 @@
   for a double.
 - Of two sightings that could each be her finish, one that's ruled on counts, however far apart they
   are. The other is then a doubt, unless it's a double.
+- A plain ruling doesn't count if her whole number couldn't have, even ahead of a double. It's then a
+  doubt.
 - A `!` can't be read anywhere but at the end of a ruling that names a boat, so not in `33!=3303`.
 - Boats that finish in the same second are placed in the order they were typed, taking the logs in
   the order they were given.

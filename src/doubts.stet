@@ -50,6 +50,9 @@ pub fn find(day: Reconstruction, all_fates: [Fate]) -> List<Doubt> {
   var reasons = List.filled(all_fates.size, List<Reason>())
   for id, fate in all_fates {
     if fate is :stray { reasons[id] = stray_reasons(day, day.book.sightings[id]) }
+    if fate is :double(place) and is_ruling_passed_over(day, id, place) {
+      reasons[id].push(:impossible_ruling)
+    }
   }
 
   for one in day.histories {
@@ -172,6 +175,13 @@ fn first_after_restart(day: Reconstruction, one: History) -> SightingId? {
   one.roundings.first_where(
     rounding => rounding.sighting is not none and rounding.time > restart.time
   )?.sighting
+}
+
+// A ruled sighting counts ahead of its doubles, unless course order or the next start forbids it.
+fn is_ruling_passed_over(day: Reconstruction, double: SightingId, place: Place) -> Bool {
+  counted = day.histories[place.history].roundings[place.stage].sighting
+    else panic("a double repeats a sighting")
+  day.book.sightings[double].is_ruled() and not day.book.sightings[counted].is_ruled()
 }
 
 fn stray_reasons(day: Reconstruction, sighting: Sighting) -> List<Reason> {

@@ -41,6 +41,16 @@ test "a ruling that can't be followed is raised again" {
   expect doubts_in("{firefly_log()}09:50:00 top 1=1234") == [("1=1234", true, [:impossible_ruling])]
 }
 
+// Her last leg takes 20 seconds, so the double is from before her last buoy.
+test "a ruling on a double is raised if course order keeps it from counting" {
+  boats: List<(Str, Int)> = [("1234", 240), ("5634", 250), ("7001", 260)]
+  log = steady_log("10:00:00", "top bottom top bottom", boats)
+    + "10:16:20 line 1234\n10:17:00 line 5634\n10:17:40 line 7001\n"
+  expect doubts_in("{log}10:15:55 line 1234") == []
+  expect doubts_in("{log}10:15:55 line 34=1234") == [("34=1234", true, [:impossible_ruling])]
+  expect doubts_in("{log}10:16:15 line 34=1234") == []
+}
+
 test "two like numbers at the finish are both in doubt" {
   expect doubts_after([("20:00 line 1234", "20:15 line 34"), ("21:00 line 5634", "20:47 line ?34")])
     == [("34", true, [:could_be(1)]), ("?34", true, [:could_be(0)])]
