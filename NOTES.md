@@ -1,20 +1,10 @@
 # Notes
 
 ## Open questions about the spec
-- **What does a sighting look like?** The brief gives no format. We assume that each has a time to
-  the second and a mark, and that the volunteers' clocks agree to within 5 seconds.
-- **Can a boat be placed if nobody saw her finish?** We say no: she gets no time and no place until
-  the race officer adds a sighting of her finish.
-- **Whose race is a boat in if she misses a recall?** Only her timing can say. If it fits the
-  abandoned start much better, she's left out of the restart. If it fits both, she's placed in the
-  restart. Either way the race officer is asked, however much of the fleet sailed on with her. But
-  if she lost her head start before she was first seen, as by a capsize, she can win unasked. Only a
-  log of who crossed the starting line could show that.
-- **How long is the first leg?** Nobody tells us, and a short one looks just like a fleet that
-  sailed on. After a recall we ask about both alike, and one ruling can settle it for the fleet.
-- **Can a fleet's races overlap?** We say no: a race that wasn't abandoned ends at the fleet's next
-  start, so a tail-ender who finishes after that gets no place in it. Her later sightings are taken
-  for the new race, and README.md says when she's asked about.
+- **Does a `!` count ahead of a plain ruling?** We say yes, if both are on doubles of one rounding.
+  Of two of a kind, the first counts, with no doubt.
+- **Whose second crossing is a number that fits two finishers?** We take it for a double of the one
+  that it fits better, or else the nearer in time, so the other isn't asked about.
 - **Are handicaps or series points wanted?** The brief names neither, so each fleet's race is ranked
   by the order of finishing, and races aren't added up.
 
@@ -33,9 +23,15 @@
 11. Every doubt can be settled by doing what the report says.
 
 ## Other rules
+- The volunteers' clocks are taken to agree to within 5 seconds.
+- A boat whose finish nobody saw gets no time and no place, until a sighting of it is added.
+- A fleet's races don't overlap. A tail-ender who finishes after its next start gets no place in her
+  own race, and her later sightings are taken for the new one.
+- If a boat's timing fits an abandoned start much better, she's left out of the restart. If it fits
+  both, she's placed in the restart. Either way she's asked about.
+- A short first leg looks just like a fleet that sailed on, so after a recall it's asked about.
 - Sightings of a boat at one mark within 30 seconds are one rounding. The surest number counts, and
-  of equally sure ones, the first. A `!` ruling is surer than a plain one. A bare `?` is never taken
-  for a double.
+  of equally sure ones, the first. A bare `?` is never taken for a double.
 - Of two sightings that could each be her finish, one that's ruled on counts, however far apart they
   are. The other is then a doubt, unless it's a double.
 - A plain ruling doesn't count if her whole number couldn't have, even ahead of a double. It's then a
@@ -46,8 +42,7 @@
 - Two finishers are both in doubt if any log has them the other way round, or if they're within 5
   seconds and no one log has them both.
 - Any log that has two crossings of hers raises the doubt about crossing again, even if the finish
-  that counts is from another. The boat between them is timed by that log, if it has her. A number
-  that fits two finishers is a double of just one: the one that it fits better, or else the nearer.
+  that counts is from another. The boat between them is timed by that log, if it has her.
 - A sighting in the very second of a start is from before that start.
 - A number is only repaired as a slip if it has three characters or more, and isn't the whole or a
   part of any entered sail.
