@@ -1,4 +1,4 @@
-import ./clock
+import ./clock { Time }
 import ./samples { edited, firefly_log, one_race, steady_log }
 import ./simulator { Conditions, Truth }
 
@@ -184,4 +184,32 @@ test "a boat that retired leaves a vague finish to one that didn't" {
   ])
   expect fitted(one_race, log)[0].ends_with("20:20")
   expect fitted("{one_race}\nretired 1234", log)[1].ends_with("20:20")
+}
+
+// Each fleet has two boats, and one 1234. The last leg takes `last_leg` seconds, and the
+// others 240. Returns the runs, with the finishes of the two 1234s typed as given.
+fn sharing_a_sail(later_by: Int, last_leg: Int, finishes: [Str]) -> List<Text> {
+  var entries = "", log = ""
+  for fleet, other in ["7001", "8002"] {
+    gun = 36_000 + fleet * later_by
+    entries.add("fleet F{fleet}\nlaps 2 top bottom\nfinish line\nboat 1234\nboat {other}\n")
+    entries.add("start {clock.show(Time(gun))}\n")
+    log.add(steady_log(clock.show(Time(gun)), "top bottom top bottom", [
+      ("1234", 240),
+      (other, 235),
+    ]))
+    log.add("{clock.show(Time(gun + 4 * 240 + last_leg))} line {finishes[fleet]}\n")
+    log.add("{clock.show(Time(gun + 4 * 235 + last_leg))} line {other}\n")
+  }
+
+  fitted(entries, log)
+}
+
+test "a fleet doesn't lose its finishes because another has a boat with the same sail" {
+  expect sharing_a_sail(282, 40, ["1234=F0/1234", "1234=F1/1234"]) == [
+    "04:00 08:00 12:00 16:00 16:40",
+    "03:55 07:50 11:45 15:40 16:20",
+    "08:42 12:42 16:42 20:42 21:22",
+    "08:37 12:32 16:27 20:22 21:02",
+  ]
 }
