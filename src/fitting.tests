@@ -213,3 +213,14 @@ test "a fleet doesn't lose its finishes because another has a boat with the same
     "08:37 12:32 16:27 20:22 21:02",
   ]
 }
+
+type LaterBy = Int where 60 <= it <= 900
+type LastLeg = Int where 10 <= it <= 240
+
+test "however two fleets that share a sail are spaced, a clean log gives every boat a finish" (
+  later_by: LaterBy,
+  last_leg: LastLeg,
+) {
+  finishes = [each("1234", "1234=F0/1234"), each("1234", "1234=F1/1234")]
+  for run in sharing_a_sail(later_by, last_leg, finishes) { expect run.words().count() == 5 }
+}
