@@ -3,7 +3,7 @@
 import ./logs { Logbook, SightingId }
 import ./pace { Run }
 import ./recalls
-import ./regatta { BoatId, MarkId, Regatta, StartId }
+import ./regatta { BoatId, FleetId, MarkId, Regatta, StartId }
 import ./track { Candidate, Plan, Step, Track }
 
 // A position in `Fit.runs`.
@@ -52,6 +52,8 @@ type Fitter {
 pub fn fit(regatta: Regatta, book: Logbook) -> Fit {
   var fitter = Fitter.new(regatta, book), runs = fitter.rough_runs(), legs = List<List<F64>>()
   for round in 0..rounds {
+    if round > 0 { fitter.add_likely_finishes(regatta, edit runs) }
+
     // The rough runs may have a whole fleet on the wrong lap, which neighbors would only confirm.
     legs = pace.expected_legs(regatta, runs, follows_neighbors: round > 0)
     fitter.share_out(legs)
@@ -152,6 +154,33 @@ fn Fitter.rough_runs(self) -> List<Run> {
     likely = entry.candidates.filter(candidate => @favorites[candidate.sighting].has(run))
     entry.run(track.best(entry.plan, likely))
   })
+}
+
+// If a fleet's last leg was taken to be so long that none of it could finish, nothing would ever
+// time that leg again. So it's timed by each boat that was named at the line after her last buoy.
+fn Fitter.add_likely_finishes(self, regatta: Regatta, edit runs: List<Run>) {
+  var timed = Set<FleetId>()
+  for run in runs {
+    start = regatta.starts[run.start]
+    if run.steps.last()?.stage == start.finish() { timed.add(start.fleet) }
+  }
+
+  for id, entry in @entries {
+    start = regatta.starts[entry.start]
+    last = entry.track.steps.last() else continue
+    if timed.has(start.fleet) or last.stage != start.finish() - 1 { continue }
+    likely = @open_to(id).first_where(other => {
+      other.mark == entry.plan.marks[start.finish()]
+        and @favorites[other.sighting].has(id)
+        and track.can_follow(entry.plan.marks[last.stage], last.time, other.mark, other.time)
+    }) else continue
+
+    runs[id].steps.push(Step {
+      stage: start.finish(),
+      sighting: likely.sighting,
+      time: likely.time,
+    })
+  }
 }
 
 // Starts from the sightings that are clearly one boat's, and improves on that until nothing helps.
