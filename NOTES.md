@@ -1,12 +1,11 @@
 # Notes
 
 ## Open questions about the spec
-- **Does a `!` count ahead of a plain ruling?** We say yes, if both are on doubles of one rounding.
-  Of two of a kind, the first counts, with no doubt.
-- **Whose second crossing is a number that fits two finishers?** We take it for a double of the one
-  that it fits better, or else the nearer in time, so the other isn't asked about.
-- **Are handicaps or series points wanted?** The brief names neither, so each fleet's race is ranked
-  by the order of finishing, and races aren't added up.
+- **Does redress lift a DNE?** We say yes, as it applies "whatever the result". She scores RDG, which
+  can be discarded like any other score.
+- **Is a doubt that a penalized boat shares with another still wanted?** We say yes, since the other
+  boat's result may turn on it. So a number that fits them both is asked about, unless both are
+  penalized, and so is a sighting or a ruling that fits nowhere. Her row cites those doubts.
 
 ## Rules that must always hold
 1. One sighting never counts for two boats, or twice for one.
@@ -14,13 +13,17 @@
 3. A rounding that nobody saw is always marked as inferred.
 4. A finish time is never invented: it's the time of a sighting at the finish.
 5. A sighting from an abandoned start never counts toward the restarted race.
-6. Nobody is placed ahead of a boat that finished before her.
+6. Of the boats that are placed in a race, nobody is ahead of one that finished before her.
 7. No sighting vanishes: it's counted, or set aside for a reason that the race officer can see.
 8. A race has one history and one row of results for each boat of its fleet, and none for any other.
 9. A race takes nothing from after its fleet's next start, and a boat sails one start at a time.
 10. Saying only who a sighting was never settles whether she sailed the course, or which start she
     took.
 11. Every doubt can be settled by doing what the report says.
+12. A penalty or redress never changes a lap history, or costs another boat a place in a race.
+13. The series agrees with the results: each boat has one score in each scored race, and her net is
+    her total less her discards.
+14. Nobody is ahead in the series of a boat with fewer net points.
 
 ## Other rules
 - The volunteers' clocks are taken to agree to within 5 seconds.
@@ -34,6 +37,10 @@
   of equally sure ones, the first. A bare `?` is never taken for a double.
 - Of two sightings that could each be her finish, one that's ruled on counts, however far apart they
   are. The other is then a doubt, unless it's a double.
+- A `!` counts ahead of a plain ruling, if both are on doubles of one rounding. Of two of a kind, the
+  first counts, with no doubt.
+- A second crossing whose number fits two finishers is a double of the one that it fits better, or
+  else of the nearer in time. The other isn't asked about.
 - A plain ruling doesn't count if her whole number couldn't have, even ahead of a double. It's then a
   doubt.
 - A `!` can't be read anywhere but at the end of a ruling that names a boat, so not in `33!=3303`.
@@ -65,8 +72,19 @@
   say which start she took.
 - Retiring a boat from a restart settles it for her alone, and stops her times from setting its
   pace. Retiring her from the abandoned start settles nothing.
-- A boat that was seen racing but has no finish is a doubt until she has one or is retired.
-- A retired boat has no place, even if she was seen to finish.
+- A boat that was seen racing but has no finish is a doubt until she has one, or is retired or
+  penalized.
+- A retired or penalized boat has no place, even if she was seen to finish. She isn't suggested for a
+  sighting that fits no boat.
+- A penalty settles her doubts in that race only. She may still be asked about as a tail-ender in the
+  next.
+- A boat that's both penalized and retired is still fitted as retired, and her finish doesn't get the
+  race scored.
+- A boat that was only seen in an abandoned start is DNC in its restart.
+- A boat with too many DNEs to use all her discards discards every other score. The table's heading
+  still gives the fleet's number.
+- The notes in the series include the doubts that her rows cite in races that aren't scored.
+- The numbers after `discards` are digits alone, with no sign, and have to fit in 64 bits.
 - An abandoned start has no lap histories in the report. Its sightings are listed as set aside.
 - Names of fleets, marks and sails are compared without regard to ASCII case.
 - A course can't have more roundings than a day has seconds.
