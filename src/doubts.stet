@@ -152,13 +152,14 @@ fn would_be_finish(day: Reconstruction, rival: Size, sighting: Sighting) -> Bool
     and one.roundings.first_items(start.finish()).all(rounding => rounding.time < sighting.time)
 }
 
-// Once she's been recorded as retired, it no longer matters which start she took.
+// Once she's retired or penalized, it no longer matters which start she took.
 fn rivalries(day: Reconstruction, holder: History, id: SightingId) -> List<Reason> {
   var reasons = List<Reason>()
   for rival in day.rivals[id] {
     if day.histories[rival].boat != holder.boat {
+      if is_penalized(day, holder) and is_penalized(day, day.histories[rival]) { continue }
       reasons.push(:could_be(rival))
-    } else if not day.regatta.starts[holder.start].retired.has(holder.boat) {
+    } else if not day.regatta.starts[holder.start].is_out(holder.boat) {
       reasons.push_unique(:may_have_sailed_on)
     }
   }
@@ -166,12 +167,16 @@ fn rivalries(day: Reconstruction, holder: History, id: SightingId) -> List<Reaso
   reasons
 }
 
+fn is_penalized(day: Reconstruction, one: History) -> Bool {
+  day.regatta.starts[day.regatta.last_attempt(one.start)].penalties.has(one.boat)
+}
+
 // Returns the first sighting that an abandoned run took after the restart. There's nothing to
-// settle if she's been recorded as retired from that race's last start.
+// settle if she's retired or penalized in that race's last start.
 fn first_after_restart(day: Reconstruction, one: History) -> SightingId? {
   starts = day.regatta.starts
   restart = starts[try day.regatta.restart_of(one.start)]
-  if starts[day.regatta.last_attempt(one.start)].retired.has(one.boat) { return none }
+  if starts[day.regatta.last_attempt(one.start)].is_out(one.boat) { return none }
   one.roundings.first_where(
     rounding => rounding.sighting is not none and rounding.time > restart.time
   )?.sighting
@@ -199,7 +204,7 @@ fn missed_nearby(day: Reconstruction, sighting: Sighting) -> List<Place> {
   var found = List<(F64, Place)>()
   for index, one in day.histories {
     start = day.regatta.starts[one.start]
-    if start.is_abandoned or start.retired.has(one.boat) { continue }
+    if start.is_abandoned or start.is_out(one.boat) { continue }
     for stage, planned in start.course.first_items(one.roundings.size + 1) {
       if planned.mark != sighting.mark { continue }
       gap = ((unseen_due(day, index, stage) else continue) - F64(sighting.time)).abs()

@@ -69,6 +69,45 @@ test "a boat with no finish is raised until she's retired" {
   expect doubts_in(log, "{one_race}\nretired 7001") == []
 }
 
+test "a penalty settles the doubts about her finish and her course" {
+  log = edited(
+    firefly_log(),
+    each(
+      [("10:22:00 line 7001", "")],
+      [("line 7001", "line ?")],
+      [("10:22:00 line 7001", "10:50:00 line 7001")],
+      [("10:08:48 bottom 7001", ""), ("10:13:12 top 7001", "")],
+    ),
+  )
+  expect doubts_in(log).size == 1
+  expect doubts_in(log, "{one_race}\n{each("ocs", "bfd", "dsq", "dne")} 7001") == []
+}
+
+test "a penalty settles which start she took, unless it lapsed with the abandoned one" {
+  (gun, reason) = each(("09:57:00", Reason.sailed_on), ("09:58:30", Reason.may_have_sailed_on))
+  log = firefly_log() + steady_log(gun, "top bottom top bottom line", [("99", 240)])
+  recalled = "{fireflies}\nboat 99\nstart 09:57:00 abandoned"
+  asked = doubts_in(log, "{recalled}\nstart 10:00:00")
+  expect asked.first() == ("99", true, [reason])
+  expect doubts_in(log, "{recalled}\nocs 99\nstart 10:00:00") == asked
+  expect doubts_in(log, "{recalled}\nbfd 99\nstart 10:00:00") == []
+  expect doubts_in(log, "{recalled}\nstart 10:00:00\nocs 99") == []
+}
+
+test "a finish that may be either of two boats' is raised until both are penalized" {
+  log = edited(firefly_log(), [
+    ("20:00 line 1234", "20:15 line 34"),
+    ("21:00 line 5634", "20:47 line ?34"),
+  ])
+  expect doubts_in(log, "{one_race}\ndsq {each("1234", "5634")}") == doubts_in(log)
+  expect doubts_in(log, "{one_race}\ndsq 1234 5634") == []
+}
+
+test "a stray sighting is still raised, but isn't offered as a penalized boat's finish" {
+  log = edited(firefly_log(), [("line 7001", "line 9999")])
+  expect doubts_in(log, "{one_race}\ndsq 7001") == [("9999", true, [:unknown_number])]
+}
+
 test "a guessed finish is raised until it's ruled on" {
   typed = each("?", "7010")
   expect doubts_after([("line 7001", "line {typed}")]) == [(typed, true, [:guessed_finish])]

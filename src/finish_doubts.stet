@@ -33,7 +33,7 @@ pub fn find(
   finishers = results.finishers(day, id)
   laps = watched_laps(day, id)
   for index, one in day.histories {
-    if one.start != id or start.retired.has(one.boat) { continue }
+    if one.start != id or start.is_out(one.boat) { continue }
     last = one.roundings.last()?.sighting else continue
     if results.finish_of(one, start) is none {
       found.push((last, :no_finish))

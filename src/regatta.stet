@@ -19,6 +19,13 @@ pub data Boat { fleet: FleetId, sail: Text, name: Text }
 // One rounding that a course asks for. The last stage of a course is its finish.
 pub data Stage { mark: MarkId, lap: Int }
 
+// If a boat has several in one race, the first of these applies.
+pub type Penalty = dne | bfd | ocs | dsq
+
+pub fn Penalty.code(self) -> Text { @name.upper_ascii() }
+
+// A retirement weighs in the fit. A penalty mustn't, or it could hand her sightings to another
+// boat.
 pub data Start {
   fleet: FleetId,
   race: Int,  // An abandoned start has the same number as its restart.
@@ -26,9 +33,19 @@ pub data Start {
   is_abandoned: Bool,
   course: List<Stage>,
   retired: List<BoatId> = [],
+  penalties: Map<BoatId, Penalty> = Map(),  // An abandoned start has only black flags.
 }
 
 pub fn Start.finish(self) -> Int { @course.size - 1 }
+
+// Whether she has no place in this race, however she sailed it.
+pub fn Start.is_out(self, boat: BoatId) -> Bool { @retired.has(boat) or @penalties.has(boat) }
+
+pub fn Start.penalize(edit self, boat: BoatId, penalty: Penalty) {
+  if @is_abandoned and penalty != :bfd { return }
+  edit applied = @penalties.get_or_insert(boat, penalty)
+  if Int(penalty) < Int(applied) { applied = penalty }
+}
 
 pub fn Regatta.find_mark(self, name: Str) -> MarkId? {
   @marks.find_where(mark => mark.equals_no_case_ascii(name))

@@ -1,13 +1,15 @@
 // Reads the race officer's file. README.md describes its lines.
 import ./clock { Time }
 import ./lines { Line }
-import ./regatta { Boat, BoatId, FleetId, MarkId, Regatta, Stage, Start }
+import ./regatta { Boat, BoatId, FleetId, MarkId, Penalty, Regatta, Stage, Start }
 import ./sails
 
 pub data Mistake { line: Int, message: Text }
 
 // A leg takes at least a second, so no longer course can be sailed in the day that a file covers.
 const max_stages = clock.seconds_per_day
+
+const keywords = "fleet, laps, finish, boat, start, retired, ocs, bfd, dsq or dne"
 
 // What a fleet's lines say about its course.
 data Course { laps: List<List<MarkId>>, finish: MarkId }
@@ -30,6 +32,10 @@ pub fn parse(text: Str) -> Regatta {
 
 fn keyword(line: Line) -> Text { line.words[0].lower_ascii() }
 
+fn is_listing(line: Line) -> Bool {
+  keyword(line) == "retired" or Penalty.from_name(keyword(line)) is not none
+}
+
 fn mistake(line: Line, message: Str) -> Mistake { Mistake { line: line.number, message } }
 
 // The course and the boats are read before the starts, so that they can be written in any order.
@@ -45,15 +51,15 @@ fn add_fleet(edit regatta: Regatta, heading: Line, body: [Line]) {
   for line in body {
     match keyword(line) {
       "boat" => add_boat(edit regatta, fleet, line)
-      "laps" | "finish" | "start" | "retired" => {}
-      else => fail mistake(line, "expected fleet, laps, finish, boat, start or retired")
+      "laps" | "finish" | "start" => {}
+      else => if not is_listing(line) { fail mistake(line, "expected {keywords}") }
     }
   }
 
   course = read_course(edit regatta, heading, body)
   for line in body {
     if keyword(line) == "start" { add_start(edit regatta, fleet, course, line) }
-    if keyword(line) == "retired" { add_retirements(edit regatta, fleet, line) }
+    if is_listing(line) { add_listing(edit regatta, fleet, line) }
   }
 }
 
@@ -142,7 +148,14 @@ fn add_start(edit regatta: Regatta, fleet: FleetId, course: Course, line: Line) 
   if laps > course.laps.size { fail mistake(line, "that's more laps than the course has") }
   race = next_race(regatta, fleet, time)
     else fail mistake(line, "a start has to be later than the fleet's previous one")
-  regatta.starts.push(Start { fleet, race, time, is_abandoned, course: course.stages(laps) })
+  var start = Start { fleet, race, time, is_abandoned, course: course.stages(laps) }
+
+  // Black flags carry to a restart.
+  if regatta.starts.last() is some(before) and before.fleet == fleet and before.is_abandoned {
+    start.penalties = before.penalties
+  }
+
+  regatta.starts.push(start)
 }
 
 // Returns the number of the race that starts at this time, or none if it's out of order.
@@ -152,12 +165,20 @@ fn next_race(regatta: Regatta, fleet: FleetId, time: Time) -> Int? {
   if previous.is_abandoned { previous.race } else { previous.race + 1 }
 }
 
-fn add_retirements(edit regatta: Regatta, fleet: FleetId, line: Line) {
-  if line.words.size < 2 { fail mistake(line, "expected `retired SAIL...`") }
-  start = regatta.starts.find_last_where(start => start.fleet == fleet)
-    else fail mistake(line, "`retired` goes below the start of the race that she retired from")
+// Reads a line that lists sails below a start.
+fn add_listing(edit regatta: Regatta, fleet: FleetId, line: Line) {
+  word = keyword(line)
+  if line.words.size < 2 { fail mistake(line, "expected `{word} SAIL...`") }
+  race = if word == "retired" { "the race that she retired from" } else { "the race that it's for" }
+  id = regatta.starts.find_last_where(start => start.fleet == fleet)
+    else fail mistake(line, "`{word}` goes below the start of {race}")
   for sail in line.words[1..] {
     boat = find_boat(regatta, fleet, sail) else fail mistake(line, "{sail} isn't in this fleet")
-    regatta.starts[start].retired.push_unique(boat)
+    edit start = regatta.starts[id]
+    if Penalty.from_name(word) is some(penalty) {
+      start.penalize(boat, penalty)
+    } else {
+      start.retired.push_unique(boat)
+    }
   }
 }

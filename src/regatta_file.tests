@@ -66,6 +66,8 @@ table BadLine  | text: Str                    | says: Str {
   out_of_order | "start 10:00:00"             | "has to be later"
   lengthened   | "start 11:00:00 shortened 3" | "more laps"
   stranger     | "retired 2"                  | "isn't in this fleet"
+  dsq_stranger | "dsq 1 2"                    | "isn't in this fleet"
+  no_sails     | "OCS"                        | "expected `ocs SAIL...`"
 }
 
 test "a mistake is reported with its line" {
@@ -79,7 +81,42 @@ test "a mistake is reported with its line" {
 }
 
 expect parse(each("", "boat 1", "fleet A\nlaps 1 w")) fails Mistake { line: 1, .. }
-expect parse("fleet A\nlaps 1 w\nfinish w\nboat 1\nretired 1") fails Mistake { line: 5, .. }
+
+const one_boat = "fleet A\nlaps 1 w\nfinish w\nboat 1"
+
+expect parse("{one_boat}\n{each("retired", "ocs", "bfd", "dsq", "dne")} 1") fails Mistake {
+  line: 5,
+  ..,
+}
+
+expect parse("{one_boat}\nstart 10:00:00 abandoned\nocs 2") fails Mistake { line: 6, .. }
+
+test "of several penalties, the first of DNE, BFD, OCS and DSQ applies" {
+  order: List<Text> = ["dne", "bfd", "ocs", "dsq"]
+  (one, other) = (each(0..4), each(0..4))
+  regatta = parse("{one_boat}\nstart 10:00:00\n{order[one]} 1\n{order[other]} 1")
+  expect regatta.starts[0].penalties.get(0)?.name == order[min(one, other)]
+}
+
+test "only a black flag outlasts an abandoned start, and only within its own race" {
+  penalty = each(Penalty.all)
+  regatta = parse("""
+    {one_boat}
+    start 10:00:00 abandoned
+    {penalty.name} 1
+    start 10:05:00 abandoned
+    start 10:10:00
+    start 11:00:00
+    start 12:00:00 abandoned
+    {penalty.name} 1
+    fleet B
+    laps 1 w
+    finish w
+    start 10:00:00
+    """)
+  expect regatta.starts[2].is_out(0) == (penalty == :bfd)
+  expect regatta.starts[each(3, 5)].penalties.is_empty()
+}
 
 test "a damaged file is read or refused, and never panics" (position: u16, byte: u8) {
   var bytes = copy two_fleets.bytes

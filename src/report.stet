@@ -138,7 +138,9 @@ proof fn second_is_kept(notes: [Text]) {
 }
 
 fn why_unplaced(day: Reconstruction, one: History) -> Text {
-  if day.regatta.starts[one.start].retired.has(one.boat) { return "retired" }
+  start = day.regatta.starts[one.start]
+  if start.penalties.get(one.boat) is some(penalty) { return penalty.code() }
+  if start.retired.has(one.boat) { return "retired" }
   if one.roundings.is_empty() { return "not seen" }
   "no finish; last seen at {day.regatta.stage_name(one.start, one.roundings.size - 1)}"
 }

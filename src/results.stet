@@ -7,9 +7,9 @@ import ./regatta { BoatId, Start, StartId }
 
 pub data Finish { boat: BoatId, time: Time, sighting: SightingId }
 
-// Returns none unless she sailed the whole course of a race that counts, and didn't retire.
+// Returns none unless she sailed the whole course of a race that counts, and isn't out of it.
 pub fn finish_of(history: History, start: Start) -> Finish? {
-  if start.is_abandoned or start.retired.has(history.boat) { return none }
+  if start.is_abandoned or start.is_out(history.boat) { return none }
   last = try history.roundings.get(start.finish())
   Finish { boat: history.boat, time: last.time, sighting: try last.sighting }
 }
@@ -37,9 +37,11 @@ pub fn finishers(day: Reconstruction, id: StartId) -> List<Finish> {
     every ahead in 0..behind { beats(result[ahead], result[behind]) }
   }
 
-  // An abandoned start has no results, and a boat that retired has no place.
+  // An abandoned start has no results, and a boat that retired or was penalized has no place.
   claim every finish in result {
-    not start.is_abandoned and not start.retired.has(finish.boat)
+    not start.is_abandoned
+      and not start.retired.has(finish.boat)
+      and not start.penalties.has(finish.boat)
   }
 
   // Any other boat whose history reaches the end of the course has one.
@@ -47,6 +49,7 @@ pub fn finishers(day: Reconstruction, id: StartId) -> List<Finish> {
     if one.start == id and one.roundings.size == start.course.size and start.course.size > 0 {
       start.is_abandoned
         or start.retired.has(one.boat)
+        or start.penalties.has(one.boat)
         or any finish in result { finish.boat == one.boat }
     }
   }

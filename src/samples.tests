@@ -61,3 +61,17 @@ pub fn reconstruct(entries: Str, log: Str) -> Reconstruction {
   (regatta, book) = read(entries, log)
   Reconstruction(regatta, book)
 }
+
+// A race round w to the line, in which the boats keep the order given. They finish 15 seconds
+// apart, from 10 minutes after the gun.
+pub fn procession(gun: Str, order: Str) -> Text {
+  start = clock.parse(gun) else panic("that's a time")
+  var log = ""
+  for (mark, first, gap) in [("w", 300, 10), ("line", 600, 15)] {
+    for at, sail in order.words().list() {
+      log.add("{clock.show(Time(start + first + at * gap))} {mark} {sail}\n")
+    }
+  }
+
+  log
+}
