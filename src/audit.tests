@@ -9,8 +9,8 @@ data Listed { line: Int, time: Time, mark: Text, typed: Text, taken_as: Text }
 // A rounding in a lap history. `line` is its line in the log, unless it's marked as inferred.
 data Cell { time: Time, line: Int? }
 
-// A boat in one race, as her lap history has her.
-data Sailed { boat: Boat, has_retired: Bool, cells: List<Cell> }
+// A boat in one race, as her lap history has her. `ruled_out` is her penalty, or else "retired".
+data Sailed { boat: Boat, ruled_out: Text?, cells: List<Cell> }
 
 // `printed` has to have all four sections, and each line of `log` just one sighting.
 pub fn check(regatta: Regatta, log: Str, printed: Str) {
@@ -119,7 +119,9 @@ fn read_laps(regatta: Regatta, start: Start, listed: [Listed], rows: [Str]) -> L
 
     if first[1..].join(" ") == "- - not seen" { hers.remove(0) }
     cells = read_history(regatta, start, boat, listed, hers)
-    fleet.push(Sailed { boat, has_retired: start.retired.has(id), cells })
+    var ruled_out: Text? = if start.retired.has(id) { "retired" } else { none }
+    if start.penalties.get(id) is some(penalty) { ruled_out = penalty.name.upper_ascii() }
+    fleet.push(Sailed { boat, ruled_out, cells })
   }
 
   fleet
@@ -180,7 +182,7 @@ fn check_results(
   rows: [Str],
 ) {
   order = fleet
-    .filter(one => one.cells.size == start.course.size and not one.has_retired)
+    .filter(one => one.cells.size == start.course.size and one.ruled_out is none)
     .sorted_by(one => (one.cells[one.cells.size - 1].time, one.cells.last()?.line else 0))
   rest = fleet.filter(one => not order.has(one)).sorted_by(one => -one.cells.size)
   expect rows.size == fleet.size
@@ -191,8 +193,8 @@ fn check_results(
       finish = one.cells[one.cells.size - 1].time
       place = "{at + 1}"
       times = "{clock.show(finish)} {clock.show_elapsed(start.time, finish)}"
-    } else if one.has_retired {
-      notes.push("retired")
+    } else if one.ruled_out is some(why) {
+      notes.push(why)
     } else if one.cells.is_empty() {
       notes.push("not seen")
     } else {

@@ -144,6 +144,19 @@ test "whichever of the report's steps are taken, every doubt is settled" (seed: 
   settle(edit rng, edit files)
 }
 
+test "a penalized boat is never asked about her course or start, and the rest can be settled" (
+  seed: Int,
+) {
+  set_time_limit(120s)
+  var rng = random.new(seed)
+  var files = bad_day(edit rng)
+  sail = ["5634", "7001", "8002"][rng.below(3)]
+  (word, gun) = [("dsq", "10:00:00"), ("bfd", "09:54:00 abandoned")][rng.below(2)]
+  files.entries = samples.edited(files.entries, [("start {gun}", "start {gun}\n{word} {sail}")])
+  expect not files.doubts().any(asked => asked.steps().has(:retire(sail, "10:00:00")))
+  settle(edit rng, edit files)
+}
+
 test "a second crossing can be settled either way, even if it's after the next start" {
   gun = each("10:20:20", "11:00:00")
   boats: List<(Str, Int)> = [("1234", 240), ("5634", 242)]

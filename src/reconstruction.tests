@@ -1,7 +1,8 @@
-import random
+import random { Rng }
 import ./audit
 import ./clock { Time }
 import ./report
+import ./results
 import ./samples { firefly_log, steady_log }
 import ./simulator { Conditions }
 
@@ -57,13 +58,12 @@ test "any log at all is fitted within the rules, and its report agrees with it" 
 }
 
 // Drawn logs are short, and few boats finish in them. Here every race is sailed, and one is a tie.
-test "a day's racing with gaps and noise is reported as it was logged" (seed: Int) {
-  set_time_limit(120s)
+fn noisy_log(edit rng: Rng) -> Text {
   sailed = firefly_log("00:05:00")
     + steady_log("00:30:00", "top bottom line", [("8002", 200), ("1234", 200), ("5634", 200)])
     + steady_log("00:03:00", "line line line", [("34", 400)])
     + steady_log("00:09:00", "line line line", [("1234", 420)])
-  var rng = random.new(seed), log = "", noise = List<(u8, Mark, Typed)>()
+  var log = "", noise = List<(u8, Mark, Typed)>()
   for line in sailed.lines() {
     if rng.chance(0.75) { log.add("{line}\n") }
   }
@@ -72,7 +72,44 @@ test "a day's racing with gaps and noise is reported as it was logged" (seed: In
     noise.push((u8(rng.below(256)), Mark.all[rng.below(3)], Typed.all[rng.below(Typed.all.size)]))
   }
 
-  _ = audited(entries, log + log_of(noise))
+  log + log_of(noise)
+}
+
+test "a day's racing with gaps and noise is reported as it was logged" (seed: Int) {
+  set_time_limit(120s)
+  var rng = random.new(seed)
+  _ = audited(entries, noisy_log(edit rng))
+}
+
+// Lists some boats below each start. Both fleets have a 1234.
+fn with_listings(edit rng: Rng) -> Text {
+  var text = "", sails = List<Text>()
+  for line in entries.lines() {
+    text.add("{line}\n")
+    match line.words().list() {
+      ["fleet", ..] => sails.clear()
+      ["boat", sail, ..] => sails.push(sail)
+      ["start", ..] => for word in ["ocs", "bfd", "dsq", "dne"] {
+        if rng.chance(0.3) { text.add("{word} {sails[rng.below(sails.size)]}\n") }
+      }
+      else => {}
+    }
+  }
+
+  text
+}
+
+test "a penalty never changes a lap history, or costs another boat a place" (seed: Int) {
+  set_time_limit(120s)
+  var rng = random.new(seed)
+  log = noisy_log(edit rng)
+  before = samples.reconstruct(entries, log)
+  after = audited(with_listings(edit rng), log)
+  expect report.write(after, [:laps, :sightings]) == report.write(before, [:laps, :sightings])
+  for id, start in after.regatta.starts {
+    expect results.finishers(after, id)
+      == results.finishers(before, id).filter(finish => not start.penalties.has(finish.boat))
+  }
 }
 
 test "a simulated regatta is reported as it was logged" {
