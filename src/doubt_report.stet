@@ -57,6 +57,10 @@ pub fn write(day: Reconstruction, all_fates: [Fate], all_doubts: [Doubt]) -> Tex
   text
 }
 
+pub fn citation(numbers: [Int]) -> Text {
+  "see doubt {numbers.map(number => "{number}").join(", ")}"
+}
+
 pub fn fate_text(day: Reconstruction, fate: Fate) -> Text {
   match fate {
     :counted(place) =>

@@ -389,6 +389,14 @@ test "a ruling on her second crossing makes it her finish" with scenarios {
   expect_results("{three_boats}\nstart 10:00:00", log, expected, is_settled: true)
 }
 
+fn expect_series(entries: Str, log: Str, fleets: Str) {
+  with_files(entries, log, () => {
+    expect run_command("regatta log --show series")
+      == CommandResult { stdout: "PROVISIONAL SERIES\n\n{fleets}\n" }
+    expect not run_command("regatta log").stdout.contains("SERIES")
+  })
+}
+
 const one_lap = "laps 1 w\nfinish line"
 const three_entries = "fleet Firefly\n{one_lap}\nboat 1101 Bath\nboat 2202 Leeds\nboat 3303 York"
 const four_entries = "{three_entries}\nboat 4404 Kent"
@@ -405,6 +413,16 @@ test "penalized boats have no place and no doubts, and the rest move up" with sc
         -  4404  Kent   -               -  OCS
     """
   expect_results(entries, log, expected, is_settled: true)
+
+  series = """
+    Firefly: 1 race, 0 discards
+    Place  Sail  Name      R1  Total  Net  Notes
+        1  3303  York       1      1    1
+        2  2202  Leeds      2      2    2
+        3  1101  Bath   5 DSQ      5    5
+        3  4404  Kent   5 OCS      5    5
+    """
+  expect_series(entries, log, series)
 }
 
 test "a black flag carries to the race's last start, and no other penalty does" with scenarios {
@@ -440,6 +458,16 @@ test "a black flag carries to the race's last start, and no other penalty does" 
         4  2202  Leeds  10:40:45    10:45
     """
   expect_results(entries, log, expected, is_settled: true)
+
+  series = """
+    Firefly: 2 races, 0 discards
+    Place  Sail  Name      R1  R2  Total  Net  Notes
+        1  2202  Leeds      1   4      5    5
+        2  3303  York       2   3      5    5
+        3  1101  Bath   5 BFD   1      6    6
+        4  4404  Kent   5 DNE   2      7    7
+    """
+  expect_series(entries, log, series)
 }
 
 test "a penalized boat keeps a finish whose number fits another boat" with scenarios {
@@ -468,4 +496,24 @@ test "a penalized boat keeps a finish whose number fits another boat" with scena
     expect run_command("regatta log --show results --show laps")
       == CommandResult { stdout: expected }
   })
+}
+
+test "a race that isn't scored has no column, but the notes cite its doubts" with scenarios {
+  entries = "{three_entries}\nstart 10:00:00\nstart 10:30:00\nstart 11:00:00\nretired 2202"
+  log = procession("10:00:00", "1101 2202")
+    + "10:05:20 w 3303\n10:35:00 w 3303\n"
+    + procession("11:00:00", "1101")
+  expected = """
+    Firefly: 2 races, 0 discards
+    Place  Sail  Name      R1     R3  Total  Net  Notes
+        1  1101  Bath       1      1      2    2
+        2  2202  Leeds      2  4 RET      6    6
+        3  3303  York   4 DNF  4 DNC      8    8  see doubt 1, 2
+    """
+  expect_series(entries, log, expected)
+}
+
+test "a fleet with no starts or no boats has no series, and its name is made safe" with scenarios {
+  entries = "{three_entries}\nfleet \u{1b}B\n{one_lap}\nstart 10:00:00"
+  expect_series(entries, "", "Firefly: no races scored\n\n\u{fffd}B: no races scored")
 }

@@ -9,8 +9,9 @@ import ./history { History, Rounding }
 import ./reconstruction { Reconstruction }
 import ./regatta { Start, StartId }
 import ./results { Finish }
+import ./series_report
 
-pub type Section = results | doubts | laps | sightings
+pub type Section = results | doubts | laps | sightings | series
 
 pub fn write(day: Reconstruction, sections: [Section]) -> Text {
   all_fates = fates.of(day)
@@ -22,6 +23,7 @@ pub fn write(day: Reconstruction, sections: [Section]) -> Text {
       :doubts => doubt_report.write(day, all_fates, all_doubts)
       :laps => "LAP HISTORIES\n{laps_key}\n{each_start(day, id => laps_table(day, id))}"
       :sightings => "SIGHTINGS\n\n{sightings_table(day, all_fates)}"
+      :series => series_report.write(day, numbers)
     })
     .join("\n")
 }
@@ -42,23 +44,23 @@ fn each_start(day: Reconstruction, table_for: fn(StartId) -> Text) -> Text {
 }
 
 // Returns, for each history, the numbers of the doubts that could change her result.
-fn doubt_numbers(day: Reconstruction, all_doubts: [Doubt]) -> List<List<Text>> {
-  var numbers = List.filled(day.histories.size, List<Text>())
+fn doubt_numbers(day: Reconstruction, all_doubts: [Doubt]) -> List<List<Int>> {
+  var numbers = List.filled(day.histories.size, List<Int>())
   for index, doubt in all_doubts {
     if not doubt.is_urgent { continue }
-    for about in doubt.histories { numbers[about].push_unique("{index + 1}") }
+    for about in doubt.histories { numbers[about].push_unique(index + 1) }
   }
 
   numbers
 }
 
-fn results_table(day: Reconstruction, numbers: [List<Text>], id: StartId) -> Text {
+fn results_table(day: Reconstruction, numbers: [List<Int>], id: StartId) -> Text {
   var rows: List<List<Text>> = [["Place", "Sail", "Name", "Finish", "Elapsed", "Notes"]]
   rows.append(result_rows(day, numbers, id))
   unicode.format_table(rows, [:right, :left, :left, :left, :right])
 }
 
-fn result_rows(day: Reconstruction, numbers: [List<Text>], id: StartId) -> List<List<Text>> {
+fn result_rows(day: Reconstruction, numbers: [List<Int>], id: StartId) -> List<List<Text>> {
   require id < day.regatta.starts.size
   spec order = results.standings(day, id)
   spec placed = results.finishers(day, id)
@@ -102,7 +104,7 @@ fn result_row(
   one: History,
   place: Int,
   finish: Finish?,
-  numbers: [Text],
+  numbers: [Int],
 ) -> List<Text> {
   claim is_row_of(result, day, one)
 
@@ -114,7 +116,7 @@ fn result_row(
 }
 
 // Says why she has no place, how much was inferred, and which doubts could change her result.
-fn notes_on(day: Reconstruction, one: History, numbers: [Text]) -> Text {
+fn notes_on(day: Reconstruction, one: History, numbers: [Int]) -> Text {
   claim counts_inferred(result, one)
 
   var notes = List<Text>()
@@ -127,7 +129,7 @@ fn notes_on(day: Reconstruction, one: History, numbers: [Text]) -> Text {
     notes.push("{inferred.with_noun("rounding", "roundings")} inferred")
   }
 
-  if not numbers.is_empty() { notes.push("see doubt {numbers.join(", ")}") }
+  if not numbers.is_empty() { notes.push(doubt_report.citation(numbers)) }
   proof second_is_kept(notes)
   notes.join("; ")
 }

@@ -1,0 +1,38 @@
+// What one boat scores in her fleet's series.
+import ./reconstruction { Reconstruction }
+import ./regatta { BoatId, Penalty, StartId }
+import ./results
+
+pub type Points = Decimal(1)
+
+// Why she doesn't score a place.
+pub type Code = penalty(Penalty) | ret | dnc | dnf
+
+pub data Score { points: Points, code: Code? = none }
+
+// `scores` has an item for each scored race.
+pub data Card { boat: BoatId, scores: List<Score> }
+
+pub fn Card.total(self) -> Points { @scores.sum(score => score.points) }
+
+pub fn Card.net(self) -> Points { @total() }
+
+pub fn card(day: Reconstruction, races: [StartId], boat: BoatId) -> Card {
+  Card { boat, scores: races.map(id => earned(day, id, boat)) }
+}
+
+fn earned(day: Reconstruction, id: StartId, boat: BoatId) -> Score {
+  if results.finishers(day, id).find_where(finish => finish.boat == boat) is some(at) {
+    return Score { points: Points(at + 1) }
+  }
+
+  entries = day.regatta.boats.count(entry => entry.fleet == day.regatta.starts[id].fleet)
+  Score { points: Points(entries + 1), code: code_for(day, id, boat) }
+}
+
+fn code_for(day: Reconstruction, id: StartId, boat: BoatId) -> Code {
+  start = day.regatta.starts[id]
+  if start.penalties.get(boat) is some(penalty) { return :penalty(penalty) }
+  if start.retired.has(boat) { return :ret }
+  if day.history_of(boat, id).roundings.is_empty() { :dnc } else { :dnf }
+}
