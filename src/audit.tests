@@ -48,7 +48,7 @@ fn words_of(line: Str) -> List<Text> { line.words().map(word => copy word) }
 fn time_of(word: Str) -> Time { clock.parse(word) else panic("that's a time") }
 
 fn race_name(regatta: Regatta, start: Start) -> Text {
-  "{regatta.fleets[start.fleet]} race {start.race}"
+  "{regatta.fleets[start.fleet].name} race {start.race}"
 }
 
 fn stage_name(regatta: Regatta, start: Start, stage: Int) -> Text {
@@ -136,7 +136,7 @@ fn read_history(
   rows: [List<Text>],
 ) -> List<Cell> {
   is_shared = regatta.boats.count(other => other.sail == boat.sail) > 1
-  label = if is_shared { "{regatta.fleets[boat.fleet]}/{boat.sail}" } else { boat.sail }
+  label = if is_shared { "{regatta.fleets[boat.fleet].name}/{boat.sail}" } else { boat.sail }
   next_gun = regatta.starts.first_where(
     other => other.fleet == start.fleet and other.time > start.time
   )?.time else clock.seconds_per_day

@@ -9,10 +9,13 @@ pub type StartId = Size
 
 pub data Regatta {
   marks: List<Text> = [],
-  fleets: List<Text> = [],
+  fleets: List<Fleet> = [],
   boats: List<Boat> = [],
   starts: List<Start> = [],  // Each fleet's are together, and in order of time.
 }
+
+// `discards` has the numbers of scored races at which each boat gains another discard.
+pub data Fleet { name: Text, discards: List<Int> }
 
 pub data Boat { fleet: FleetId, sail: Text, name: Text }
 
@@ -87,14 +90,14 @@ pub fn Regatta.previous_race(self, id: StartId) -> StartId? {
 pub fn Regatta.label(self, id: BoatId) -> Text {
   boat = @boats[id]
   if @boats.count(other => other.sail == boat.sail) == 1 { return boat.sail }
-  "{@fleets[boat.fleet]}/{boat.sail}"
+  "{@fleets[boat.fleet].name}/{boat.sail}"
 }
 
 // Returns the boats that a label such as 3412 or Firefly/3412 could mean.
 pub fn Regatta.boats_labeled(self, label: Str) -> List<BoatId> {
   var found = List<BoatId>()
   for id, boat in @boats {
-    in_full = "{@fleets[boat.fleet]}/{boat.sail}"
+    in_full = "{@fleets[boat.fleet].name}/{boat.sail}"
     if label.equals_no_case_ascii(boat.sail) or label.equals_no_case_ascii(in_full) {
       found.push(id)
     }
@@ -104,7 +107,7 @@ pub fn Regatta.boats_labeled(self, label: Str) -> List<BoatId> {
 }
 
 pub fn Regatta.race_name(self, id: StartId) -> Text {
-  "{@fleets[@starts[id].fleet]} race {@starts[id].race}"
+  "{@fleets[@starts[id].fleet].name} race {@starts[id].race}"
 }
 
 pub fn Regatta.stage_name(self, id: StartId, stage: Size) -> Text {

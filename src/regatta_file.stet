@@ -1,7 +1,7 @@
 // Reads the race officer's file. README.md describes its lines.
 import ./clock { Time }
 import ./lines { Line }
-import ./regatta { Boat, BoatId, FleetId, MarkId, Penalty, Regatta, Stage, Start }
+import ./regatta { Boat, BoatId, Fleet, FleetId, MarkId, Penalty, Regatta, Stage, Start }
 import ./sails
 
 pub data Mistake { line: Int, message: Text }
@@ -9,7 +9,7 @@ pub data Mistake { line: Int, message: Text }
 // A leg takes at least a second, so no longer course can be sailed in the day that a file covers.
 const max_stages = clock.seconds_per_day
 
-const keywords = "fleet, laps, finish, boat, start, retired, ocs, bfd, dsq or dne"
+const keywords = "fleet, laps, finish, boat, discards, start, retired, ocs, bfd, dsq or dne"
 
 // What a fleet's lines say about its course.
 data Course { laps: List<List<MarkId>>, finish: MarkId }
@@ -42,16 +42,16 @@ fn mistake(line: Line, message: Str) -> Mistake { Mistake { line: line.number, m
 fn add_fleet(edit regatta: Regatta, heading: Line, body: [Line]) {
   [_, name] =
     heading.words else fail mistake(heading, "expected `fleet NAME`, with a one-word name")
-  if regatta.fleets.any(other => other.equals_no_case_ascii(name)) {
+  if regatta.fleets.any(other => other.name.equals_no_case_ascii(name)) {
     fail mistake(heading, "there's already a fleet called {name}")
   }
 
   fleet = regatta.fleets.size
-  regatta.fleets.push(name)
+  regatta.fleets.push(Fleet { name, discards: read_discards(body) })
   for line in body {
     match keyword(line) {
       "boat" => add_boat(edit regatta, fleet, line)
-      "laps" | "finish" | "start" => {}
+      "laps" | "finish" | "discards" | "start" => {}
       else => if not is_listing(line) { fail mistake(line, "expected {keywords}") }
     }
   }
@@ -61,6 +61,23 @@ fn add_fleet(edit regatta: Regatta, heading: Line, body: [Line]) {
     if keyword(line) == "start" { add_start(edit regatta, fleet, course, line) }
     if is_listing(line) { add_listing(edit regatta, fleet, line) }
   }
+}
+
+fn read_discards(body: [Line]) -> List<Int> {
+  usage = "expected `discards RACES...`, with rising whole numbers that are each at least 2"
+  var discards = List<Int>()
+  for line in body {
+    if keyword(line) != "discards" { continue }
+    if not discards.is_empty() { fail mistake(line, "this fleet already has its discards") }
+    if line.words.size < 2 { fail mistake(line, usage) }
+    for digits in line.words[1..] {
+      races = digits.parse_digits(10) else fail mistake(line, usage)
+      if races <= (discards.last() else 1) { fail mistake(line, usage) }
+      discards.push(races)
+    }
+  }
+
+  discards
 }
 
 fn find_boat(regatta: Regatta, fleet: FleetId, sail: Str) -> BoatId? {

@@ -67,6 +67,11 @@ table BadLine  | text: Str                    | says: Str {
   lengthened   | "start 11:00:00 shortened 3" | "more laps"
   stranger     | "retired 2"                  | "isn't in this fleet"
   dsq_stranger | "dsq 1 2"                    | "isn't in this fleet"
+  no_discards  | "discards"                   | "expected `discards"
+  too_soon     | "discards 1 4"               | "expected `discards"
+  falling      | "discards 4 8 6"             | "expected `discards"
+  fraction     | "discards 4.5"               | "expected `discards"
+  signed       | "discards +4"                | "expected `discards"
   no_sails     | "OCS"                        | "expected `ocs SAIL...`"
 }
 
@@ -90,6 +95,13 @@ expect parse("{one_boat}\n{each("retired", "ocs", "bfd", "dsq", "dne")} 1") fail
 }
 
 expect parse("{one_boat}\nstart 10:00:00 abandoned\nocs 2") fails Mistake { line: 6, .. }
+
+test "each fleet can have one line of discards, anywhere" {
+  text = two_fleets.replace("retired gbr7", "DISCARDS 2, 10\nretired gbr7")
+  expect parse(text).fleets.map(fleet => fleet.discards) == [[2, 10], []]
+  expect parse("{text}\ndiscards 3").fleets.map(fleet => fleet.discards) == [[2, 10], [3]]
+  expect parse("{one_boat}\ndiscards 2\ndiscards 3") fails Mistake { line: 6, .. }
+}
 
 test "of several penalties, the first of DNE, BFD, OCS and DSQ applies" {
   order: List<Text> = ["dne", "bfd", "ocs", "dsq"]

@@ -8,17 +8,19 @@ pub type Points = Decimal(1)
 // Why she doesn't score a place.
 pub type Code = penalty(Penalty) | ret | dnc | dnf
 
-pub data Score { points: Points, code: Code? = none }
+pub data Score { points: Points, code: Code? = none, is_discarded: Bool = false }
 
 // `scores` has an item for each scored race.
 pub data Card { boat: BoatId, scores: List<Score> }
 
 pub fn Card.total(self) -> Points { @scores.sum(score => score.points) }
 
-pub fn Card.net(self) -> Points { @total() }
+pub fn Card.net(self) -> Points {
+  @scores.sum(score => if score.is_discarded { Points(0) } else { score.points })
+}
 
-pub fn card(day: Reconstruction, races: [StartId], boat: BoatId) -> Card {
-  Card { boat, scores: races.map(id => earned(day, id, boat)) }
+pub fn card(day: Reconstruction, races: [StartId], discards: Size, boat: BoatId) -> Card {
+  Card { boat, scores: with_discards(races.map(id => earned(day, id, boat)), discards) }
 }
 
 fn earned(day: Reconstruction, id: StartId, boat: BoatId) -> Score {
@@ -35,4 +37,26 @@ fn code_for(day: Reconstruction, id: StartId, boat: BoatId) -> Code {
   if start.penalties.get(boat) is some(penalty) { return :penalty(penalty) }
   if start.retired.has(boat) { return :ret }
   if day.history_of(boat, id).roundings.is_empty() { :dnc } else { :dnf }
+}
+
+fn with_discards(scores: [Score], allowed: Size) -> List<Score> {
+  var marked = copy scores
+  for _ in 0..allowed {
+    at = next_discard(marked) else break
+    marked[at].is_discarded = true
+  }
+
+  marked
+}
+
+// Returns the worst score that she can still discard, and the earliest of equal ones.
+fn next_discard(scores: [Score]) -> Size? {
+  var worst: Size? = none
+  for at, score in scores {
+    if score.is_discarded or score.code == :penalty(:dne) { continue }
+    if worst is some(other) and scores[other].points >= score.points { continue }
+    worst = at
+  }
+
+  worst
 }

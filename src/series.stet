@@ -6,16 +6,17 @@ import ./scores { Card, Points }
 pub data Standing { place: Int, card: Card }
 
 // `races` are those that are scored. The winner is first in `standings`.
-pub data Series { races: List<StartId>, standings: List<Standing> }
+pub data Series { races: List<StartId>, discards: Size, standings: List<Standing> }
 
 pub fn of(day: Reconstruction, fleet: FleetId) -> Series {
   races = scored_races(day, fleet)
+  discards = day.regatta.fleets[fleet].discards.count(needed => needed <= races.size)
   var cards = List<Card>()
   for id, boat in day.regatta.boats {
-    if boat.fleet == fleet { cards.push(scores.card(day, races, id)) }
+    if boat.fleet == fleet { cards.push(scores.card(day, races, discards, id)) }
   }
 
-  Series { races, standings: ranked(cards) }
+  Series { races, discards, standings: ranked(cards) }
 }
 
 fn scored_races(day: Reconstruction, fleet: FleetId) -> List<StartId> {
@@ -38,8 +39,8 @@ fn is_scored(day: Reconstruction, id: StartId) -> Bool {
 // The least wins: her net points, then the scores that count from best to worst, and then all her
 // scores from the last race back.
 fn merit(card: Card) -> (Points, List<Points>, List<Points>) {
-  all = card.scores.map(score => score.points)
-  (card.net(), all.sorted(), all.reversed())
+  counted = card.scores.filter(score => not score.is_discarded).map(score => score.points)
+  (card.net(), counted.sorted(), card.scores.map(score => score.points).reversed())
 }
 
 // Boats that are still tied share a place, and stay in the order given.

@@ -10,8 +10,8 @@ import ./series { Standing }
 // `numbers` has, for each history, the doubts that its row in the results would cite.
 pub fn write(day: Reconstruction, numbers: [List<Int>]) -> Text {
   var text = "PROVISIONAL SERIES\n"
-  for fleet, name in day.regatta.fleets {
-    text.add("\n{printf.replace_control_chars(name)}: {fleet_table(day, numbers, fleet)}")
+  for id, fleet in day.regatta.fleets {
+    text.add("\n{printf.replace_control_chars(fleet.name)}: {fleet_table(day, numbers, id)}")
   }
 
   text
@@ -28,7 +28,8 @@ fn fleet_table(day: Reconstruction, numbers: [List<Int>], fleet: FleetId) -> Tex
   alignments.grow_to(heading.size - 1, :right)
 
   rows = [heading] + scored.standings.map(standing => row(day, numbers, standing))
-  "{scored.races.size.with_noun("race")}, 0 discards\n{unicode.format_table(rows, alignments)}"
+  counts = "{scored.races.size.with_noun("race")}, {scored.discards.with_noun("discard")}"
+  "{counts}\n{unicode.format_table(rows, alignments)}"
 }
 
 fn row(day: Reconstruction, numbers: [List<Int>], standing: Standing) -> List<Text> {
@@ -44,7 +45,7 @@ fn points_text(points: Points) -> Text { points.text().without_trailing_zeros() 
 fn score_text(score: Score) -> Text {
   var text = points_text(score.points)
   if score.code is some(code) { text.add(" {code_text(code)}") }
-  text
+  if score.is_discarded { "({text})" } else { text }
 }
 
 fn code_text(code: Code) -> Text {
