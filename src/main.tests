@@ -622,3 +622,32 @@ test "discards that don't rise are a mistake in the file" with scenarios {
     expect outcome.exit_code == 2 and outcome.stdout == "" and outcome.stderr.contains("regatta:7")
   })
 }
+
+test "redress scores the average of her other races, before discards" with scenarios {
+  entries = """
+    {three_entries}
+    discards 5
+    start 10:00:00
+    start 10:30:00
+    retired 2202
+    redress 2202
+    start 11:00:00
+    redress 3303
+    start 11:30:00
+    start 12:00:00
+    """
+  log = procession("10:00:00", "1101 2202 3303")
+    + procession("10:30:00", "3303 1101")
+    + "10:35:20 w 2202\n"
+    + procession("11:00:00", "1101 2202 3303")
+    + procession("11:30:00", "1101 2202 3303")
+    + procession("12:00:00", "3303 1101 2202")
+  expected = """
+    Firefly: 5 races, 1 discard
+    Place  Sail  Name    R1       R2     R3  R4   R5  Total  Net  Notes
+        1  1101  Bath     1      (2)      1   1    2      7    5
+        2  3303  York   (3)        1  2 RDG   3    1     10    7
+        3  2202  Leeds    2  2.3 RDG      2   2  (3)   11.3  8.3
+    """
+  expect_series(entries, log, expected)
+}

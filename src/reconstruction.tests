@@ -89,7 +89,7 @@ fn with_listings(edit rng: Rng) -> Text {
     match line.words().list() {
       ["fleet", ..] => sails.clear()
       ["boat", sail, ..] => sails.push(sail)
-      ["start", ..] => for word in ["ocs", "bfd", "dsq", "dne"] {
+      ["start", ..] => for word in ["ocs", "bfd", "dsq", "dne", "redress"] {
         if rng.chance(0.3) { text.add("{word} {sails[rng.below(sails.size)]}\n") }
       }
       else => {}
@@ -99,7 +99,7 @@ fn with_listings(edit rng: Rng) -> Text {
   text
 }
 
-test "a penalty never changes a lap history, or costs another boat a place" (seed: Int) {
+test "a penalty or redress never changes a lap history, or costs another boat a place" (seed: Int) {
   set_time_limit(120s)
   var rng = random.new(seed)
   log = noisy_log(edit rng)

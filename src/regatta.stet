@@ -37,6 +37,7 @@ pub data Start {
   course: List<Stage>,
   retired: List<BoatId> = [],
   penalties: Map<BoatId, Penalty> = Map(),  // An abandoned start has only black flags.
+  redressed: List<BoatId> = [],
 }
 
 pub fn Start.finish(self) -> Int { @course.size - 1 }

@@ -9,7 +9,8 @@ pub data Mistake { line: Int, message: Text }
 // A leg takes at least a second, so no longer course can be sailed in the day that a file covers.
 const max_stages = clock.seconds_per_day
 
-const keywords = "fleet, laps, finish, boat, discards, start, retired, ocs, bfd, dsq or dne"
+const keywords =
+  "fleet, laps, finish, boat, discards, start, retired, ocs, bfd, dsq, dne or redress"
 
 // What a fleet's lines say about its course.
 data Course { laps: List<List<MarkId>>, finish: MarkId }
@@ -33,7 +34,7 @@ pub fn parse(text: Str) -> Regatta {
 fn keyword(line: Line) -> Text { line.words[0].lower_ascii() }
 
 fn is_listing(line: Line) -> Bool {
-  keyword(line) == "retired" or Penalty.from_name(keyword(line)) is not none
+  keyword(line) is "retired" | "redress" or Penalty.from_name(keyword(line)) is not none
 }
 
 fn mistake(line: Line, message: Str) -> Mistake { Mistake { line: line.number, message } }
@@ -194,6 +195,8 @@ fn add_listing(edit regatta: Regatta, fleet: FleetId, line: Line) {
     edit start = regatta.starts[id]
     if Penalty.from_name(word) is some(penalty) {
       start.penalize(boat, penalty)
+    } else if word == "redress" {
+      start.redressed.push_unique(boat)
     } else {
       start.retired.push_unique(boat)
     }

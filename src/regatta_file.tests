@@ -72,6 +72,7 @@ table BadLine  | text: Str                    | says: Str {
   falling      | "discards 4 8 6"             | "expected `discards"
   fraction     | "discards 4.5"               | "expected `discards"
   signed       | "discards +4"                | "expected `discards"
+  rdg_stranger | "redress 2"                  | "isn't in this fleet"
   no_sails     | "OCS"                        | "expected `ocs SAIL...`"
 }
 
@@ -89,10 +90,9 @@ expect parse(each("", "boat 1", "fleet A\nlaps 1 w")) fails Mistake { line: 1, .
 
 const one_boat = "fleet A\nlaps 1 w\nfinish w\nboat 1"
 
-expect parse("{one_boat}\n{each("retired", "ocs", "bfd", "dsq", "dne")} 1") fails Mistake {
-  line: 5,
-  ..,
-}
+expect parse(
+  "{one_boat}\n{each("retired", "ocs", "bfd", "dsq", "dne", "redress")} 1"
+) fails Mistake { line: 5, .. }
 
 expect parse("{one_boat}\nstart 10:00:00 abandoned\nocs 2") fails Mistake { line: 6, .. }
 

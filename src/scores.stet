@@ -6,7 +6,7 @@ import ./results
 pub type Points = Decimal(1)
 
 // Why she doesn't score a place.
-pub type Code = penalty(Penalty) | ret | dnc | dnf
+pub type Code = penalty(Penalty) | ret | dnc | dnf | rdg
 
 pub data Score { points: Points, code: Code? = none, is_discarded: Bool = false }
 
@@ -20,7 +20,22 @@ pub fn Card.net(self) -> Points {
 }
 
 pub fn card(day: Reconstruction, races: [StartId], discards: Size, boat: BoatId) -> Card {
-  Card { boat, scores: with_discards(races.map(id => earned(day, id, boat)), discards) }
+  Card { boat, scores: with_discards(with_redress(day, races, boat), discards) }
+}
+
+// Redress does nothing unless she has a race without it to take the average of.
+fn with_redress(day: Reconstruction, races: [StartId], boat: BoatId) -> List<Score> {
+  others = races.filter(id => not day.regatta.starts[id].redressed.has(boat))
+  redress = average(others.map(id => earned(day, id, boat).points))
+  races.map(id => if day.regatta.starts[id].redressed.has(boat) and redress is some(points) {
+    Score { points, code: :rdg }
+  } else {
+    earned(day, id, boat)
+  })
+}
+
+fn average(points: [Points]) -> Points? {
+  if points.is_empty() { none } else { points.sum().div(points.size, :half_up) }
 }
 
 fn earned(day: Reconstruction, id: StartId, boat: BoatId) -> Score {

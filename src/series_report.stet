@@ -54,6 +54,7 @@ fn code_text(code: Code) -> Text {
     :ret => "RET"
     :dnc => "DNC"
     :dnf => "DNF"
+    :rdg => "RDG"
   }
 }
 
