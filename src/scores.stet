@@ -1,7 +1,7 @@
 // What one boat scores in her fleet's series.
 import ./reconstruction { Reconstruction }
-import ./regatta { BoatId, Penalty, StartId }
-import ./results
+import ./regatta { BoatId, Penalty, Regatta, StartId }
+import ./results { Finish }
 
 pub type Points = Decimal(1)
 
@@ -16,15 +16,71 @@ pub data Card { boat: BoatId, scores: List<Score> }
 pub fn Card.total(self) -> Points { @scores.sum(score => score.points) }
 
 pub fn Card.net(self) -> Points {
+  claim result == @total() - @scores.filter(score => score.is_discarded).sum(score => score.points)
+
   @scores.sum(score => if score.is_discarded { Points(0) } else { score.points })
 }
 
 pub fn card(day: Reconstruction, races: [StartId], discards: Size, boat: BoatId) -> Card {
+  claim result.boat == boat and result.scores.size == races.size
+  claim every at, id in races {
+    agrees(result.scores[at], boat, day.regatta, id, results.finishers(day, id))
+  }
+
+  claim discards_worst(result.scores, discards)
+
   Card { boat, scores: with_discards(with_redress(day, races, boat), discards) }
+}
+
+// Unless she has redress, she scores her place if she has one, and otherwise the entries plus one.
+pub spec fn agrees(
+  score: Score,
+  boat: BoatId,
+  regatta: Regatta,
+  id: StartId,
+  placed: [Finish],
+) -> Bool {
+  start = regatta.starts.get(id) else return false
+  match score.code {
+    none => any at, finish in placed { finish.boat == boat and score.points.units == 10 * (at + 1) }
+    some(:rdg) => start.redressed.has(boat)
+    some(_) => placed.all(finish => finish.boat != boat)
+      and score.points.units == 10 * (regatta.boats.count(entry => entry.fleet == start.fleet) + 1)
+  }
+}
+
+// She never discards a DNE, or more than she's allowed. She only keeps any other score if she has
+// used all her discards, on worse ones or on equal ones that came earlier.
+pub spec fn discards_worst(scores: [Score], allowed: Int) -> Bool {
+  used = scores.count(score => score.is_discarded)
+  used <= allowed
+    and every score in scores {
+      if score.code == :penalty(:dne) {
+        not score.is_discarded
+      } else {
+        score.is_discarded or (used == allowed)
+      }
+    }
+    and are_worst(scores)
+}
+
+spec fn are_worst(scores: [Score]) -> Bool {
+  every a, gone in scores {
+    every b, kept in scores {
+      if gone.is_discarded and not kept.is_discarded and kept.code != :penalty(:dne) {
+        gone.points > kept.points or (gone.points == kept.points and a < b)
+      }
+    }
+  }
 }
 
 // Redress does nothing unless she has a race without it to take the average of.
 fn with_redress(day: Reconstruction, races: [StartId], boat: BoatId) -> List<Score> {
+  claim result.size == races.size and result.all(score => not score.is_discarded)
+  claim every at, id in races {
+    agrees(result[at], boat, day.regatta, id, results.finishers(day, id))
+  }
+
   others = races.filter(id => not day.regatta.starts[id].redressed.has(boat))
   redress = average(others.map(id => earned(day, id, boat).points))
   races.map(id => if day.regatta.starts[id].redressed.has(boat) and redress is some(points) {
@@ -39,6 +95,9 @@ fn average(points: [Points]) -> Points? {
 }
 
 fn earned(day: Reconstruction, id: StartId, boat: BoatId) -> Score {
+  claim agrees(result, boat, day.regatta, id, results.finishers(day, id))
+  claim not result.is_discarded
+
   if results.finishers(day, id).find_where(finish => finish.boat == boat) is some(at) {
     return Score { points: Points(at + 1) }
   }
@@ -55,8 +114,18 @@ fn code_for(day: Reconstruction, id: StartId, boat: BoatId) -> Code {
 }
 
 fn with_discards(scores: [Score], allowed: Size) -> List<Score> {
+  proved require scores.all(score => not score.is_discarded)
+  claim result.size == scores.size
+  claim every at, score in scores {
+    result[at].points == score.points and result[at].code == score.code
+  }
+
+  claim discards_worst(result, allowed)
+
   var marked = copy scores
-  for _ in 0..allowed {
+  for done in 0..allowed {
+    invariant marked.count(score => score.is_discarded) == done and are_worst(marked)
+
     at = next_discard(marked) else break
     marked[at].is_discarded = true
   }
@@ -64,11 +133,22 @@ fn with_discards(scores: [Score], allowed: Size) -> List<Score> {
   marked
 }
 
+fn Score.is_discardable(self) -> Bool { not @is_discarded and @code != :penalty(:dne) }
+
 // Returns the worst score that she can still discard, and the earliest of equal ones.
 fn next_discard(scores: [Score]) -> Size? {
+  claim if result is some(at) { at < scores.size and scores[at].is_discardable() }
+  claim every other, score in scores {
+    if score.is_discardable() {
+      result is some(at)
+        and (scores[at].points > score.points
+          or (scores[at].points == score.points and at <= other))
+    }
+  }
+
   var worst: Size? = none
   for at, score in scores {
-    if score.is_discarded or score.code == :penalty(:dne) { continue }
+    if not score.is_discardable() { continue }
     if worst is some(other) and scores[other].points >= score.points { continue }
     worst = at
   }
