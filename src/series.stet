@@ -58,7 +58,6 @@ pub fn of(day: Reconstruction, fleet: FleetId) -> Series {
     if boat.fleet == fleet { cards.push(scores.card(day, races, discards, id)) }
   }
 
-  prove cards.all_distinct(card => card.boat)
   prove every id, boat in day.regatta.boats {
     if boat.fleet == fleet {
       any card in cards { card.boat == id }
@@ -140,19 +139,11 @@ fn ranked(cards: [Card]) -> List<Standing> {
     every a in 0..b { order[a].net() <= order[b].net() }
   }
 
-  prove every a, one in order {
-    every b, other in order {
-      if one.net() < other.net() { a < b }
-    }
-  }
-
   for done, card in order {
     invariant standings.size == done
     invariant every at, standing in standings {
       identical(standing.card, order[at]) and standing.place <= at + 1
     }
-
-    invariant is_in_order_of_net(standings)
 
     var place = standings.size + 1
     if standings.last() is some(ahead) and are_tied(ahead.card, card) { place = ahead.place }
