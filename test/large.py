@@ -22,11 +22,15 @@ def hurried(sail):
     return rng.choices([[], [sail, sail], [sail[-3:]], ["?"], [sail]], [10, 4, 15, 2, 69])[0]
 
 
-regatta, log, expected = [], [], []
+def placed_rows(section):
+    return [row for row in map(str.split, section.splitlines()) if row and row[0].isdigit()]
+
+
+regatta, log, expected, places = [], [], [], {}
 sails = [str(number) for number in rng.sample(range(1000, 10000), fleets * boats)]
 for fleet in range(fleets):
     entries = sails[fleet * boats : (fleet + 1) * boats]
-    regatta += [f"fleet F{fleet}", f"laps {laps} top wing bottom", "finish line"]
+    regatta += [f"fleet F{fleet}", f"laps {laps} top wing bottom", "finish line", "discards 4"]
     regatta += [f"boat {sail}" for sail in entries]
     for race in range(races):
         gun = 600 + 300 * fleet + race * 2 * LEG_SECONDS * len(COURSE)
@@ -40,6 +44,8 @@ for fleet in range(fleets):
                     log.append((now, f"{clock(now)} {mark} {typed}"))
             finishes.append((now, sail))
         expected += [(sail, clock(now)) for now, sail in sorted(finishes)]
+        for place, (_, sail) in enumerate(sorted(finishes), 1):
+            places.setdefault(sail, []).append(place)
 
 with open("regatta", "w") as file:
     file.write("\n".join(regatta))
@@ -47,8 +53,10 @@ with open("log", "w") as file:
     file.write("\n".join(line for _, line in sorted(log)))
 
 began = time.monotonic()
-command = [os.environ["PROGRAM"], "regatta", "log", "--show", "results"]
+command = [os.environ["PROGRAM"], "regatta", "log", "--show", "results", "--show", "series"]
 output = subprocess.run(command, check=True, capture_output=True, text=True).stdout
 print(f"{len(log)} sightings took {time.monotonic() - began:.1f} s")
-rows = [line.split() for line in output.splitlines()]
-assert [(row[1], row[2]) for row in rows if row and row[0].isdigit()] == expected
+results, series = output.split("PROVISIONAL SERIES")
+assert [(row[1], row[2]) for row in placed_rows(results)] == expected
+nets = {sail: sum(hers) - (max(hers) if races >= 4 else 0) for sail, hers in places.items()}
+assert {row[1]: int(row[3 + races]) for row in placed_rows(series)} == nets
