@@ -1,8 +1,8 @@
 # Notes
 
 ## Open questions about the spec
-- **Does redress lift a DNE?** We say yes, as it applies "whatever the result". She scores RDG, which
-  can be discarded like any other score.
+- **Does redress lift a DNE?** We say yes, as it applies "whatever the result". She scores RDG,
+  which can be discarded like any other score.
 - **Is a doubt that a penalized boat shares with another still wanted?** We say yes, since the other
   boat's result may turn on it. So a number that fits them both is asked about, unless both are
   penalized, and so is a sighting or a ruling that fits nowhere. Her row cites those doubts.
@@ -37,12 +37,12 @@
   of equally sure ones, the first. A bare `?` is never taken for a double.
 - Of two sightings that could each be her finish, one that's ruled on counts, however far apart they
   are. The other is then a doubt, unless it's a double.
-- A `!` counts ahead of a plain ruling, if both are on doubles of one rounding. Of two of a kind, the
-  first counts, with no doubt.
+- A `!` counts ahead of a plain ruling, if both are on doubles of one rounding. Of two of a kind,
+  the first counts, with no doubt.
 - A second crossing whose number fits two finishers is a double of the one that it fits better, or
   else of the nearer in time. The other isn't asked about.
-- A plain ruling doesn't count if her whole number couldn't have, even ahead of a double. It's then a
-  doubt.
+- A plain ruling doesn't count if her whole number couldn't have, even ahead of a double. It's then
+  a doubt.
 - A `!` can't be read anywhere but at the end of a ruling that names a boat, so not in `33!=3303`.
 - Boats that finish in the same second are placed in the order they were typed, taking the logs in
   the order they were given.
@@ -74,12 +74,12 @@
   pace. Retiring her from the abandoned start settles nothing.
 - A boat that was seen racing but has no finish is a doubt until she has one, or is retired or
   penalized.
-- A retired or penalized boat has no place, even if she was seen to finish. She isn't suggested for a
-  sighting that fits no boat.
-- A penalty settles her doubts in that race only. She may still be asked about as a tail-ender in the
-  next.
-- A boat that's both penalized and retired is still fitted as retired, and her finish doesn't get the
-  race scored.
+- A retired or penalized boat has no place, even if she was seen to finish. She isn't suggested for
+  a sighting that fits no boat.
+- A penalty settles her doubts in that race only. She may still be asked about as a tail-ender in
+  the next.
+- A boat that's both penalized and retired is still fitted as retired, and her finish doesn't get
+  the race scored.
 - A boat that was only seen in an abandoned start is DNC in its restart.
 - A boat with too many DNEs to use all her discards discards every other score. The table's heading
   still gives the fleet's number.
