@@ -1,11 +1,16 @@
 # Notes
 
 ## Open questions about the spec
-- **Does redress lift a DNE?** We say yes, as it applies "whatever the result". She scores RDG,
-  which can be discarded like any other score.
-- **Is a doubt that a penalized boat shares with another still wanted?** We say yes, since the other
-  boat's result may turn on it. So a number that fits them both is asked about, unless both are
-  penalized, and so is a sighting or a ruling that fits nowhere. Her row cites those doubts.
+- **Can a boat be placed by hand behind one that's penalized or retired?** We say yes, if that
+  boat's finish is in her lap history. Otherwise a penalty would cost the follower her place, against
+  rule 12. She goes where that boat crossed the line.
+- **What if a `finished` line puts her ahead of a boat that finished while she was still seen on the
+  course?** Rule 6 wins. She's taken to follow the last boat that isn't retired and had finished by
+  then, with no doubt. A slip or a bare `?` doesn't show that she was there, and `=nobody` on the
+  sighting lets the line stand.
+- **Does a place by hand raise doubts of its own?** We say no. She isn't asked a finisher's questions
+  about her course or the race before, and her row doesn't cite the doubts of the boat that she
+  follows. Nobody is asked about that boat's finish if it's penalized or retired.
 
 ## Rules that must always hold
 1. One sighting never counts for two boats, or twice for one.
@@ -24,10 +29,13 @@
 13. The series agrees with the results: each boat has one score in each scored race, and her net is
     her total less her discards.
 14. Nobody is ahead in the series of a boat with fewer net points.
+15. A boat that's placed by hand is never given a finish time.
+16. A `finished` line never changes a lap history, or the order of the other boats in a race.
 
 ## Other rules
 - The volunteers' clocks are taken to agree to within 5 seconds.
-- A boat whose finish nobody saw gets no time and no place, until a sighting of it is added.
+- A boat whose finish nobody saw gets no time until a sighting of it is added, and no place until
+  then unless she's placed by hand.
 - A fleet's races don't overlap. A tail-ender who finishes after its next start gets no place in her
   own race, and her later sightings are taken for the new one.
 - If a boat's timing fits an abandoned start much better, she's left out of the restart. If it fits
@@ -72,15 +80,21 @@
   say which start she took.
 - Retiring a boat from a restart settles it for her alone, and stops her times from setting its
   pace. Retiring her from the abandoned start settles nothing.
-- A boat that was seen racing but has no finish is a doubt until she has one, or is retired or
-  penalized.
+- A boat that was seen racing but has no finish is a doubt until she has one, or is retired,
+  penalized or placed by hand.
+- A boat that's placed by hand is still suggested for a sighting that fits no boat, and may still be
+  asked about as a tail-ender in the next race.
 - A retired or penalized boat has no place, even if she was seen to finish. She isn't suggested for
   a sighting that fits no boat.
 - A penalty settles her doubts in that race only. She may still be asked about as a tail-ender in
   the next.
+- A doubt that a penalized boat shares with another is still raised. So a number that fits them both
+  is asked about, unless both are penalized, and so is a sighting or a ruling that fits nowhere. Her
+  row cites those doubts.
+- Redress lifts a DNE. She scores RDG, which can be discarded like any other score.
 - A boat that's both penalized and retired is still fitted as retired, and her finish doesn't get
   the race scored.
-- A boat that was only seen in an abandoned start is DNC in its restart.
+- A boat that was only seen in an abandoned start is DNC in its restart, unless she's placed by hand.
 - A boat with too many DNEs to use all her discards discards every other score. The table's heading
   still gives the fleet's number.
 - The notes in the series include the doubts that her rows cite in races that aren't scored.
