@@ -651,3 +651,40 @@ test "redress scores the average of her other races, before discards" with scena
     """
   expect_series(entries, log, expected)
 }
+
+const two_laps = """
+  fleet Firefly
+  laps 2 windward leeward
+  finish line
+  boat 1101 Bath
+  boat 2202 Leeds
+  boat 3303 York
+  boat 4404 Kent
+  """
+
+const all_four = "1101 2202 3303 4404"
+
+// The boats sail two laps 15 seconds apart, and each leg takes 5 minutes. Only those in `logged`
+// are seen to finish.
+fn bunch(hour: Str, order: Str, logged: Str) -> Text {
+  var log = ""
+  for leg, mark in ["windward", "leeward", "windward", "leeward", "line"] {
+    for at, sail in order.words().list() {
+      if mark == "line" and not logged.contains(sail) { continue }
+      log.add("{hour}:{(5 * leg + 5).zero_pad(2)}:{(15 * at).zero_pad(2)} {mark} {sail}\n")
+    }
+  }
+
+  log
+}
+
+test "a boat after herself, or with two `finished` lines, is a mistake in the file" with scenarios {
+  (lines, source) = each(
+    ("finished 2202 after 2202", "regatta:9"),
+    ("finished 2202 after 1101\nfinished 2202 first", "regatta:10"),
+  )
+  with_files("{two_laps}\nstart 10:00:00\n{lines}", bunch("10", all_four, "1101 3303 4404"), () => {
+    outcome = run_command("regatta log --show results")
+    expect outcome.exit_code == 2 and outcome.stdout == "" and outcome.stderr.contains(source)
+  })
+}

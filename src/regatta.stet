@@ -27,8 +27,11 @@ pub type Penalty = dne | bfd | ocs | dsq
 
 pub fn Penalty.code(self) -> Text { @name.upper_ascii() }
 
-// A retirement weighs in the fit. A penalty mustn't, or it could hand her sightings to another
-// boat.
+// The race officer's word that a boat crossed the line behind another, or else first.
+pub data FinishedLine { boat: BoatId, after: BoatId? }
+
+// A retirement weighs in the fit. A penalty or a `finished` line mustn't, or it could hand her
+// sightings to another boat.
 pub data Start {
   fleet: FleetId,
   race: Int,  // An abandoned start has the same number as its restart.
@@ -38,6 +41,7 @@ pub data Start {
   retired: List<BoatId> = [],
   penalties: Map<BoatId, Penalty> = Map(),  // An abandoned start has only black flags.
   redressed: List<BoatId> = [],
+  finished: List<FinishedLine> = [],  // In the order they were written.
 }
 
 pub fn Start.finish(self) -> Int { @course.size - 1 }

@@ -1,7 +1,9 @@
 // Reads the race officer's file. README.md describes its lines.
 import ./clock { Time }
 import ./lines { Line }
-import ./regatta { Boat, BoatId, Fleet, FleetId, MarkId, Penalty, Regatta, Stage, Start }
+import ./regatta {
+  Boat, BoatId, FinishedLine, Fleet, FleetId, MarkId, Penalty, Regatta, Stage, Start, StartId,
+}
 import ./sails
 
 pub data Mistake { line: Int, message: Text }
@@ -10,7 +12,7 @@ pub data Mistake { line: Int, message: Text }
 const max_stages = clock.seconds_per_day
 
 const keywords =
-  "fleet, laps, finish, boat, discards, start, retired, ocs, bfd, dsq, dne or redress"
+  "fleet, laps, finish, boat, discards, start, finished, retired, ocs, bfd, dsq, dne or redress"
 
 // What a fleet's lines say about its course.
 data Course { laps: List<List<MarkId>>, finish: MarkId }
@@ -52,7 +54,7 @@ fn add_fleet(edit regatta: Regatta, heading: Line, body: [Line]) {
   for line in body {
     match keyword(line) {
       "boat" => add_boat(edit regatta, fleet, line)
-      "laps" | "finish" | "discards" | "start" => {}
+      "laps" | "finish" | "discards" | "start" | "finished" => {}
       else => if not is_listing(line) { fail mistake(line, "expected {keywords}") }
     }
   }
@@ -60,6 +62,7 @@ fn add_fleet(edit regatta: Regatta, heading: Line, body: [Line]) {
   course = read_course(edit regatta, heading, body)
   for line in body {
     if keyword(line) == "start" { add_start(edit regatta, fleet, course, line) }
+    if keyword(line) == "finished" { add_finished(edit regatta, fleet, line) }
     if is_listing(line) { add_listing(edit regatta, fleet, line) }
   }
 }
@@ -183,15 +186,42 @@ fn next_race(regatta: Regatta, fleet: FleetId, time: Time) -> Int? {
   if previous.is_abandoned { previous.race } else { previous.race + 1 }
 }
 
+fn start_above(regatta: Regatta, fleet: FleetId, line: Line) -> StartId {
+  word = keyword(line)
+  race = if word == "retired" { "the race that she retired from" } else { "the race that it's for" }
+  regatta.starts.find_last_where(start => start.fleet == fleet)
+    else fail mistake(line, "`{word}` goes below the start of {race}")
+}
+
+fn entered_boat(regatta: Regatta, fleet: FleetId, line: Line, sail: Str) -> BoatId {
+  find_boat(regatta, fleet, sail) else fail mistake(line, "{sail} isn't in this fleet")
+}
+
+fn add_finished(edit regatta: Regatta, fleet: FleetId, line: Line) {
+  after: BoatId? = match line.words.map(word => word.lower_ascii()) {
+    [_, _, "first"] => none
+    [_, _, "after", _] => entered_boat(regatta, fleet, line, line.words[3])
+    else => fail mistake(line, "expected `finished SAIL after SAIL` or `finished SAIL first`")
+  }
+
+  sail = line.words[1]
+  boat = entered_boat(regatta, fleet, line, sail)
+  if after == boat { fail mistake(line, "{sail} can't finish after herself") }
+  id = start_above(regatta, fleet, line)
+  if regatta.starts[id].finished.any(other => other.boat == boat) {
+    fail mistake(line, "{sail} already has a `finished` line below this start")
+  }
+
+  regatta.starts[id].finished.push(FinishedLine { boat, after })
+}
+
 // Reads a line that lists sails below a start.
 fn add_listing(edit regatta: Regatta, fleet: FleetId, line: Line) {
   word = keyword(line)
   if line.words.size < 2 { fail mistake(line, "expected `{word} SAIL...`") }
-  race = if word == "retired" { "the race that she retired from" } else { "the race that it's for" }
-  id = regatta.starts.find_last_where(start => start.fleet == fleet)
-    else fail mistake(line, "`{word}` goes below the start of {race}")
+  id = start_above(regatta, fleet, line)
   for sail in line.words[1..] {
-    boat = find_boat(regatta, fleet, sail) else fail mistake(line, "{sail} isn't in this fleet")
+    boat = entered_boat(regatta, fleet, line, sail)
     edit start = regatta.starts[id]
     if Penalty.from_name(word) is some(penalty) {
       start.penalize(boat, penalty)

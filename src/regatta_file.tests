@@ -74,6 +74,15 @@ table BadLine  | text: Str                    | says: Str {
   signed       | "discards +4"                | "expected `discards"
   rdg_stranger | "redress 2"                  | "isn't in this fleet"
   no_sails     | "OCS"                        | "expected `ocs SAIL...`"
+  bare         | "finished"                   | "expected `finished"
+  no_position  | "finished 1"                 | "expected `finished"
+  no_leader    | "finished 1 after"           | "expected `finished"
+  before       | "finished 1 before 2"        | "expected `finished"
+  first_of     | "finished 1 first 2"         | "expected `finished"
+  two_leaders  | "finished 1 after 2 3"       | "expected `finished"
+  not_entered  | "finished 2 first"           | "2 isn't in this fleet"
+  odd_leader   | "finished 1 after 2"         | "2 isn't in this fleet"
+  herself      | "finished 1 after 1"         | "after herself"
 }
 
 test "a mistake is reported with its line" {
@@ -128,6 +137,41 @@ test "only a black flag outlasts an abandoned start, and only within its own rac
     """)
   expect regatta.starts[2].is_out(0) == (penalty == :bfd)
   expect regatta.starts[each(3, 5)].penalties.is_empty()
+}
+
+test "`finished` lines belong to the start above, in order, and don't carry to a restart" {
+  regatta = parse(
+    two_fleets
+      .replace("abandoned", "abandoned\nfinished 12 first")
+      .replace("shortened 1", "shortened 1\nFinished GBR7 AFTER 12\nfinished 12 First")
+  )
+  first = FinishedLine { boat: 0, after: none }
+  expect regatta.starts.map(start => start.finished)
+    == [[first], [], [FinishedLine { boat: 1, after: 0 }, first], []]
+}
+
+test "a `finished` line needs a start and boats of its own fleet" {
+  bad = each(
+    "finished 2 first",
+    "start 11:00:00\nfinished 1 first",
+    "start 11:00:00\nfinished 2 after 1",
+  )
+  text = "{one_boat}\nstart 10:00:00\nfleet B\nlaps 1 w\nfinish w\nboat 2\n{bad}"
+  _ = parse(text) catch e {
+    expect e.line == text.lines().size
+    return
+  }
+
+  panic("{bad} was accepted")
+}
+
+test "a boat can't follow herself or have two `finished` lines, even below an abandoned start" {
+  above = "{one_boat}\nboat a2\nstart 10:00:00 {each("", "abandoned")}"
+  expect parse("{above}\nfinished a2 after A2") fails Mistake { line: 7, .. }
+  expect parse("{above}\nfinished a2 first\nfinished A2 {each("first", "after 1")}") fails Mistake {
+    line: 8,
+    ..,
+  }
 }
 
 test "a damaged file is read or refused, and never panics" (position: u16, byte: u8) {
