@@ -36,7 +36,7 @@ pub fn find(
     if one.start != id or start.is_out(one.boat) { continue }
     last = one.roundings.last()?.sighting else continue
     if results.finish_of(one, start) is none {
-      found.push((last, :no_finish))
+      if results.hand_placing(day, one) is none { found.push((last, :no_finish)) }
       continue
     }
 

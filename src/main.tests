@@ -688,3 +688,126 @@ test "a boat after herself, or with two `finished` lines, is a mistake in the fi
     expect outcome.exit_code == 2 and outcome.stdout == "" and outcome.stderr.contains(source)
   })
 }
+
+test "a boat that's placed by hand has a place and no time, and isn't asked about" with scenarios {
+  expected = """
+    Firefly race 1, started 10:00:00
+    Place  Sail  Name   Finish    Elapsed  Notes
+        1  1101  Bath   10:25:00    25:00
+        2  2202  Leeds  -               -  placed by hand
+        3  3303  York   10:25:30    25:30
+        4  4404  Kent   10:25:45    25:45
+    """
+  entries = "{two_laps}\nstart 10:00:00\nfinished 2202 after 1101"
+  expect_results(entries, bunch("10", all_four, "1101 3303 4404"), expected, is_settled: true)
+}
+
+test "a boat that's placed first keeps her other notes and her lap history" with scenarios {
+  expected = """
+    PROVISIONAL RESULTS
+
+    Firefly race 1, started 10:00:00
+    Place  Sail  Name   Finish    Elapsed  Notes
+        1  1101  Bath   -               -  placed by hand; 1 rounding inferred
+        2  2202  Leeds  10:25:15    25:15
+        3  3303  York   10:25:30    25:30
+        4  4404  Kent   10:25:45    25:45
+
+    LAP HISTORIES
+    ~ marks a time that was inferred, not seen. [ ] shows what was typed, if it wasn't her sail.
+
+    Firefly race 1, started 10:00:00
+    Sail  Lap  Lap time  Roundings
+    1101    1    ~10:00  windward  10:05:00  leeward ~10:10:00
+            2         -  windward  10:15:00  leeward  10:20:00
+    2202    1     10:15  windward  10:05:15  leeward  10:10:15
+            2     15:00  windward  10:15:15  leeward  10:20:15  line  10:25:15
+    3303    1     10:30  windward  10:05:30  leeward  10:10:30
+            2     15:00  windward  10:15:30  leeward  10:20:30  line  10:25:30
+    4404    1     10:45  windward  10:05:45  leeward  10:10:45
+            2     15:00  windward  10:15:45  leeward  10:20:45  line  10:25:45
+
+    """
+  log = edited(bunch("10", all_four, "2202 3303 4404"), [("10:10:00 leeward 1101\n", "")])
+  with_files("{two_laps}\nstart 10:00:00\nfinished 1101 first", log, () => {
+    expect run_command("regatta log --show results --show laps")
+      == CommandResult { stdout: expected }
+  })
+}
+
+test "boats that follow the same one are in the order of their lines, seen or not" with scenarios {
+  expected = """
+    Firefly race 1, started 10:00:00
+    Place  Sail  Name   Finish    Elapsed  Notes
+        1  1101  Bath   10:25:00    25:00
+        2  4404  Kent   -               -  placed by hand
+        3  2202  Leeds  -               -  placed by hand
+        4  3303  York   10:25:30    25:30
+    """
+  entries = "{two_laps}\nstart 10:00:00\nfinished 4404 after 1101\nfinished 2202 after 1101"
+  expect_results(entries, bunch("10", "1101 2202 3303", "1101 3303"), expected, is_settled: true)
+}
+
+test "a `finished` line does nothing below an abandoned start, or if she finished or retired"
+    with scenarios {
+  entries = """
+    {two_laps}
+    start 09:50:00 abandoned
+    finished 4404 first
+    start 10:00:00
+    finished 1101 after 3303
+    finished 2202 after 1101
+    retired 2202
+    """
+  expected = """
+    Firefly race 1, started 09:50:00: abandoned
+
+    Firefly race 1, started 10:00:00
+    Place  Sail  Name   Finish    Elapsed  Notes
+        1  1101  Bath   10:25:00    25:00
+        2  3303  York   10:25:30    25:30
+        -  2202  Leeds  -               -  retired
+        -  4404  Kent   -               -  not seen
+    """
+  expect_results(entries, bunch("10", "1101 2202 3303", "1101 3303"), expected, is_settled: true)
+}
+
+test "a boat can't follow one that's placed by hand, and is still asked about" with scenarios {
+  expected = """
+    PROVISIONAL RESULTS
+
+    Firefly race 1, started 10:00:00
+    Place  Sail  Name   Finish    Elapsed  Notes
+        1  1101  Bath   10:25:00    25:00
+        2  2202  Leeds  -               -  placed by hand
+        3  4404  Kent   10:25:45    25:45
+        -  3303  York   -               -  no finish; last seen at leeward on lap 2; see doubt 1
+
+    DOUBTS
+
+    These could change the results:
+      1. log:15 "10:20:30 leeward 3303": 3303 at leeward on lap 2 in Firefly race 1
+           She wasn't seen to finish, and this is her last sighting. Did she retire?
+           If her finish was missed, and it was before her fleet's next start, add a line for it. If not, list 3303 as retired from the 10:00:00 start.
+
+    To settle one, take the step that it gives, and run this again. If it gives none, add the answer
+    to the number in its log, in place of any that it has: 34=1234 says who it was, 34=1234! makes it
+    count even though she wasn't due, and 34=nobody leaves it out. Retirements go in the regatta file.
+
+    """
+  entries = "{two_laps}\nstart 10:00:00\nfinished 2202 after 1101\nfinished 3303 after 2202"
+  with_files(entries, bunch("10", all_four, "1101 4404"), () => {
+    expect run_command("regatta log --show results --show doubts")
+      == CommandResult { stdout: expected }
+  })
+}
+
+test "a boat that's placed by hand keeps her other doubts" with scenarios {
+  entries = "{two_laps}\nstart 10:00:00\nfinished 2202 after 1101"
+  with_files(entries, "{bunch("10", all_four, "1101 3303 4404")}10:25:16 line 99", () => {
+    printed = run_command("regatta log").stdout
+    expect printed.contains("2  2202  Leeds  -               -  placed by hand; see doubt 1\n")
+    expect printed.contains("Due about then, and not seen: 2202 at the finish.")
+    expect not printed.contains("Did she retire?")
+  })
+}

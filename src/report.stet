@@ -8,7 +8,7 @@ import ./fates { Fate }
 import ./history { History, Rounding }
 import ./reconstruction { Reconstruction }
 import ./regatta { Start, StartId }
-import ./results { Finish }
+import ./results { Placing }
 import ./series_report
 
 pub type Section = results | doubts | laps | sightings | series
@@ -63,24 +63,25 @@ fn results_table(day: Reconstruction, numbers: [List<Int>], id: StartId) -> Text
 fn result_rows(day: Reconstruction, numbers: [List<Int>], id: StartId) -> List<List<Text>> {
   require id < day.regatta.starts.size
   spec order = results.standings(day, id)
-  spec placed = results.finishers(day, id)
+  spec placed = results.placings(day, id)
   claim result.size == order.size
   claim every at, index in order { is_row_of(result[at], day, day.histories[index]) }
 
-  // A finisher's row has her place and her time, and no other row has either.
+  // A placed boat's row has her place, and a finisher's has her time. No other row has either.
   claim every at, row in result {
     row.size == 6
-      and if placed.get(at) is some(finish) {
-        row[0] == "{at + 1}" and row[3] == clock.show(finish.time)
+      and row[0] == (if at < placed.size { "{at + 1}" } else { "-" })
+      and if placed.get(at)?.finish is some(finish) {
+        row[3] == clock.show(finish.time)
       } else {
-        row[0] == "-" and row[3] == "-" and row[4] == "-"
+        row[3] == "-" and row[4] == "-"
       }
   }
 
-  finishers = results.finishers(day, id)
+  placings = results.placings(day, id)
   standings = results.standings(day, id)
   List.filled_by(standings.size, at => {
-    result_row(day, day.histories[standings[at]], at + 1, finishers.get(at), numbers[standings[at]])
+    result_row(day, day.histories[standings[at]], at + 1, placings.get(at), numbers[standings[at]])
   })
 }
 
@@ -103,25 +104,26 @@ fn result_row(
   day: Reconstruction,
   one: History,
   place: Int,
-  finish: Finish?,
+  placing: Placing?,
   numbers: [Int],
 ) -> List<Text> {
   claim is_row_of(result, day, one)
 
   boat = day.regatta.boats[one.boat]
   notes = notes_on(day, one, numbers)
-  time = finish?.time else return ["-", boat.sail, boat.name, "-", "-", notes]
+  placed = placing else return ["-", boat.sail, boat.name, "-", "-", notes]
+  time = placed.finish?.time else return ["{place}", boat.sail, boat.name, "-", "-", notes]
   elapsed = clock.show_elapsed(day.regatta.starts[one.start].time, time)
   ["{place}", boat.sail, boat.name, clock.show(time), elapsed, notes]
 }
 
-// Says why she has no place, how much was inferred, and which doubts could change her result.
+// Says why she has no finish time, how much was inferred, and which doubts could change her result.
 fn notes_on(day: Reconstruction, one: History, numbers: [Int]) -> Text {
   claim counts_inferred(result, one)
 
   var notes = List<Text>()
   if results.finish_of(one, day.regatta.starts[one.start]) is none {
-    notes.push(why_unplaced(day, one))
+    notes.push(why_untimed(day, one))
   }
 
   inferred = one.roundings.count(rounding => rounding.sighting is none)
@@ -134,15 +136,16 @@ fn notes_on(day: Reconstruction, one: History, numbers: [Int]) -> Text {
   notes.join("; ")
 }
 
-// The count of inferred roundings is the second note if she has no place.
+// The count of inferred roundings is the second note if she has no finish time.
 proof fn second_is_kept(notes: [Text]) {
   claim if 2 <= notes.size <= 3 { notes.join("; ").contains("; " + notes[1]) }
 }
 
-fn why_unplaced(day: Reconstruction, one: History) -> Text {
+fn why_untimed(day: Reconstruction, one: History) -> Text {
   start = day.regatta.starts[one.start]
   if start.penalties.get(one.boat) is some(penalty) { return penalty.code() }
   if start.retired.has(one.boat) { return "retired" }
+  if results.hand_placing(day, one) is not none { return "placed by hand" }
   if one.roundings.is_empty() { return "not seen" }
   "no finish; last seen at {day.regatta.stage_name(one.start, one.roundings.size - 1)}"
 }

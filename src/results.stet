@@ -7,9 +7,21 @@ import ./regatta { BoatId, Start, StartId }
 
 pub data Finish { boat: BoatId, time: Time, sighting: SightingId }
 
+// A boat that has a place. She has no `finish` if she's placed by hand. Her `rank` is the sighting
+// of her finish and 0, or else that of the finish that she follows and the number of her line.
+pub data Placing { boat: BoatId, finish: Finish?, rank: (Int, Int) }
+
+// A boat that's `first` follows this in place of a sighting.
+const before_any_sighting = -1
+
 // Returns none unless she sailed the whole course of a race that counts, and isn't out of it.
 pub fn finish_of(history: History, start: Start) -> Finish? {
   if start.is_abandoned or start.is_out(history.boat) { return none }
+  crossing_of(history, start)
+}
+
+// Returns the finish in her lap history, even if it gives her no place.
+fn crossing_of(history: History, start: Start) -> Finish? {
   last = try history.roundings.get(start.finish())
   Finish { boat: history.boat, time: last.time, sighting: try last.sighting }
 }
@@ -71,7 +83,35 @@ pub fn finishers(day: Reconstruction, id: StartId) -> List<Finish> {
   placed
 }
 
-// Returns the positions of a race's histories: the finishers', and then the rest by how far they
+// Returns none unless she has a `finished` line that does something. The boat that she follows
+// needn't have a place, or a penalty for that boat would cost her hers.
+pub fn hand_placing(day: Reconstruction, one: History) -> Placing? {
+  start = day.regatta.starts[one.start]
+  at = try start.finished.find_where(line => line.boat == one.boat)
+  if start.is_abandoned or start.is_out(one.boat) { return none }
+  if crossing_of(one, start) is not none { return none }
+  var follows = before_any_sighting
+  if start.finished[at].after is some(leader) {
+    follows = try crossing_of(day.history_of(leader, one.start), start)?.sighting
+  }
+
+  Placing { boat: one.boat, finish: none, rank: (follows, at + 1) }
+}
+
+// Returns a race's finishers and the boats that are placed by hand, winner first.
+pub fn placings(day: Reconstruction, id: StartId) -> List<Placing> {
+  require id < day.regatta.starts.size
+
+  var found = finishers(day, id)
+    .map(finish => Placing { boat: finish.boat, finish, rank: (finish.sighting, 0) })
+  for one in day.histories {
+    if one.start == id and hand_placing(day, one) is some(placing) { found.push(placing) }
+  }
+
+  found.sorted_by(placing => placing.rank)
+}
+
+// Returns the positions of a race's histories: the placed boats', and then the rest by how far they
 // got.
 pub fn standings(day: Reconstruction, id: StartId) -> List<Size> {
   require id < day.regatta.starts.size
@@ -84,24 +124,22 @@ pub fn standings(day: Reconstruction, id: StartId) -> List<Size> {
 
   claim result.all_distinct(index => index)
 
-  claim every place, finish in finishers(day, id) {
-    place < result.size and day.histories.get(result[place])?.boat == finish.boat
+  claim every place, placing in placings(day, id) {
+    place < result.size and day.histories.get(result[place])?.boat == placing.boat
   }
 
   var unplaced = day.find_histories(one => one.start == id)
   spec entered = unplaced
   unplaced.sort_by_int(index => -day.histories[index].roundings.size)
   var placed = List<Size>()
-  finishes = finishers(day, id)
-  for done, finish in finishes {
+  order = placings(day, id)
+  for done, placing in order {
     invariant is_permutation(placed + unplaced, entered)
     invariant placed.size == done
-    invariant every place in 0..done {
-      day.histories.get(placed[place])?.boat == finishes[place].boat
-    }
+    invariant every place in 0..done { day.histories.get(placed[place])?.boat == order[place].boat }
 
-    at = unplaced.find_where(index => day.histories[index].boat == finish.boat)
-      else panic("a finisher raced")
+    at = unplaced.find_where(index => day.histories[index].boat == placing.boat)
+      else panic("a placed boat raced")
     placed.push(unplaced.remove(at))
   }
 
