@@ -811,3 +811,29 @@ test "a boat that's placed by hand keeps her other doubts" with scenarios {
     expect not printed.contains("Did she retire?")
   })
 }
+
+test "a place by hand counts in the series like any other" with scenarios {
+  entries = """
+    {two_laps}
+    discards 3
+    start 10:00:00
+    finished 2202 after 1101
+    start 11:00:00
+    finished 2202 first
+    retired 1101 3303 4404
+    start 12:00:00
+    redress 2202
+    """
+  log = bunch("10", all_four, "1101 3303 4404")
+    + bunch("11", "2202 1101 3303 4404", "")
+    + bunch("12", "3303 1101 4404 2202", all_four)
+  expected = """
+    Firefly: 3 races, 1 discard
+    Place  Sail  Name    R1       R2       R3  Total  Net  Notes
+        1  2202  Leeds  (2)        1  1.5 RDG    4.5  2.5
+        2  1101  Bath     1  (5 RET)        2      8    3
+        3  3303  York     3  (5 RET)        1      9    4
+        4  4404  Kent     4  (5 RET)        3     12    7
+    """
+  expect_series(entries, log, expected)
+}

@@ -1,7 +1,7 @@
 // What one boat scores in her fleet's series.
 import ./reconstruction { Reconstruction }
 import ./regatta { BoatId, Penalty, Regatta, StartId }
-import ./results { Finish }
+import ./results { Placing }
 
 pub type Points = Decimal(1)
 
@@ -24,7 +24,7 @@ pub fn Card.net(self) -> Points {
 pub fn card(day: Reconstruction, races: [StartId], discards: Size, boat: BoatId) -> Card {
   claim result.boat == boat and result.scores.size == races.size
   claim every at, id in races {
-    agrees(result.scores[at], boat, day.regatta, id, results.finishers(day, id))
+    agrees(result.scores[at], boat, day.regatta, id, results.placings(day, id))
   }
 
   claim discards_worst(result.scores, discards)
@@ -38,13 +38,13 @@ pub spec fn agrees(
   boat: BoatId,
   regatta: Regatta,
   id: StartId,
-  placed: [Finish],
+  placed: [Placing],
 ) -> Bool {
   start = regatta.starts.get(id) else return false
   match score.code {
-    none => any at, finish in placed { finish.boat == boat and score.points.units == 10 * (at + 1) }
+    none => any at, one in placed { one.boat == boat and score.points.units == 10 * (at + 1) }
     some(:rdg) => start.redressed.has(boat)
-    some(_) => placed.all(finish => finish.boat != boat)
+    some(_) => placed.all(one => one.boat != boat)
       and score.points.units == 10 * (regatta.boats.count(entry => entry.fleet == start.fleet) + 1)
   }
 }
@@ -78,7 +78,7 @@ spec fn are_worst(scores: [Score]) -> Bool {
 fn with_redress(day: Reconstruction, races: [StartId], boat: BoatId) -> List<Score> {
   claim result.size == races.size and result.all(score => not score.is_discarded)
   claim every at, id in races {
-    agrees(result[at], boat, day.regatta, id, results.finishers(day, id))
+    agrees(result[at], boat, day.regatta, id, results.placings(day, id))
   }
 
   others = races.filter(id => not day.regatta.starts[id].redressed.has(boat))
@@ -95,10 +95,10 @@ fn average(points: [Points]) -> Points? {
 }
 
 fn earned(day: Reconstruction, id: StartId, boat: BoatId) -> Score {
-  claim agrees(result, boat, day.regatta, id, results.finishers(day, id))
+  claim agrees(result, boat, day.regatta, id, results.placings(day, id))
   claim not result.is_discarded
 
-  if results.finishers(day, id).find_where(finish => finish.boat == boat) is some(at) {
+  if results.placings(day, id).find_where(placing => placing.boat == boat) is some(at) {
     return Score { points: Points(at + 1) }
   }
 

@@ -31,7 +31,7 @@ pub fn of(day: Reconstruction, fleet: FleetId) -> Series {
         standing.card.boat,
         day.regatta,
         id,
-        results.finishers(day, id),
+        results.placings(day, id),
       )
     }
   }
@@ -51,7 +51,7 @@ pub fn of(day: Reconstruction, fleet: FleetId) -> Series {
       card.scores.size == races.size
         and scores.discards_worst(card.scores, discards)
         and every at, race in races {
-          scores.agrees(card.scores[at], card.boat, day.regatta, race, results.finishers(day, race))
+          scores.agrees(card.scores[at], card.boat, day.regatta, race, results.placings(day, race))
         }
     }
 
@@ -94,15 +94,16 @@ fn scored_races(day: Reconstruction, fleet: FleetId) -> List<StartId> {
   races
 }
 
-// A penalized boat's finish is enough, though it gives her no place.
+// A penalized boat's finish is enough, though it gives her no place. So is a place by hand.
 fn is_scored(day: Reconstruction, id: StartId) -> Bool {
   // No boat's place goes unscored, and nobody is given points for an abandoned start.
-  claim if not results.finishers(day, id).is_empty() { result }
+  claim if not results.placings(day, id).is_empty() { result }
   claim if day.regatta.starts[id].is_abandoned { not result }
 
   start = day.regatta.starts[id]
   not start.is_abandoned and day.histories.any(one => {
-    one.start == id and one.roundings.size == start.course.size and not start.retired.has(one.boat)
+    if one.start != id or start.retired.has(one.boat) { return false }
+    one.roundings.size == start.course.size or results.hand_placing(day, one) is not none
   })
 }
 

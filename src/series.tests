@@ -14,6 +14,12 @@ test "a race is scored once a boat that isn't retired reaches its finish" {
   expect scored("start 10:00:00", "10:05:00 w 11") == []
 }
 
+test "a `finished` line gets a race scored only if it places her" {
+  expect scored("start 10:00:00\nfinished 11 first", "") == [0]
+  expect scored("start 10:00:00{each(" abandoned", "\ndsq 11")}\nfinished 11 first", "") == []
+  expect scored("start 10:00:00\nfinished 11 after 22", "") == []
+}
+
 // Returns each place and boat.
 fn order(points: [List<Points>]) -> List<(Int, Int)> {
   cards = List.filled_by(points.size, boat => {

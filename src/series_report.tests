@@ -6,11 +6,13 @@ import ./report
 import ./samples { procession }
 
 // `stranded` boats are seen at the buoy, and never finish. `listed` has each keyword and sail.
+// `by_hand` has the sail in each `finished` line, and any that she follows.
 data Sailed {
   is_abandoned: Bool,
   finishers: List<Text> = [],
   stranded: List<Text> = [],
   listed: List<(Text, Text)> = [],
+  by_hand: List<(Text, Text?)> = [],
 }
 
 data Drawn { sails: List<Text>, discards: List<Int> = [], starts: List<Sailed> = [] }
@@ -35,6 +37,11 @@ fn draw(edit rng: Rng) -> Drawn {
       if rng.chance(0.2) { start.stranded.push(sail) } else { start.finishers.push(sail) }
     }
 
+    for sail in rng.sample(day.sails, rng.below(3)) {
+      leader = day.sails[rng.below(day.sails.size)]
+      start.by_hand.push((sail, if leader == sail { none } else { leader }))
+    }
+
     day.starts.push(start)
   }
 
@@ -48,6 +55,10 @@ fn Drawn.reconstruct(self) -> Reconstruction {
     gun = Time(3600 * index)
     entries.add("start {clock.show(gun)} {if start.is_abandoned { "abandoned" } else { "" }}\n")
     for (word, sail) in start.listed { entries.add("{word} {sail}\n") }
+    for (sail, leader) in start.by_hand {
+      entries.add("finished {sail} {leader.map(other => "after {other}") else "first"}\n")
+    }
+
     log.add(procession(clock.show(gun), start.finishers.join(" ")))
     for sail in start.stranded { log.add("{clock.show(Time(gun + 330))} w {sail}\n") }
   }
@@ -66,8 +77,9 @@ fn Drawn.races(self) -> List<(Int, Sailed)> {
     flagged.append(start.listed.filter(((word, _)) => word == "bfd"))
     if start.is_abandoned { continue }
     number += 1
-    if start.finishers.any(sail => not start.lists("retired", sail)) {
-      races.push((number, Sailed { ..start, listed: start.listed + flagged }))
+    race = Sailed { ..start, listed: start.listed + flagged }
+    if race.finishers.any(sail => not race.lists("retired", sail)) or not race.placed().is_empty() {
+      races.push((number, race))
     }
 
     flagged.clear()
@@ -85,9 +97,22 @@ fn Sailed.ruling(self, sail: Str) -> Text? {
   word[..3].upper_ascii()
 }
 
+fn Sailed.followers(self, leader: Text?) -> List<Text> {
+  @by_hand.filter(line => line.1 == leader and not @finishers.has(line.0)).map(line => line.0)
+}
+
+fn Sailed.placed(self) -> List<Text> {
+  var crossed = @followers(none)
+  for sail in @finishers {
+    crossed.push(sail)
+    crossed.append(@followers(sail))
+  }
+
+  crossed.filter(sail => @ruling(sail) is none)
+}
+
 fn Sailed.cell(self, sail: Text, entries: Int) -> Cell {
-  placed = @finishers.filter(other => @ruling(other) is none)
-  if placed.find(sail) is some(at) { return Cell { tenths: 10 * (at + 1) } }
+  if @placed().find(sail) is some(at) { return Cell { tenths: 10 * (at + 1) } }
   code = @ruling(sail) else if @stranded.has(sail) { "DNF" } else { "DNC" }
   Cell { tenths: 10 * (entries + 1), code }
 }
