@@ -1,6 +1,6 @@
 // Who finished where.
 import ./clock { Time }
-import ./history { History }
+import ./history { History, Rounding }
 import ./logs { SightingId }
 import ./reconstruction { Reconstruction }
 import ./regatta { BoatId, Start, StartId }
@@ -95,7 +95,30 @@ pub fn hand_placing(day: Reconstruction, one: History) -> Placing? {
     follows = try crossing_of(day.history_of(leader, one.start), start)?.sighting
   }
 
+  follows = max(follows, last_home_before(day, one))
   Placing { boat: one.boat, finish: none, rank: (follows, at + 1) }
+}
+
+// Returns the last finish from before she was last seen racing, since no line can put her ahead of
+// that boat. A penalized one counts, so that a penalty moves nobody else.
+fn last_home_before(day: Reconstruction, one: History) -> Int {
+  start = day.regatta.starts[one.start]
+  var latest = before_any_sighting
+  seen =
+    one.roundings.last_where(rounding => is_named_in(day, one.boat, rounding)) else return latest
+  for other in day.histories {
+    if other.start != one.start or start.retired.has(other.boat) { continue }
+    if crossing_of(other, start) is some(finish) and finish.time < seen.time {
+      latest = max(latest, finish.sighting)
+    }
+  }
+
+  latest
+}
+
+// A guess is hers only because she was due, so it can't show that she was still racing.
+fn is_named_in(day: Reconstruction, boat: BoatId, rounding: Rounding) -> Bool {
+  rounding.sighting is some(id) and day.book.sightings[id].names(boat)
 }
 
 // Returns a race's finishers and the boats that are placed by hand, winner first.

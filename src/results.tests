@@ -67,3 +67,27 @@ test "a boat that follows a retired or penalized finisher goes where that one cr
   expect placed_with("finished 8002 after 7001\nfinished 5634 after 1234\n{out}")
     == "1234 5634 8002"
 }
+
+// 8002 is last seen at the bottom mark, at this time and by this number. The others finish at
+// 10:20:00, 10:21:00 and 10:22:00.
+fn placed_if_seen(time: Str, typed: Str, lines: Str) -> Text {
+  log = edited(firefly_log(), [
+    ("10:18:24 bottom 8002", "{time} bottom {typed}"),
+    ("10:23:00 line 8002", ""),
+  ])
+  day = samples.reconstruct("{one_race}\n{lines}", log)
+  expect day.history_of(3, 0).roundings.size == 4
+  placings(day, 0).map(placing => day.regatta.label(placing.boat)).join(" ")
+}
+
+test "no line puts her ahead of a boat that finished while she was still seen racing" {
+  line = each("finished 8002 first", "finished 8002 after 1234")
+  expect placed_if_seen("10:21:01", "8002", line) == "1234 5634 8002 7001"
+  expect placed_if_seen("10:21:00", "8002", line) == "1234 8002 5634 7001"
+  expect placed_if_seen("10:21:01", "8002", "{line}\ndsq 5634") == "1234 8002 7001"
+}
+
+test "a guess doesn't show that she was still racing" {
+  expect placed_if_seen("10:20:01", each("?", "8020"), "finished 8002 first")
+    == "8002 1234 5634 7001"
+}
