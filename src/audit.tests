@@ -1,7 +1,8 @@
 // Reads a printed report back, as a careful race officer might, and holds its parts against each
 // other and against the log. It knows nothing of the fit, and calls none of the report's code.
 import ./clock { Time }
-import ./regatta { Boat, Regatta, Start }
+import ./logs { Logbook }
+import ./regatta { Boat, BoatId, Regatta, Start }
 
 // A row of the list of sightings.
 data Listed { line: Int, time: Time, mark: Text, typed: Text, taken_as: Text }
@@ -10,10 +11,11 @@ data Listed { line: Int, time: Time, mark: Text, typed: Text, taken_as: Text }
 data Cell { time: Time, line: Int? }
 
 // A boat in one race, as her lap history has her. `ruled_out` is her penalty, or else "retired".
-data Sailed { boat: Boat, ruled_out: Text?, cells: List<Cell> }
+data Sailed { id: BoatId, boat: Boat, ruled_out: Text?, cells: List<Cell> }
 
-// `printed` has to have all four sections, and each line of `log` just one sighting.
-pub fn check(regatta: Regatta, log: Str, printed: Str) {
+// `printed` has to have all four sections, and each line of `log` just one sighting. `book` only
+// says which numbers are guesses.
+pub fn check(regatta: Regatta, book: Logbook, log: Str, printed: Str) {
   listed = read_sightings(log, between(printed, "\nSIGHTINGS\n\n", "\n\n"))
   urgent = read_doubts(listed, between(printed, "\nDOUBTS\n", "\nLAP HISTORIES"))
   results = between(printed, "PROVISIONAL RESULTS\n\n", "\nDOUBTS").split_text("\n\n").list()
@@ -30,7 +32,7 @@ pub fn check(regatta: Regatta, log: Str, printed: Str) {
 
     expect results[id].lines()[0] == heading and laps[id].lines()[0] == heading
     fleet = read_laps(regatta, start, listed, laps[id].lines()[2..])
-    check_results(regatta, start, fleet, urgent, results[id].lines()[2..])
+    check_results(regatta, book, start, fleet, urgent, results[id].lines()[2..])
     for one in fleet { counted.append(one.cells.filter_map(cell => cell.line)) }
   }
 
@@ -121,7 +123,7 @@ fn read_laps(regatta: Regatta, start: Start, listed: [Listed], rows: [Str]) -> L
     cells = read_history(regatta, start, boat, listed, hers)
     var ruled_out: Text? = if start.retired.has(id) { "retired" } else { none }
     if start.penalties.get(id) is some(penalty) { ruled_out = penalty.name.upper_ascii() }
-    fleet.push(Sailed { boat, ruled_out, cells })
+    fleet.push(Sailed { id, boat, ruled_out, cells })
   }
 
   fleet
@@ -173,23 +175,58 @@ fn read_history(
   cells
 }
 
+// Returns the boats that have places, in order. `gaps` has the boats that are placed by hand ahead
+// of each one that crossed the line, and then those behind the last.
+fn placed(book: Logbook, start: Start, fleet: [Sailed]) -> List<Sailed> {
+  crossed = fleet
+    .filter(one => one.cells.size == start.course.size)
+    .sorted_by(one => (one.cells[one.cells.size - 1].time, one.cells.last()?.line else 0))
+  var gaps = List.filled(crossed.size + 1, List<Sailed>())
+  for line in start.finished {
+    her = fleet.first_where(one => one.id == line.boat) else panic("she's in the fleet")
+    if crossed.has(her) { continue }
+    var gap = 0
+    if line.after is some(leader) {
+      gap = (crossed.find_where(one => one.id == leader) else continue) + 1
+    }
+
+    named = book.sightings.filter(
+      seen => seen.names(her.id) and her.cells.any(cell => cell.line == seen.source.line)
+    )
+    while crossed[gap..].any(one => {
+      finish = one.cells[one.cells.size - 1].time
+      not start.retired.has(one.id) and named.any(seen => seen.time > finish)
+    }) {
+      gap += 1
+    }
+
+    gaps[gap].push(her)
+  }
+
+  var order = copy gaps[0]
+  for at, one in crossed { order.append([one] + gaps[at + 1]) }
+  order.filter(one => one.ruled_out is none)
+}
+
 // Works the results out again from the lap histories.
 fn check_results(
   regatta: Regatta,
+  book: Logbook,
   start: Start,
   fleet: [Sailed],
   urgent: Map<Int, Text>,
   rows: [Str],
 ) {
-  order = fleet
-    .filter(one => one.cells.size == start.course.size and one.ruled_out is none)
-    .sorted_by(one => (one.cells[one.cells.size - 1].time, one.cells.last()?.line else 0))
+  order = placed(book, start, fleet)
   rest = fleet.filter(one => not order.has(one)).sorted_by(one => -one.cells.size)
   expect rows.size == fleet.size
   for at, one in order + rest {
     var place = "-", times = "- -", notes = List<Text>()
     (row, pointer) = rows[at].cut_text("see doubt ")
-    if at < order.size {
+    if at < order.size and one.cells.size < start.course.size {
+      place = "{at + 1}"
+      notes.push("placed by hand")
+    } else if at < order.size {
       finish = one.cells[one.cells.size - 1].time
       place = "{at + 1}"
       times = "{clock.show(finish)} {clock.show_elapsed(start.time, finish)}"

@@ -157,6 +157,23 @@ test "a penalized boat is never asked about her course or start, and the rest ca
   settle(edit rng, edit files)
 }
 
+test "a boat that's placed by hand isn't asked if she finished, and the rest can be settled" (
+  seed: Int,
+) {
+  set_time_limit(120s)
+  var rng = random.new(seed)
+  var files = bad_day(edit rng)
+  lines = "finished 5634 first\nfinished 7001 after 8002"
+  files.entries = samples.edited(files.entries, [("start 10:00:00", "start 10:00:00\n{lines}")])
+  expect not files.doubts().any(asked => {
+    asked.advice.any(
+      step => step.contains("missed") and step.contains("5634 as retired from the 10:00")
+    )
+  })
+
+  settle(edit rng, edit files)
+}
+
 test "a second crossing can be settled either way, even if it's after the next start" {
   gun = each("10:20:20", "11:00:00")
   boats: List<(Str, Int)> = [("1234", 240), ("5634", 242)]

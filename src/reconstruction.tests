@@ -1,6 +1,8 @@
 import random { Rng }
 import ./audit
 import ./clock { Time }
+import ./doubts { Reason }
+import ./fates
 import ./report
 import ./results
 import ./samples { firefly_log, steady_log }
@@ -41,7 +43,7 @@ fn audited(regatta_text: Str, log: Str) -> Reconstruction {
   day = samples.reconstruct(regatta_text, log)
   printed = report.write(day, report.Section.all)
   expect printed.starts_with("PROVISIONAL RESULTS")
-  audit.check(day.regatta, log, printed)
+  audit.check(day.regatta, day.book, log, printed)
   day
 }
 
@@ -81,17 +83,15 @@ test "a day's racing with gaps and noise is reported as it was logged" (seed: In
   _ = audited(entries, noisy_log(edit rng))
 }
 
-// Lists some boats below each start. Both fleets have a 1234.
-fn with_listings(edit rng: Rng) -> Text {
+// Adds lines below each start, given its fleet's sails. Both fleets have a 1234.
+fn below_starts(regatta_text: Str, lines_for: fn([Text]) -> Text) -> Text {
   var text = "", sails = List<Text>()
-  for line in entries.lines() {
+  for line in regatta_text.lines() {
     text.add("{line}\n")
     match line.words().list() {
       ["fleet", ..] => sails.clear()
       ["boat", sail, ..] => sails.push(sail)
-      ["start", ..] => for word in ["ocs", "bfd", "dsq", "dne", "redress"] {
-        if rng.chance(0.3) { text.add("{word} {sails[rng.below(sails.size)]}\n") }
-      }
+      ["start", ..] => text.add(lines_for(sails))
       else => {}
     }
   }
@@ -99,16 +99,85 @@ fn with_listings(edit rng: Rng) -> Text {
   text
 }
 
+fn with_listings(edit rng: Rng, regatta_text: Str) -> Text {
+  below_starts(regatta_text, sails => {
+    var lines = ""
+    for word in ["ocs", "bfd", "dsq", "dne", "redress"] {
+      if rng.chance(0.3) { lines.add("{word} {sails[rng.below(sails.size)]}\n") }
+    }
+
+    lines
+  })
+}
+
+fn with_finished_lines(edit rng: Rng) -> Text {
+  below_starts(entries, sails => {
+    var lines = ""
+    for sail in rng.sample(sails, rng.below(sails.size + 1)) {
+      leader = sails[rng.below(sails.size)]
+      lines.add("finished {sail} {if leader == sail { "first" } else { "after {leader}" }}\n")
+    }
+
+    lines
+  })
+}
+
 test "a penalty or redress never changes a lap history, or costs another boat a place" (seed: Int) {
   set_time_limit(120s)
   var rng = random.new(seed)
   log = noisy_log(edit rng)
   before = samples.reconstruct(entries, log)
-  after = audited(with_listings(edit rng), log)
+  after = audited(with_listings(edit rng, entries), log)
   expect report.write(after, [:laps, :sightings]) == report.write(before, [:laps, :sightings])
   for id, start in after.regatta.starts {
     expect results.finishers(after, id)
       == results.finishers(before, id).filter(finish => not start.penalties.has(finish.boat))
+  }
+}
+
+fn placed_boats(day: Reconstruction, id: StartId) -> List<BoatId> {
+  results.placings(day, id).map(placing => placing.boat)
+}
+
+// Returns each reason for doubt with its sighting, in order of sighting.
+fn questions(day: Reconstruction) -> List<(Int, Reason)> {
+  doubts.find(day, fates.of(day))
+    .sorted_by(doubt => doubt.sighting)
+    .flat_map(doubt => { doubt.reasons.map(reason => (Int(doubt.sighting), reason)) })
+}
+
+test "a `finished` line changes no lap history, no other boat's order and no other doubt" (
+  seed: Int,
+) {
+  set_time_limit(120s)
+  var rng = random.new(seed)
+  log = noisy_log(edit rng)
+  before = samples.reconstruct(entries, log)
+  after = audited(with_finished_lines(edit rng), log)
+  expect report.write(after, [:laps, :sightings]) == report.write(before, [:laps, :sightings])
+  var settled = List<(Int, Reason)>()
+  for id in 0..after.regatta.starts.size {
+    (was, now) = (placed_boats(before, id), placed_boats(after, id))
+    expect now.filter(boat => was.has(boat)) == was
+    for boat in now.filter(boat => not was.has(boat)) {
+      last = after.history_of(boat, id).roundings.last()?.sighting else continue
+      settled.push((last, :no_finish))
+    }
+  }
+
+  expect questions(after) == questions(before).filter(question => not settled.has(question))
+}
+
+test "a penalty costs no other boat a place when some are placed by hand" (seed: Int) {
+  set_time_limit(120s)
+  var rng = random.new(seed)
+  log = noisy_log(edit rng)
+  by_hand = with_finished_lines(edit rng)
+  before = samples.reconstruct(by_hand, log)
+  after = audited(with_listings(edit rng, by_hand), log)
+  for id, start in after.regatta.starts {
+    expect placed_boats(after, id)
+      == placed_boats(before, id).filter(boat => not start.penalties.has(boat))
   }
 }
 

@@ -87,6 +87,15 @@ test "no line puts her ahead of a boat that finished while she was still seen ra
   expect placed_if_seen("10:21:01", "8002", "{line}\ndsq 5634") == "1234 8002 7001"
 }
 
+test "a retired boat's finish doesn't hold back one that's placed by hand" {
+  entries = "{one_race}\nretired 1234\nfinished 8002 first\nfinished 7001 first"
+  log = steady_log("10:00:00", "top bottom top bottom line", [("1234", 240)])
+    + steady_log("10:00:00", "top bottom top bottom", [("8002", 310)])
+  day = samples.reconstruct(entries, log)
+  expect day.histories.map(one => one.roundings.size) == [5, 0, 0, 4]
+  expect placings(day, 0).map(placing => placing.boat) == [3, 2]
+}
+
 test "a guess doesn't show that she was still racing" {
   expect placed_if_seen("10:20:01", each("?", "8020"), "finished 8002 first")
     == "8002 1234 5634 7001"
