@@ -10,6 +10,9 @@ pub type Code = penalty(Penalty) | ret | dnc | dnf | rdg
 
 pub data Score { points: Points, code: Code? = none, is_discarded: Bool = false }
 
+// A scored race, and its places.
+pub data Race { id: StartId, placings: List<Placing> }
+
 // `scores` has an item for each scored race.
 pub data Card { boat: BoatId, scores: List<Score> }
 
@@ -21,10 +24,10 @@ pub fn Card.net(self) -> Points {
   @scores.sum(score => if score.is_discarded { Points(0) } else { score.points })
 }
 
-pub fn card(day: Reconstruction, races: [StartId], discards: Size, boat: BoatId) -> Card {
+pub fn card(day: Reconstruction, races: [Race], discards: Size, boat: BoatId) -> Card {
   claim result.boat == boat and result.scores.size == races.size
-  claim every at, id in races {
-    agrees(result.scores[at], boat, day.regatta, id, results.placings(day, id))
+  claim every at, race in races {
+    agrees(result.scores[at], boat, day.regatta, race.id, race.placings)
   }
 
   claim discards_worst(result.scores, discards)
@@ -75,18 +78,21 @@ spec fn are_worst(scores: [Score]) -> Bool {
 }
 
 // Redress does nothing unless she has a race without it to take the average of.
-fn with_redress(day: Reconstruction, races: [StartId], boat: BoatId) -> List<Score> {
+fn with_redress(day: Reconstruction, races: [Race], boat: BoatId) -> List<Score> {
   claim result.size == races.size and result.all(score => not score.is_discarded)
-  claim every at, id in races {
-    agrees(result[at], boat, day.regatta, id, results.placings(day, id))
+  claim every at, race in races {
+    agrees(result[at], boat, day.regatta, race.id, race.placings)
   }
 
-  others = races.filter(id => not day.regatta.starts[id].redressed.has(boat))
-  redress = average(others.map(id => earned(day, id, boat).points))
-  races.map(id => if day.regatta.starts[id].redressed.has(boat) and redress is some(points) {
+  redress = average(races.filter_map(race => {
+    if day.regatta.starts[race.id].redressed.has(boat) { return none }
+    earned(day, race, boat).points
+  }))
+
+  races.map(race => if day.regatta.starts[race.id].redressed.has(boat) and redress is some(points) {
     Score { points, code: :rdg }
   } else {
-    earned(day, id, boat)
+    earned(day, race, boat)
   })
 }
 
@@ -94,16 +100,16 @@ fn average(points: [Points]) -> Points? {
   if points.is_empty() { none } else { points.sum().div(points.size, :half_up) }
 }
 
-fn earned(day: Reconstruction, id: StartId, boat: BoatId) -> Score {
-  claim agrees(result, boat, day.regatta, id, results.placings(day, id))
+fn earned(day: Reconstruction, race: Race, boat: BoatId) -> Score {
+  claim agrees(result, boat, day.regatta, race.id, race.placings)
   claim not result.is_discarded
 
-  if results.placings(day, id).find_where(placing => placing.boat == boat) is some(at) {
+  if race.placings.find_where(placing => placing.boat == boat) is some(at) {
     return Score { points: Points(at + 1) }
   }
 
-  entries = day.regatta.boats.count(entry => entry.fleet == day.regatta.starts[id].fleet)
-  Score { points: Points(entries + 1), code: code_for(day, id, boat) }
+  entries = day.regatta.boats.count(entry => entry.fleet == day.regatta.starts[race.id].fleet)
+  Score { points: Points(entries + 1), code: code_for(day, race.id, boat) }
 }
 
 fn code_for(day: Reconstruction, id: StartId, boat: BoatId) -> Code {

@@ -30,7 +30,12 @@ fn scores_with(first: Str, second: Str, discards: Size = 0) -> List<Score> {
   fleet = "fleet A\nlaps 1 w\nfinish line\nboat 11\nboat 22"
   log = procession("10:00:00", "11 22") + procession("11:00:00", "22 11")
   day = samples.reconstruct("{fleet}\nstart 10:00:00\n{first}\nstart 11:00:00\n{second}", log)
-  card(day, [0, 1], discards, 0).scores
+  card(
+    day,
+    List.filled_by(2, id => Race { id, placings: results.placings(day, id) }),
+    discards,
+    0,
+  ).scores
 }
 
 test "redress applies whatever the result, even if it scores worse" {

@@ -2,7 +2,7 @@
 import ./reconstruction { Reconstruction }
 import ./regatta { FleetId, StartId }
 import ./results
-import ./scores { Card, Points }
+import ./scores { Card, Points, Race }
 
 pub data Standing { place: Int, card: Card }
 
@@ -44,6 +44,7 @@ pub fn of(day: Reconstruction, fleet: FleetId) -> Series {
 
   races = scored_races(day, fleet)
   discards = day.regatta.fleets[fleet].discards.count(needed => needed <= races.size)
+  placed = races.map(id => Race { id, placings: results.placings(day, id) })
   var cards = List<Card>()
   for id, boat in day.regatta.boats {
     invariant cards.all(card => card.boat < id) and cards.all_distinct(card => card.boat)
@@ -55,7 +56,7 @@ pub fn of(day: Reconstruction, fleet: FleetId) -> Series {
         }
     }
 
-    if boat.fleet == fleet { cards.push(scores.card(day, races, discards, id)) }
+    if boat.fleet == fleet { cards.push(scores.card(day, placed, discards, id)) }
   }
 
   prove every id, boat in day.regatta.boats {

@@ -1,5 +1,6 @@
 #!/usr/bin/env python3
-# Runs the built program on a day far larger than a university regatta, and checks who won.
+# Runs the built program on a day far larger than a university regatta, and checks who won. A few
+# finishes in each race are missed, and placed by hand.
 # By hand, it takes other sizes: large.py FLEETS BOATS RACES LAPS
 import os
 import random
@@ -35,16 +36,23 @@ for fleet in range(fleets):
     for race in range(races):
         gun = 600 + 300 * fleet + race * 2 * LEG_SECONDS * len(COURSE)
         regatta.append(f"start {clock(gun)}")
-        finishes = []
+        finishes, missed = [], rng.sample(entries, boats // 15)
         for sail in entries:
             now, pace = gun, rng.uniform(0.9, 1.15)
             for mark in COURSE:
                 now += LEG_SECONDS * pace * rng.uniform(0.93, 1.07)
+                if mark == "line" and sail in missed:
+                    continue
                 for typed in [sail] if mark == "line" else hurried(sail):
                     log.append((now, f"{clock(now)} {mark} {typed}"))
             finishes.append((now, sail))
-        expected += [(sail, clock(now)) for now, sail in sorted(finishes)]
-        for place, (_, sail) in enumerate(sorted(finishes), 1):
+        position = "first"
+        for place, (now, sail) in enumerate(sorted(finishes), 1):
+            expected.append((sail, "-" if sail in missed else clock(now)))
+            if sail in missed:
+                regatta.append(f"finished {sail} {position}")
+            else:
+                position = f"after {sail}"
             places.setdefault(sail, []).append(place)
 
 with open("regatta", "w") as file:
