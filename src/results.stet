@@ -86,6 +86,17 @@ pub fn finishers(day: Reconstruction, id: StartId) -> List<Finish> {
 // Returns none unless she has a `finished` line that does something. The boat that she follows
 // needn't have a place, or a penalty for that boat would cost her hers.
 pub fn hand_placing(day: Reconstruction, one: History) -> Placing? {
+  claim if result is some(placing) {
+    placing.boat == one.boat and placing.finish is none and placing.rank.1 > 0
+  }
+
+  claim if day.histories.has(one) { (result is not none) == is_placed_by_hand(day, one) }
+  claim if day.histories.has(one) and result is some(placing) {
+    every finish in finishers(day, one.start) {
+      (finish.sighting <= placing.rank.0) == goes_behind(day, one, finish)
+    }
+  }
+
   start = day.regatta.starts[one.start]
   at = try start.finished.find_where(line => line.boat == one.boat)
   if start.is_abandoned or start.is_out(one.boat) { return none }
@@ -102,11 +113,33 @@ pub fn hand_placing(day: Reconstruction, one: History) -> Placing? {
 // Returns the last finish from before she was last seen racing, since no line can put her ahead of
 // that boat. A penalized one counts, so that a penalty moves nobody else.
 fn last_home_before(day: Reconstruction, one: History) -> Int {
+  claim if day.histories.has(one) {
+    every finish in finishers(day, one.start) {
+      (finish.sighting <= result) == was_racing_after(day, one, finish.time)
+    }
+  }
+
   start = day.regatta.starts[one.start]
   var latest = before_any_sighting
   seen =
     one.roundings.last_where(rounding => is_named_in(day, one.boat, rounding)) else return latest
-  for other in day.histories {
+  prove if day.histories.has(one) {
+    every finish in finishers(day, one.start) {
+      was_racing_after(day, one, finish.time) == (finish.time < seen.time)
+    }
+  }
+
+  for at, other in day.histories {
+    invariant latest == before_any_sighting
+      or (day.book.sightings.get(latest) is some(sighting) and sighting.time < seen.time)
+    invariant every done in day.histories[..at] {
+      if done.start == one.start
+          and finish_of(done, start) is some(finish)
+          and finish.time < seen.time {
+        finish.sighting <= latest
+      }
+    }
+
     if other.start != one.start or start.retired.has(other.boat) { continue }
     if crossing_of(other, start) is some(finish) and finish.time < seen.time {
       latest = max(latest, finish.sighting)
@@ -124,14 +157,74 @@ fn is_named_in(day: Reconstruction, boat: BoatId, rounding: Rounding) -> Bool {
 // Returns a race's finishers and the boats that are placed by hand, winner first.
 pub fn placings(day: Reconstruction, id: StartId) -> List<Placing> {
   require id < day.regatta.starts.size
+  spec timed = finishers(day, id)
+
+  // Every finisher has a place, and only a finisher has a time, which is her own.
+  claim every finish in timed {
+    any placing in result { placing.finish == finish }
+  }
+
+  claim every placing in result {
+    if placing.finish is some(finish) { timed.has(finish) and finish.boat == placing.boat }
+  }
+
+  // The others are just the boats whose `finished` lines do something.
+  claim every placing in result {
+    placing.finish is not none or any one in day.histories {
+      one.start == id and one.boat == placing.boat and is_placed_by_hand(day, one)
+    }
+  }
+
+  claim every one in day.histories {
+    if one.start == id and is_placed_by_hand(day, one) {
+      any placing in result { placing.boat == one.boat and placing.finish is none }
+    }
+  }
+
+  claim result.all_distinct(placing => placing.boat)
+
+  // No line changes the order of the finishers.
+  claim every behind in 0..result.size {
+    every ahead in 0..behind {
+      if result[ahead].finish is some(one) and result[behind].finish is some(other) {
+        beats(one, other)
+      }
+    }
+  }
+
+  // A boat that's placed by hand is behind just the finishers that she should be.
+  claim every hers, placing in result {
+    every theirs, other in result {
+      every one in day.histories {
+        if one.start == id
+            and one.boat == placing.boat
+            and placing.finish is none
+            and other.finish is some(finish) {
+          (theirs < hers) == goes_behind(day, one, finish)
+        }
+      }
+    }
+  }
 
   var found = finishers(day, id)
     .map(finish => Placing { boat: finish.boat, finish, rank: (finish.sighting, 0) })
-  for one in day.histories {
+  for at, one in day.histories {
+    invariant found.all_distinct(placing => placing.boat)
+    invariant every placing in found {
+      if placing.finish is some(finish) {
+        timed.has(finish) and placing.boat == finish.boat and placing.rank == (finish.sighting, 0)
+      } else {
+        any done in day.histories[..at] { done.start == id and hand_placing(day, done) == placing }
+      }
+    }
+
     if one.start == id and hand_placing(day, one) is some(placing) { found.push(placing) }
   }
 
-  found.sorted_by(placing => placing.rank)
+  spec unsorted = found
+  placed = found.sorted_by(placing => placing.rank)
+  proof permutation_distinct(placed, unsorted, placing => placing.boat)
+  placed
 }
 
 // Returns the positions of a race's histories: the placed boats', and then the rest by how far they
@@ -167,6 +260,41 @@ pub fn standings(day: Reconstruction, id: StartId) -> List<Size> {
   }
 
   placed + unplaced
+}
+
+// She has a line below a start that wasn't abandoned, isn't retired or penalized, and has no finish
+// in her history. Any boat that she follows has one, whatever that boat is listed as.
+spec fn is_placed_by_hand(day: Reconstruction, one: History) -> Bool {
+  day.regatta.starts.get(one.start) is some(start)
+    and not start.is_abandoned
+    and not start.retired.has(one.boat)
+    and not start.penalties.has(one.boat)
+    and not has_finish(one, start)
+    and start.finished.first_where(line => line.boat == one.boat) is some(line)
+    and (line.after is none or any leader in day.histories {
+      leader.start == one.start and line.after == leader.boat and has_finish(leader, start)
+    })
+}
+
+// This finish is that of the boat that she follows or one before it, or she was seen racing later.
+spec fn goes_behind(day: Reconstruction, one: History, finish: Finish) -> Bool {
+  was_racing_after(day, one, finish.time) or any leader in day.histories {
+    leader.start == one.start
+      and day.regatta.starts.get(one.start) is some(start)
+      and start.finished.first_where(line => line.boat == one.boat)?.after == leader.boat
+      and leader.roundings.last()?.sighting is some(crossing)
+      and finish.sighting <= crossing
+  }
+}
+
+spec fn was_racing_after(day: Reconstruction, one: History, time: Int) -> Bool {
+  any rounding in one.roundings {
+    rounding.time > time and is_named_in(day, one.boat, rounding)
+  }
+}
+
+spec fn has_finish(one: History, start: Start) -> Bool {
+  one.roundings.size == start.course.size and start.course.size > 0
 }
 
 // The logbook has the sightings of one second in the order they were typed.

@@ -104,11 +104,12 @@ fn earned(day: Reconstruction, race: Race, boat: BoatId) -> Score {
   claim agrees(result, boat, day.regatta, race.id, race.placings)
   claim not result.is_discarded
 
+  fleet = day.regatta.starts[race.id].fleet
   if race.placings.find_where(placing => placing.boat == boat) is some(at) {
     return Score { points: Points(at + 1) }
   }
 
-  entries = day.regatta.boats.count(entry => entry.fleet == day.regatta.starts[race.id].fleet)
+  entries = day.regatta.boats.count(entry => entry.fleet == fleet)
   Score { points: Points(entries + 1), code: code_for(day, race.id, boat) }
 }
 
