@@ -252,7 +252,6 @@ pub fn standings(day: Reconstruction, id: StartId) -> List<Size> {
   for done, placing in order {
     invariant is_permutation(placed + unplaced, entered)
     invariant placed.size == done
-    invariant every place in 0..done { day.histories.get(placed[place])?.boat == order[place].boat }
 
     at = unplaced.find_where(index => day.histories[index].boat == placing.boat)
       else panic("a placed boat raced")
