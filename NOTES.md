@@ -2,15 +2,15 @@
 
 ## Open questions about the spec
 - **Can a boat be placed by hand behind one that's penalized or retired?** We say yes, if that
-  boat's finish is in her lap history. Otherwise a penalty would cost the follower her place, against
-  rule 12. She goes where that boat crossed the line.
+  boat's finish is in her lap history. Otherwise a penalty would cost the follower her place,
+  against rule 12. She goes where that boat crossed the line.
 - **What if a `finished` line puts her ahead of a boat that finished while she was still seen on the
   course?** Rule 6 wins. She's taken to follow the last boat that isn't retired and had finished by
   then, with no doubt. A slip or a bare `?` doesn't show that she was there, and `=nobody` on the
   sighting lets the line stand.
-- **Does a place by hand raise doubts of its own?** We say no. She isn't asked a finisher's questions
-  about her course or the race before, and her row doesn't cite the doubts of the boat that she
-  follows. Nobody is asked about that boat's finish if it's penalized or retired.
+- **Does a place by hand raise doubts of its own?** We say no. She isn't asked a finisher's
+  questions about her course or the race before, and her row doesn't cite the doubts of the boat
+  that she follows. Nobody is asked about that boat's finish if it's penalized or retired.
 
 ## Rules that must always hold
 1. One sighting never counts for two boats, or twice for one.
@@ -94,7 +94,8 @@
 - Redress lifts a DNE. She scores RDG, which can be discarded like any other score.
 - A boat that's both penalized and retired is still fitted as retired, and her finish doesn't get
   the race scored.
-- A boat that was only seen in an abandoned start is DNC in its restart, unless she's placed by hand.
+- A boat that was only seen in an abandoned start is DNC in its restart, unless she's placed by
+  hand.
 - A boat with too many DNEs to use all her discards discards every other score. The table's heading
   still gives the fleet's number.
 - The notes in the series include the doubts that her rows cite in races that aren't scored.
