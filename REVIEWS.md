@@ -89,3 +89,105 @@ README.md or NOTES.md already named or implied all but the last two of these.
   minutes, the last boat left out the wing mark, took 7:35 for those two legs, and won by 1:40. Her
   row says only "1 rounding inferred".
 - **Many bare `?`s are slow.** 2,900 sightings of 80 boats took 50 seconds when 60% were `?`.
+
+## 2027-01-09, of 3e16a06
+Three more bugs were found, all in the built program. The two above weren't tried again.
+
+**Tried,** where the last review didn't say that it had looked. 30,000 simulated days were held
+against their true results, before and after a true ruling on each doubt. They had one fleet
+recalled while others raced, sails that were shared, consecutive or short, shortened races, moved
+marks, unwatched buoys and boats that stayed ashore. None gave a panic. Also a lap that nobody
+logged, races of up to 100 laps, 160 short races in a day, and four recalls in a row. The slowest
+took 29 seconds, for 60 boats on 60 laps.
+
+### Bug 3. Another fleet's abandoned start takes the winner's sightings, with no doubt
+```
+fleet Firefly                 10:05:30 windward 3412
+laps 1 windward leeward       10:05:40 windward 1101
+finish line                   10:05:50 windward 3303
+boat 1101                     10:09:00 leeward 3412
+boat 3303                     10:09:20 leeward 1101
+boat 3412                     10:09:40 leeward 3303
+start 10:00:00                10:10:00 line 3412
+fleet Laser                   10:10:40 line 1101
+laps 1 windward leeward       10:11:10 line 3303
+finish line
+boat 3412
+start 10:03:00 abandoned
+```
+The Lasers were recalled, and the log has only Fireflies. Firefly 3412 led at every mark.
+
+**Right answer:** 3412 wins, as she does without the Laser fleet, or at the least it's a doubt.
+README.md says of fleets that share a sail that "their finishes are listed as doubts".
+
+**The program** shows her as `not seen`, scores her DNC, and gives the race to 1101. The doubts say
+"There are none." Only `--show sightings` has her three sightings, each "set aside, as it's from an
+abandoned start". It's the same with a Laser restart at 10:30:00 in the file. Without the word
+`abandoned` she loses them too, but then she's asked about.
+
+The sails needn't be shared. Make the Laser 7712, and log only `10:10:00 line 12` and the other two
+finishes: again 3412 is DNC, with no doubt. In 2,000 simulated days of three fleets, with recalls
+and only the finish watched, 22 had a race in the wrong order with no doubt on any of its rows. The
+two that were looked into had a finisher shown as `not seen`.
+
+### Bug 4. With two-digit numbers at the buoys, finishes in full are refused and the last boat wins
+The regatta file has `fleet A`, `laps 4 windward leeward`, `finish line`, the twelve boats 1211 to
+1222, and `start 10:00:00`. This Python prints the log. Nothing in it is missed, doubled or wrong:
+the buoys have each boat's last two digits, and the line has her whole number.
+```python
+def line(t, rest): return f"{t // 3600}:{t // 60 % 60:02}:{t % 60:02} {rest}"
+log = []
+for i in range(12):
+    t = 36000
+    for mark in ["windward", "leeward"] * 4:
+        t += 240 + 5 * i
+        log.append(line(t, f"{mark} {11 + i}"))
+    log.append(line(t + 60, f"line {1211 + i}"))
+print("\n".join(sorted(log)))
+```
+**Right answer:** 1211 to 1222 in that order, each finishing a minute after her last buoy. SPEC.md
+asks for partial numbers to be repaired, and the finishes alone give that order.
+
+**The program** has 1222, who came last, win. The other eleven have `no finish`, and score DNF.
+Their finishes are "set aside, as it fits no boat", as in "1211 wasn't due here. She had been at
+leeward on lap 4 at 10:32:00", though the finish comes next. There are 23 doubts. A plain ruling on
+every finish places nobody more. A `!` on every finish puts it right.
+
+With random sails it takes a longer race. When 80% of the numbers at the buoys had two digits, over
+half of the fleet lost its finish in 23 of 40 races of 60 boats on 12 laps, and in none on 5 laps.
+
+### Bug 5. If nobody logs lap 1, the race has no finishers, and its laps can't be put right
+```
+fleet A                       10:14:00 windward 1101
+laps 3 windward leeward       10:18:00 leeward 1101
+finish line                   10:23:00 windward 1101
+boat 1101                     10:27:00 leeward 1101
+boat 2202                     10:28:00 line 1101
+boat 3303
+start 10:00:00
+```
+The log also has 2202 20 seconds after each of those lines, and 3303 40 seconds after. The
+volunteers reached the buoys late. Laps take 9 minutes, so the first that they logged is lap 2.
+
+**Right answer:** 1101, 2202, 3303, with lap 1 inferred, and perhaps a question about that lap.
+SPEC.md asks for missed laps to be repaired, and the logged ones show which is missing.
+
+**The program** takes lap 1 to have lasted 18:00, and refuses all three finishes, so the series has
+"no races scored". It does raise doubts, and a `!` on each finish restores the places. But then
+1101's laps are 18:00, ~4:23 and ~5:37, with a 37-second leg to windward, and the doubts say "There
+are none." A `!` on every sighting leaves those laps as they are.
+
+Of 476 simulated days with one such race and an otherwise perfect log, 271 had wrong results, and
+339 had wrong laps and no doubts after a `!` on each finish. It never happened once the fleet had
+another race that was fully logged, so it's the day's first results that suffer.
+
+### For the owner to decide
+- **A boat that's left out of the entries can vanish.** With 4101 to 4103 entered,
+  `10:20:00 line 4101` and `10:20:10 line 4104` make 4104 a double of 4101, with no doubt. Those
+  behind her gain a place. Should a whole number that isn't entered always be raised at the finish?
+- **A time that goes backward in one log isn't raised.** After `10:20:00 line 3412` and
+  `10:20:40 line 1101`, the line `10:19:50 line 3303` wins with no doubt if it suits her pace. She
+  was typed last, so the time may well be a slip.
+- **A `laps` line between two starts lengthens every race.** `laps 1 …`, a start, `laps 2 …` and a
+  start make two races of three laps, with no message. The finishers are asked about an unseen lap,
+  but nothing points to the file. There's no way to give one race other marks.
