@@ -837,3 +837,58 @@ test "a place by hand counts in the series like any other" with scenarios {
     """
   expect_series(entries, log, expected)
 }
+
+// Returns what each sighting is taken as, in order of time.
+fn taken_as() -> List<Text> {
+  run_command("regatta log --show sightings").stdout
+    .lines()[3..]
+    .map(row => row.words().list()[4..].join(" "))
+}
+
+// The Lasers are recalled while the Fireflies race.
+fn beside_a_recall(laser: Str) -> Text {
+  """
+    fleet Firefly
+    laps 1 windward leeward
+    finish line
+    boat 1101 Bath
+    boat 3303 York
+    boat 3412 Cambridge
+    start 10:00:00
+    fleet Laser
+    laps 1 windward leeward
+    finish line
+    boat {laser} Durham
+    start 10:03:00 abandoned
+    """
+}
+
+test "another fleet's recall doesn't take the sightings of a winner that shares a sail"
+    with scenarios {
+  log = """
+    10:05:30 windward 3412
+    10:05:40 windward 1101
+    10:05:50 windward 3303
+    10:09:00 leeward 3412
+    10:09:20 leeward 1101
+    10:09:40 leeward 3303
+    10:10:00 line 3412
+    10:10:40 line 1101
+    10:11:10 line 3303
+    """
+  expected = ["windward on lap 1", "leeward on lap 1", "the finish"].flat_map(stage => {
+    ["3412", "1101", "3303"].map(sail => "{sail} at {stage} in Firefly race 1")
+  })
+
+  with_files(beside_a_recall("3412") + each("", "\nstart 10:30:00"), log, () => {
+    expect taken_as() == expected
+  })
+}
+
+test "another fleet's recall doesn't take a winner's finish that's typed in part" with scenarios {
+  log = "10:10:00 line 12\n10:10:40 line 1101\n10:11:10 line 3303"
+  with_files(beside_a_recall("7712"), log, () => {
+    expect taken_as()
+      == ["3412", "1101", "3303"].map(sail => "{sail} at the finish in Firefly race 1")
+  })
+}
