@@ -1,0 +1,73 @@
+// What one fleet's abandoned start may do to another fleet that's racing.
+import ./clock { Time }
+import ./report
+import ./samples { edited, one_race, steady_log }
+
+type Delay = Int where -300 <= it <= 900
+type Finisher = Int where 0 <= it <= 3
+
+const fireflies: List<(Str, Int)> = [("1234", 240), ("5678", 252), ("7001", 264), ("8002", 276)]
+
+// The Lasers' start is `delay` seconds after the Fireflies', and is abandoned. One of them has the
+// same sail as a Firefly, or else the same last two digits, which are all that's typed of either.
+data Recall {
+  delay: Delay,
+  firefly: Finisher,
+  shares_sail: Bool,
+  are_buoys_watched: Bool,
+  are_lasers_first: Bool,
+}
+
+fn Recall.sail(self) -> Str { fireflies[@firefly].0 }
+
+fn Recall.typed(self) -> Str {
+  if @shares_sail { @sail() } else { @sail().last_bytes(2) }
+}
+
+fn Recall.gun(self) -> Text { clock.show(Time(36_000 + @delay)) }
+
+fn Recall.marks(self) -> Str {
+  if @are_buoys_watched { "top bottom top bottom line" } else { "- - - - line" }
+}
+
+// `listings` go below the Fireflies' start.
+fn Recall.entries(self, listings: Str = "") -> Text {
+  boats = "boat {@typed().pad_start(4, '9')}\nboat 4444\nboat 6666"
+  lasers = "fleet Laser\nlaps 2 top bottom\nfinish line\n{boats}\nstart {@gun()} abandoned"
+  racing = "{edited(one_race, [("5634", "5678")])}\n{listings}"
+  if @are_lasers_first { "{lasers}\n{racing}" } else { "{racing}\n{lasers}" }
+}
+
+fn Recall.firefly_log(self) -> Text {
+  steady_log("10:00:00", @marks(), fireflies).replace(@sail(), @typed())
+}
+
+// Returns the words of a Firefly's row in the results.
+fn row_of(sail: Str, entries: Str, log: Str) -> List<Text> {
+  report.write(samples.reconstruct(entries, log), [:results])
+      .lines()
+      .map(row => row.words().map(word => copy word))
+      .first_where(words => words.get(1) == sail)
+    else panic("she has a row")
+}
+
+test "a fleet that's recalled and turns back changes no other fleet's place or time" (
+  recall: Recall,
+) {
+  row = row_of(recall.sail(), recall.entries(), recall.firefly_log())
+  expect row[0] == "{recall.firefly + 1}" and row[3] == "10:2{recall.firefly}:00"
+}
+
+type LegSeconds = Int where 100 <= it <= 300
+
+test "if the abandoned race is sailed too, a boat keeps her finish or her row has a doubt" (
+  recall: Recall,
+  seconds: LegSeconds,
+  is_namesake_seen: Bool,
+) {
+  var lasers: List<(Str, Int)> = [("4444", seconds - 5), ("6666", seconds + 5)]
+  if is_namesake_seen { lasers.push((recall.typed(), seconds)) }
+  log = recall.firefly_log() + steady_log(recall.gun(), recall.marks(), lasers)
+  row = row_of(recall.sail(), recall.entries(), log)
+  expect row[3] == "10:2{recall.firefly}:00" or row.has("doubt")
+}
