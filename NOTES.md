@@ -40,6 +40,8 @@
   own race, and her later sightings are taken for the new one.
 - If a boat's timing fits an abandoned start much better, she's left out of the restart. If it fits
   both, she's placed in the restart. Either way she's asked about.
+- If a number fits a boat that's racing and one in another fleet's abandoned start, the racing boat
+  is favored, unless that fleet was clearly seen at the mark in that start. Then timing decides.
 - A short first leg looks just like a fleet that sailed on, so after a recall it's asked about.
 - Sightings of a boat at one mark within 30 seconds are one rounding. The surest number counts, and
   of equally sure ones, the first. A bare `?` is never taken for a double.

@@ -21,6 +21,10 @@ const close_margin = 3.0
 // Sailing on is rare, but it would win the race, so it's worth asking whenever the times allow it.
 const sailing_on_margin = track.sailing_on_cost + 1.0
 
+// Boats turn back from an abandoned start, so one is unlikely to be at a mark that her fleet isn't
+// known to have reached.
+const unreached_cost = 4.0
+
 // A change has to gain more than rounding could, or two equal fits might be swapped forever.
 const least_gain = 0.001
 
@@ -116,7 +120,34 @@ fn Fitter.new(regatta: Regatta, book: Logbook) -> Fitter {
   }
 
   favorites = contenders.map(favorites_among)
-  Fitter { entries, contenders, favorites, holders: book.sightings.map(_ => none) }
+  var fitter = Fitter { entries, contenders, favorites, holders: book.sightings.map(_ => none) }
+  fitter.favor_racing_boats(regatta, book)
+  fitter
+}
+
+// If no other boat of an abandoned start was seen at a mark, whatever a run takes there sets her
+// own pace, and so fits it perfectly. That's no reason to take it from a boat that's racing.
+fn Fitter.favor_racing_boats(edit self, regatta: Regatta, book: Logbook) {
+  var reached = Set<(StartId, MarkId)>()
+  for id, runs in @favorites {
+    start = @entries[runs.first() else continue].start
+    if runs.all(run => @entries[run].start == start) {
+      reached.add((start, book.sightings[id].mark))
+    }
+  }
+
+  could_be_racing =
+    @contenders.map(all => all.any(one => not regatta.starts[@entries[one.run].start].is_abandoned))
+  for edit entry in @entries {
+    if not regatta.starts[entry.start].is_abandoned { continue }
+    for edit candidate in entry.candidates {
+      // After the restart, it's a question of sailing on, which has its own cost.
+      if entry.plan.restart is some(restart) and candidate.time > restart { break }
+      if could_be_racing[candidate.sighting] and not reached.has((entry.start, candidate.mark)) {
+        candidate.evidence -= unreached_cost
+      }
+    }
+  }
 }
 
 fn plan_for(regatta: Regatta, book: Logbook, id: StartId) -> Plan {
