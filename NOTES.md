@@ -31,6 +31,8 @@
 14. Nobody is ahead in the series of a boat with fewer net points.
 15. A boat that's placed by hand is never given a finish time.
 16. A `finished` line never changes a lap history, or the order of the other boats in a race.
+17. A boat never loses a logged finish to another fleet's abandoned start without a doubt on her
+    row.
 
 ## Other rules
 - The volunteers' clocks are taken to agree to within 5 seconds.
@@ -42,6 +44,8 @@
   both, she's placed in the restart. Either way she's asked about.
 - If a number fits a boat that's racing and one in another fleet's abandoned start, the racing boat
   is favored, unless that fleet was clearly seen at the mark in that start. Then timing decides.
+- A sighting that's set aside as abandoned could be a boat's missing finish however poor its number
+  or its timing, but not if it's before her last sighting, other than a guess.
 - A short first leg looks just like a fleet that sailed on, so after a recall it's asked about.
 - Sightings of a boat at one mark within 30 seconds are one rounding. The surest number counts, and
   of equally sure ones, the first. A bare `?` is never taken for a double.

@@ -93,6 +93,7 @@ fn explain(day: Reconstruction, doubt: Doubt, reason: Reason) -> Text {
     :sailed_on => "She seems to have sailed on after the restart."
     :tail_ender(last, _) => "She may still have been sailing the race before, after {quote(day, day.book.sightings[last])}."
     :no_finish => "She wasn't seen to finish, and this is her last sighting. Did she retire?"
+    :may_be_finish_of(racing) => "It could be the missing finish of {entrant(day, racing)}."
     :guessed_finish => "The number is a guess, from when she was due."
     :may_be_double(place) => "It may be a double of {day.describe(place)}."
     :rarely_named => "Most of her sightings have a number that fits another boat as well."
@@ -139,6 +140,10 @@ fn advice(day: Reconstruction, doubt: Doubt, reason: Reason) -> Text? {
       "If she started this race, write {ruling(first, label)}! in {quote(day, first)}. If not, {retire}."
     }
     :no_finish => "If her finish was missed, and it was before her fleet's next start, add a line for it. If not, {retire}."
+    :may_be_finish_of(racing) => {
+      hers = day.regatta.label(day.histories[racing].boat)
+      "If it was {hers}, write {ruling(sighting, hers)} here. If not, {dismiss}."
+    }
     :earlier_double(id) | :later_double(id) => {
       other = day.book.sightings[id]
       switch = if could_be_finish(day, one, other) {

@@ -15,6 +15,7 @@ pub type Reason =
   | sailed_on
   | tail_ender(last: SightingId, first: SightingId)  // In the race before, and in this one
   | no_finish
+  | may_be_finish_of(history: Size)  // It's set aside with another fleet's abandoned start.
   | guessed_finish
   | may_be_double(Place)
   | rarely_named
@@ -93,7 +94,7 @@ fn doubt(
   } else {
     histories = named_histories(day, day.book.sightings[id])
     mark = day.book.sightings[id].mark
-    is_urgent = day.regatta.starts.any(start => start.course[start.finish()].mark == mark)
+    is_urgent = day.regatta.starts.any(start => start.finishing_mark() == mark)
   }
 
   for reason in reasons {
@@ -103,6 +104,10 @@ fn doubt(
       :could_be(rival) => {
         histories.push(rival)
         if would_be_finish(day, rival, day.book.sightings[id]) { is_urgent = true }
+      }
+      :may_be_finish_of(racing) => {
+        histories.push(racing)
+        is_urgent = true
       }
       :rarely_named => histories.append(named_histories(day, day.book.sightings[id]))
       :sailed_on => {
@@ -148,7 +153,7 @@ fn is_finish(day: Reconstruction, place: Place) -> Bool {
 fn would_be_finish(day: Reconstruction, rival: Size, sighting: Sighting) -> Bool {
   one = day.histories[rival]
   start = day.regatta.starts[one.start]
-  start.course[start.finish()].mark == sighting.mark
+  start.finishing_mark() == sighting.mark
     and one.roundings.first_items(start.finish()).all(rounding => rounding.time < sighting.time)
 }
 

@@ -19,7 +19,7 @@ const clock_seconds = 5
 // A boat that's seen this many seconds before a gun may still be sailing that race after it.
 const tail_ender_seconds = 15 * 60
 
-// Returns the reasons for doubt in one race. Each is tied to a boat's last sighting.
+// Returns the reasons for doubt in one race, each with the sighting that it's tied to.
 pub fn find(
   day: Reconstruction,
   all_fates: [Fate],
@@ -36,7 +36,7 @@ pub fn find(
     if one.start != id or start.is_out(one.boat) { continue }
     last = one.roundings.last()?.sighting else continue
     if results.finish_of(one, start) is none {
-      if results.hand_placing(day, one) is none { found.push((last, :no_finish)) }
+      if lacks_result(day, one) { found.push((last, :no_finish)) }
       continue
     }
 
@@ -59,7 +59,44 @@ pub fn find(
     }
   }
 
+  found + finishes_set_aside(day, all_fates, places, id)
+}
+
+// Did another fleet's abandoned start take the finish of a boat that has none?
+fn finishes_set_aside(
+  day: Reconstruction,
+  all_fates: [Fate],
+  places: Map<SightingId, Place>,
+  id: StartId,
+) -> List<(SightingId, Reason)> {
+  start = day.regatta.starts[id]
+  var found = List<(SightingId, Reason)>()
+  for at, sighting in day.book.sightings {
+    if all_fates[at] is not :abandoned or sighting.mark != start.finishing_mark() { continue }
+    if day.regatta.current_start(start.fleet, sighting.time) != id { continue }
+
+    // A boat of her own fleet that sailed on is asked about already.
+    if (places.get(at) else fates.repeated_roundings(day, places, at).first()) is some(place)
+        and day.regatta.starts[day.histories[place.history].start].fleet == start.fleet {
+      continue
+    }
+
+    for index, one in day.histories {
+      if one.start != id or sighting.reading_for(one.boat) is none { continue }
+      if day.last_named(one) is some(last) and last > at { continue }
+      if lacks_result(day, one) { found.push((at, :may_be_finish_of(index))) }
+    }
+  }
+
   found
+}
+
+// Whether she has no finish, and isn't retired, penalized or placed by hand.
+fn lacks_result(day: Reconstruction, one: History) -> Bool {
+  start = day.regatta.starts[one.start]
+  not start.is_out(one.boat)
+    and results.finish_of(one, start) is none
+    and results.hand_placing(day, one) is none
 }
 
 // Is it really her?

@@ -71,3 +71,52 @@ test "if the abandoned race is sailed too, a boat keeps her finish or her row ha
   row = row_of(recall.sail(), recall.entries(), log)
   expect row[3] == "10:2{recall.firefly}:00" or row.has("doubt")
 }
+
+// The Lasers sail their abandoned race to its end, and 9934 is typed as 34 at the line. The Firefly
+// 1234 may have been there too, but her finish isn't in the log.
+const near_miss = Recall {
+  delay: 60,
+  firefly: 0,
+  shares_sail: false,
+  are_buoys_watched: true,
+  are_lasers_first: false,
+}
+
+fn laser_finish(typed: Str) -> Text {
+  lasers: List<(Str, Int)> = [("4444", 150), ("9934", 160), ("6666", 170)]
+  steady_log("10:00:00", near_miss.marks(), fireflies[1..])
+    + steady_log(near_miss.gun(), near_miss.marks(), lasers).replace("line 9934", "line {typed}")
+}
+
+fn doubts_in(entries: Str, log: Str) -> Text {
+  report.write(samples.reconstruct(entries, log), [:doubts])
+}
+
+test "a finish that's set aside is a doubt on the row of a racing boat that it could be" {
+  typed = each("34", "?")
+  expect row_of("1234", near_miss.entries(), laser_finish(typed)).join(" ")
+    == "- 1234 Bath - - not seen; see doubt 1"
+  expected = """
+    "10:14:20 line {typed}": set aside, as it's from an abandoned start
+           It could be the missing finish of 1234 in Firefly race 1.
+           If it was 1234, write {typed}=1234 here. If not, write {typed}=nobody here.
+    """
+  expect doubts_in(near_miss.entries(), laser_finish(typed)).contains(expected)
+}
+
+test "any answer settles whose finish it was" {
+  log = laser_finish("34={each("1234!", "9934", "nobody")}")
+  expect not row_of("1234", near_miss.entries(), log).has("doubt")
+}
+
+test "it's no doubt if she has a result, or was seen later, or hadn't started" {
+  (entries, extra) = each(
+    (near_miss.entries("retired 1234"), ""),
+    (near_miss.entries("dsq 1234"), ""),
+    (near_miss.entries("finished 1234 first"), ""),
+    (near_miss.entries(), "10:20:00 line 1234"),
+    (near_miss.entries(), "10:16:00 bottom 1234"),
+    (edited(near_miss.entries(), [("start 10:00:00", "start 10:14:20")]), ""),
+  )
+  expect not doubts_in(entries, laser_finish("34") + extra).contains("missing finish")
+}

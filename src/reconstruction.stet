@@ -1,7 +1,7 @@
 // Puts the day together: the fit, and the checked histories that everything else is drawn from.
 import ./fitting
 import ./history { History }
-import ./logs { Logbook }
+import ./logs { Logbook, SightingId }
 import ./regatta { BoatId, Regatta, StartId }
 
 // `legs` has the expected times that each history was fitted with. `rivals` has, for each sighting,
@@ -38,6 +38,13 @@ pub fn Reconstruction.new(take regatta: Regatta, take book: Logbook) -> Reconstr
 pub fn Reconstruction.history_of(self, boat: BoatId, start: StartId) -> read History {
   @histories.first_where(one => one.start == start and one.boat == boat)
     else panic("a boat has a history in each of her fleet's starts")
+}
+
+// Returns the last sighting in her history that isn't a guess.
+pub fn Reconstruction.last_named(self, one: History) -> SightingId? {
+  one.roundings
+    .filter_map(rounding => rounding.sighting)
+    .last_where(id => @book.sightings[id].names(one.boat))
 }
 
 // Names a rounding, as in "3412 at windward on lap 2".

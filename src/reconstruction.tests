@@ -165,7 +165,14 @@ test "a `finished` line changes no lap history, no other boat's order and no oth
     }
   }
 
-  expect questions(after) == questions(before).filter(question => not settled.has(question))
+  expect questions(after) == questions(before).filter(question => {
+    if question.1 is :may_be_finish_of(index) {
+      one = after.histories[index]
+      return not placed_boats(after, one.start).has(one.boat)
+    }
+
+    not settled.has(question)
+  })
 }
 
 test "a penalty costs no other boat a place when some are placed by hand" (seed: Int) {

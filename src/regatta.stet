@@ -46,6 +46,8 @@ pub data Start {
 
 pub fn Start.finish(self) -> Int { @course.size - 1 }
 
+pub fn Start.finishing_mark(self) -> MarkId { @course[@finish()].mark }
+
 // Whether she has no place in this race, however she sailed it.
 pub fn Start.is_out(self, boat: BoatId) -> Bool { @retired.has(boat) or @penalties.has(boat) }
 
