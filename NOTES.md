@@ -1,6 +1,9 @@
 # Notes
 
 ## Open questions about the spec
+- **Should the list of sightings give the fleet of a shared sail?** It always did, as in
+  `Firefly/3412`, but the ticket's case 1 has a plain `3412`. So the fleet is left out there while
+  every other boat with that sail is in an abandoned start. A doubt still gives it, for the ruling.
 - **Can a boat be placed by hand behind one that's penalized or retired?** We say yes, if that
   boat's finish is in her lap history. Otherwise a penalty would cost the follower her place,
   against rule 12. She goes where that boat crossed the line.

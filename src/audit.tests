@@ -16,7 +16,7 @@ data Sailed { id: BoatId, boat: Boat, ruled_out: Text?, cells: List<Cell> }
 // `printed` has to have all four sections, and each line of `log` just one sighting. `book` only
 // says which numbers are guesses.
 pub fn check(regatta: Regatta, book: Logbook, log: Str, printed: Str) {
-  listed = read_sightings(log, between(printed, "\nSIGHTINGS\n\n", "\n\n"))
+  listed = read_sightings(regatta, log, between(printed, "\nSIGHTINGS\n\n", "\n\n"))
   urgent = read_doubts(listed, between(printed, "\nDOUBTS\n", "\nLAP HISTORIES"))
   results = between(printed, "PROVISIONAL RESULTS\n\n", "\nDOUBTS").split_text("\n\n").list()
   laps = between(printed, "if it wasn't her sail.\n\n", "\nSIGHTINGS").split_text("\n\n").list()
@@ -58,14 +58,33 @@ fn stage_name(regatta: Regatta, start: Start, stage: Int) -> Text {
   "{regatta.marks[start.course[stage].mark]} on lap {start.course[stage].lap}"
 }
 
+// Returns what a sighting is taken as, in a doubt's words. The list leaves out the fleet of a
+// shared sail just if the others that have it are in abandoned starts.
+fn with_fleet(regatta: Regatta, time: Time, words: [Text]) -> Text {
+  text = words.join(" ")
+  if words[0] == "set" { return text }
+  fleet = words[words.size - 3]
+  sail = words[0].trim_prefix("{fleet}/")
+  others =
+    regatta.boats.filter(boat => boat.sail == sail and regatta.fleets[boat.fleet].name != fleet)
+  are_recalled = others.all(boat => {
+    regatta.starts.last_where(
+      start => start.fleet == boat.fleet and start.time < time
+    )?.is_abandoned == true
+  })
+
+  expect (words[0] == sail) == are_recalled
+  if are_recalled and not others.is_empty() { "{fleet}/{text}" } else { text }
+}
+
 // Each line of the log is listed once, as it was typed, in order of time.
-fn read_sightings(log: Str, section: Str) -> List<Listed> {
+fn read_sightings(regatta: Regatta, log: Str, section: Str) -> List<Listed> {
   typed = log.lines()
   var listed = List<Listed>()
   for row in section.lines()[1..] {
     words = words_of(row)
     line = words[0].trim_prefix("log:").to_int() else panic("that's a line number")
-    taken_as = words[4..].join(" ")
+    taken_as = with_fleet(regatta, time_of(words[1]), words[4..])
     expect words[1..4].join(" ") == typed[line - 1]
     expect words[3].ends_with("=nobody") == taken_as.ends_with("ruled to be nobody")
     listed.push(Listed { line, time: time_of(words[1]), mark: words[2], typed: words[3], taken_as })

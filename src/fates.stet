@@ -148,8 +148,6 @@ fn is_between_attempts(day: Reconstruction, sighting: Sighting) -> Bool {
   }
 
   likeliest = sighting.likeliest_boats()
-  not likeliest.is_empty() and likeliest.all(boat => {
-    start = day.regatta.current_start(day.regatta.boats[boat].fleet, sighting.time)
-    start is some(id) and day.regatta.starts[id].is_abandoned
-  })
+  not likeliest.is_empty()
+    and likeliest.all(boat => day.regatta.is_recalled(day.regatta.boats[boat].fleet, sighting.time))
 }

@@ -74,6 +74,11 @@ pub fn Regatta.current_start(self, fleet: FleetId, time: Time) -> StartId? {
   @starts.find_last_where(start => start.fleet == fleet and start.time < time)
 }
 
+// Whether the start that a fleet was sailing at this time is an abandoned one.
+pub fn Regatta.is_recalled(self, fleet: FleetId, time: Time) -> Bool {
+  @current_start(fleet, time) is some(id) and @starts[id].is_abandoned
+}
+
 // Returns the start that took the place of an abandoned one, if there has been one.
 pub fn Regatta.restart_of(self, id: StartId) -> StartId? {
   if not @starts[id].is_abandoned { return none }
