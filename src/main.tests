@@ -892,3 +892,42 @@ test "another fleet's recall doesn't take a winner's finish that's typed in part
       == ["3412", "1101", "3303"].map(sail => "{sail} at the finish in Firefly race 1")
   })
 }
+
+const laps_to_the_line = """
+  fleet Firefly
+  laps 2 windward line
+  finish line
+  boat 1101 Bath
+  boat 2202 Leeds
+  boat 3303 York
+  start 10:00:00
+  """
+
+test "a ! makes it her finish, though she was missed at that mark on lap 1" with scenarios {
+  log = """
+    10:14:00 line 3303
+    10:27:00 line 1101=1101!
+    10:28:00 line 2202=2202!
+    10:29:00 line 3303=3303!
+    """
+  expected = """
+    Firefly race 1, started 10:00:00
+    Place  Sail  Name   Finish    Elapsed  Notes
+        1  1101  Bath   10:27:00    27:00  3 roundings inferred
+        2  2202  Leeds  10:28:00    28:00  3 roundings inferred
+        3  3303  York   10:29:00    29:00  2 roundings inferred
+    """
+  expect_results(laps_to_the_line, log, expected, is_settled: true)
+}
+
+test "a ! makes it her finish, though only finishes were logged" with scenarios {
+  log = "10:20:00 line 1101=1101!\n10:20:30 line 2202=2202!\n10:21:00 line 3303=3303!"
+  expected = """
+    Firefly race 1, started 10:00:00
+    Place  Sail  Name   Finish    Elapsed  Notes
+        1  1101  Bath   10:20:00    20:00  3 roundings inferred
+        2  2202  Leeds  10:20:30    20:30  3 roundings inferred
+        3  3303  York   10:21:00    21:00  3 roundings inferred
+    """
+  expect_results(laps_to_the_line, log, expected, is_settled: true)
+}
