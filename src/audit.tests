@@ -33,6 +33,7 @@ pub fn check(regatta: Regatta, book: Logbook, log: Str, printed: Str) {
     expect results[id].lines()[0] == heading and laps[id].lines()[0] == heading
     fleet = read_laps(regatta, start, listed, laps[id].lines()[2..])
     check_results(regatta, book, start, fleet, urgent, results[id].lines()[2..])
+    for one in fleet { check_last_ruling(regatta, book, start, listed, one) }
     for one in fleet { counted.append(one.cells.filter_map(cell => cell.line)) }
   }
 
@@ -192,6 +193,17 @@ fn read_history(
 
   expect cells.is_empty() or cells.last()?.line is not none
   cells
+}
+
+// A ! on her last sighting at the finishing mark makes it her finish, unless she's retired.
+fn check_last_ruling(regatta: Regatta, book: Logbook, start: Start, listed: [Listed], her: Sailed) {
+  if start.retired.has(her.id) or her.cells.size == start.course.size { return }
+  last = book.sightings.last_where(
+    seen => seen.names(her.id) and her.cells.any(cell => cell.line == seen.source.line)
+  ) else return
+  row = listed.first_where(one => one.line == last.source.line) else panic("it's listed")
+  expect not row.typed.ends_with("!")
+    or row.mark != regatta.marks[start.course[start.course.size - 1].mark]
 }
 
 // Returns the boats that have places, in order. `gaps` has the boats that are placed by hand ahead

@@ -7,8 +7,18 @@ import ./samples { steady_log }
 // Each line of the log has one sighting.
 data Files { entries: Text, log: List<Text> }
 
-// A doubt as it's printed. `boat` is the label of the boat that its sighting counts for.
-data Asked { line: Int, word: Text, boat: Text?, reasons: List<Text> = [], advice: List<Text> = [] }
+// A doubt as it's printed. `boat` is the label of the boat that its sighting counts for. The race
+// officer is warned if its steps, or else those at the foot, say that a ! makes a finish.
+data Asked {
+  line: Int,
+  word: Text,
+  boat: Text?,
+  reasons: List<Text> = [],
+  advice: List<Text> = [],
+  is_warned: Bool = false,
+}
+
+const warning = "sighting her finish"
 
 type Step = write(line: Int, word: Text) | retire(sail: Text, gun: Text)
 
@@ -20,7 +30,8 @@ fn Files.doubts(self) -> List<Asked> {
   day = samples.reconstruct(@entries, @log.join("\n"))
   expect day.book.unreadable == []
   var found = List<Asked>()
-  for row in report.write(day, [:doubts]).lines() {
+  printed = report.write(day, [:doubts])
+  for row in printed.lines() {
     words = row.words().list()
     if row.starts_with("       ") {
       edit asked = found[found.size - 1]
@@ -29,6 +40,12 @@ fn Files.doubts(self) -> List<Asked> {
       boat: Text? = if words[5] == "set" { none } else { words[5] }
       found.push(Asked { line: line_number(source), word: words[4].trim_suffix("\":"), boat })
     }
+  }
+
+  foot = printed.cut_text("To settle one").1 else ""
+  for edit asked in found {
+    steps: Text = if asked.advice.is_empty() { foot } else { asked.advice.join("") }
+    asked.is_warned = steps.contains(warning)
   }
 
   found
@@ -69,6 +86,12 @@ fn Files.apply(edit self, step: Step) {
   }
 }
 
+fn Files.is_finish(self, line: Int) -> Bool {
+  report.write(samples.reconstruct(@entries, @log.join("\n")), [:sightings]).lines().any(row => {
+    row.starts_with("log:{line} ") and row.contains(" at the finish in ")
+  })
+}
+
 // Takes any of the steps that are offered, until no doubt is left. Each has to change the files,
 // and to settle something that its doubt asked.
 fn settle(edit rng: Rng, edit files: Files) {
@@ -80,6 +103,10 @@ fn settle(edit rng: Rng, edit files: Files) {
     expect not done.has(step)
     done.push(step)
     files.apply(step)
+    if step is :write(line, word) and word.ends_with("!") and files.is_finish(line) {
+      expect asked.is_warned
+    }
+
     open = files.doubts()
     left =
       open.first_where(other => other.line == asked.line and other.boat == asked.boat) else continue
@@ -188,4 +215,34 @@ test "a second crossing can be settled either way, even if it's after the next s
   [asked] = files.doubts() else panic("there's one doubt")
   files.apply(asked.steps()[each(0, 1)])
   expect not files.doubts().any(left => left.reasons == asked.reasons)
+}
+
+type LapCount = Int where 2 <= it <= 4
+
+// Every boat sails the whole course, and every finish is logged, but any other rounding may not be.
+test "if the laps end at the finishing mark, the report's own steps give each boat her finish" (
+  laps: LapCount,
+  seed: Int,
+) {
+  set_time_limit(120s)
+  var rng = random.new(seed), log = List<Text>(), finishes = List<Int>()
+  (marks, share_seen) = (each("line", "top line"), [0.0, 0.3, 0.6][rng.below(3)])
+  for sail in ["1234", "5634", "7001"] {
+    sailed = steady_log("10:00:00", "{marks} ".repeat(laps), [(sail, 240 + rng.below(60))]).lines()
+    for at, line in sailed {
+      if at == sailed.size - 1 or rng.chance(share_seen) { log.push(line) }
+    }
+
+    finishes.push(log.size)
+  }
+
+  course = samples.edited(samples.one_race, [("2 top bottom", "{laps} {marks}")])
+  var files = Files { entries: course, log }
+  while finishes.first_where(line => not files.is_finish(line)) is some(line) {
+    asked = files.doubts().first_where(one => one.line == line) else panic("it's asked about")
+    expect asked.is_warned and not asked.word.ends_with("!")
+    vouch = Step.write(line, "{asked.word}={asked.word}!")
+    expect asked.advice.is_empty() or asked.steps().has(vouch)
+    files.apply(vouch)
+  }
 }

@@ -17,6 +17,7 @@ table Typed | text: Str {
   slip      | "1243"
   ruled     | "34=Firefly/1234"
   vouched   | "34=Firefly/1234!"
+  lapping   | "34=Laser/1234!"
   nobody    | "34=nobody"
 }
 
