@@ -27,7 +27,7 @@
 9. A race takes nothing from after its fleet's next start, and a boat sails one start at a time.
 10. Saying only who a sighting was never settles whether she sailed the course, or which start she
     took.
-11. Every doubt can be settled by doing what the report says.
+11. Every doubt can be settled by doing what the report says, without making up a sighting.
 12. A penalty or redress never changes a lap history, or costs another boat a place in a race.
 13. The series agrees with the results: each boat has one score in each scored race, and her net is
     her total less her discards.
@@ -36,6 +36,7 @@
 16. A `finished` line never changes a lap history, or the order of the other boats in a race.
 17. A boat never loses a logged finish to another fleet's abandoned start without a doubt on her
     row.
+18. The report never suggests a `!` that would make a sighting her finish without saying so.
 
 ## Other rules
 - The volunteers' clocks are taken to agree to within 5 seconds.
@@ -60,6 +61,8 @@
   else of the nearer in time. The other isn't asked about.
 - A plain ruling doesn't count if her whole number couldn't have, even ahead of a double. It's then
   a doubt.
+- For a `!` at the finishing mark, her last sighting is the last in her lap history. Guesses after
+  it are dropped, unless they take her to the finish. In an abandoned start it makes no finish.
 - A `!` can't be read anywhere but at the end of a ruling that names a boat, so not in `33!=3303`.
 - Boats that finish in the same second are placed in the order they were typed, taking the logs in
   the order they were given.

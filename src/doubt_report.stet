@@ -4,7 +4,7 @@ import ./clock
 import ./doubts { Doubt, Reason }
 import ./fates { Fate }
 import ./history { History }
-import ./logs { Sighting }
+import ./logs { Sighting, SightingId }
 import ./reconstruction { Reconstruction }
 import ./track
 
@@ -14,9 +14,16 @@ const how_to_settle = """
   count even though she wasn't due, and 34=nobody leaves it out. Retirements go in the regatta file.
   """
 
+const at_the_finish = """
+  At the finishing mark, a ! on a boat's last sighting in a race makes that sighting her finish,
+  unless she's retired.
+  """
+
+const makes_finish = "which makes this sighting her finish"
+
 // The doubts are numbered from 1, in the order given.
 pub fn write(day: Reconstruction, all_fates: [Fate], all_doubts: [Doubt]) -> Text {
-  var text = "DOUBTS\n"
+  var text = "DOUBTS\n", needs_warning = false
   if not day.book.unreadable.is_empty() { text.add("\nLeft out, because they couldn't be read:\n") }
   for problem in day.book.unreadable {
     add_line(edit text, "  {problem.source.show()}  {problem.reason}")
@@ -46,10 +53,12 @@ pub fn write(day: Reconstruction, all_fates: [Fate], all_doubts: [Doubt]) -> Tex
     }
 
     for step in steps { add_line(edit text, "       {step}") }
+    if steps.is_empty() and day.regatta.is_finishing_mark(sighting.mark) { needs_warning = true }
   }
 
   if not all_doubts.is_empty() {
     text.add("\n{how_to_settle}\n")
+    if needs_warning { text.add("{at_the_finish}\n") }
   } else if day.book.unreadable.is_empty() {
     text.add("\nThere are none.\n")
   }
@@ -119,12 +128,17 @@ fn advice(day: Reconstruction, doubt: Doubt, reason: Reason) -> Text? {
       return "Correct it, or any ruling that contradicts it, or else {dismiss}."
     }
 
-    return "If she had sailed the course this far, write {sighting.typed}! here. If not, {dismiss}."
+    var vouch = "write {sighting.typed}! here"
+    if day.regatta.is_finishing_mark(sighting.mark) {
+      vouch.add(", {makes_finish} if it's her last")
+    }
+
+    return "If she had sailed the course this far, {vouch}. If not, {dismiss}."
   }
 
   one = day.histories[try doubt.histories.first()]
   label = day.regatta.label(one.boat)
-  vouch = "write {ruling(sighting, label)}! here"
+  vouch = vouch_step(day, doubt, one, doubt.sighting)
   start = "the {clock.show(day.regatta.starts[day.regatta.last_attempt(one.start)].time)} start"
   retire = "list {day.regatta.boats[one.boat].sail} as retired from {start}"
   match reason {
@@ -134,12 +148,16 @@ fn advice(day: Reconstruction, doubt: Doubt, reason: Reason) -> Text? {
     // One ! on her finish would settle both, so they're asked as one question.
     :may_have_sailed_on if doubt.reasons.any(other => other is :unseen_lap(_) | :too_quick(_)) =>
       none
+    :may_have_sailed_on | :sailed_on if is_last_at_finishing_mark(day, one, doubt.sighting) => "If she had restarted and sailed the whole course, {vouch}. If she restarted but this wasn't her finish, {dismiss}. If she never did, {retire}."
     :may_have_sailed_on | :sailed_on => "If she had restarted, {vouch}. If she came back to start later, {dismiss}. If she never did, {retire}."
-    :tail_ender(_, id) => {
-      first = day.book.sightings[id]
-      "If she started this race, write {ruling(first, label)}! in {quote(day, first)}. If not, {retire}."
+    :tail_ender(_, first) =>
+      "If she started this race, {vouch_step(day, doubt, one, first)}. If not, {retire}."
+    :no_finish => {
+      missed = "If her finish was missed, and it was before her fleet's next start, add a line for it. If not, {retire}."
+      last = day.last_named(one) else doubt.sighting
+      if not is_last_at_finishing_mark(day, one, last) { return missed }
+      "If she had sailed the whole course by then, {vouch_step(day, doubt, one, last)}. {missed}"
     }
-    :no_finish => "If her finish was missed, and it was before her fleet's next start, add a line for it. If not, {retire}."
     :may_be_finish_of(racing) => {
       hers = day.regatta.label(day.histories[racing].boat)
       "If it was {hers}, write {ruling(sighting, hers)} here. If not, {dismiss}."
@@ -156,6 +174,28 @@ fn advice(day: Reconstruction, doubt: Doubt, reason: Reason) -> Text? {
     }
     else => none
   }
+}
+
+// Returns the step of putting a ! on one of her sightings.
+fn vouch_step(day: Reconstruction, doubt: Doubt, one: History, id: SightingId) -> Text {
+  sighting = day.book.sightings[id]
+  place = if id == doubt.sighting { "here" } else { "in {quote(day, sighting)}" }
+  step = "write {ruling(sighting, day.regatta.label(one.boat))}! {place}"
+  if is_last_at_finishing_mark(day, one, id) { "{step}, {makes_finish}" } else { step }
+}
+
+// Whether a ! would make this sighting her finish. A later guess only matters if it's her finish.
+fn is_last_at_finishing_mark(day: Reconstruction, one: History, id: SightingId) -> Bool {
+  sighting = day.book.sightings[id]
+  current = day.regatta.current_start(day.regatta.starts[one.start].fleet, sighting.time)
+    else panic("she was seen after a start")
+  start = day.regatta.starts[current]
+  if start.is_abandoned or sighting.mark != start.finishing_mark() { return false }
+  doubts.same_race(day, one).all(index => {
+    attempt = day.histories[index]
+    later = attempt.roundings.get(start.finish())?.sighting else day.last_named(attempt)
+    (later else id) <= id
+  })
 }
 
 // No ruling can make a double her finish if it's after the next start, or too near her last buoy.

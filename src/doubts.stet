@@ -93,8 +93,7 @@ fn doubt(
     is_urgent = is_finish(day, counted)
   } else {
     histories = named_histories(day, day.book.sightings[id])
-    mark = day.book.sightings[id].mark
-    is_urgent = day.regatta.starts.any(start => start.finishing_mark() == mark)
+    is_urgent = day.regatta.is_finishing_mark(day.book.sightings[id].mark)
   }
 
   for reason in reasons {
@@ -138,7 +137,7 @@ fn named_histories(day: Reconstruction, sighting: Sighting) -> List<Size> {
 }
 
 // Returns her histories in all the starts of this race.
-fn same_race(day: Reconstruction, one: History) -> List<Size> {
+pub fn same_race(day: Reconstruction, one: History) -> List<Size> {
   race = day.regatta.starts[one.start].race
   day.find_histories(
     other => other.boat == one.boat and day.regatta.starts[other.start].race == race

@@ -55,6 +55,7 @@ type Fitter {
 
 pub fn fit(regatta: Regatta, book: Logbook) -> Fit {
   var fitter = Fitter.new(regatta, book), runs = fitter.rough_runs(), legs = List<List<F64>>()
+  finish_where_vouched(regatta, book, edit runs)
   for round in 0..rounds {
     if round > 0 { fitter.add_likely_finishes(regatta, edit runs) }
 
@@ -62,6 +63,7 @@ pub fn fit(regatta: Regatta, book: Logbook) -> Fit {
     legs = pace.expected_legs(regatta, runs, follows_neighbors: round > 0)
     fitter.share_out(legs)
     runs = fitter.entries.map(entry => entry.run(entry.track))
+    finish_where_vouched(regatta, book, edit runs)
   }
 
   var rivals = List<List<RunId>>()
@@ -73,6 +75,23 @@ pub fn fit(regatta: Regatta, book: Logbook) -> Fit {
   }
 
   Fit { runs, legs, rivals }
+}
+
+// A ! on her last sighting, if it's at the finishing mark, makes it her finish, whichever lap suits
+// her pace. A guess is hers only because she was due, so it doesn't show that she sailed on.
+fn finish_where_vouched(regatta: Regatta, book: Logbook, edit runs: List<Run>) {
+  for edit run in runs {
+    start = regatta.starts[run.start]
+    if start.is_abandoned or start.retired.has(run.boat) { continue }
+    if run.steps.last()?.stage == start.finish() { continue }
+    at = run.steps.find_last_where(step => book.sightings[step.sighting].names(run.boat))
+      else continue
+    last = book.sightings[run.steps[at].sighting]
+    if last.is_vouched_for() and last.mark == start.finishing_mark() {
+      run.steps.truncate(at + 1)
+      run.steps[at].stage = start.finish()
+    }
+  }
 }
 
 fn Entry.run(self, found: Track) -> Run { Run { start: @start, boat: @boat, steps: found.steps } }
@@ -198,7 +217,7 @@ fn Fitter.add_likely_finishes(self, regatta: Regatta, edit runs: List<Run>) {
 
   for id, entry in @entries {
     start = regatta.starts[entry.start]
-    last = entry.track.steps.last() else continue
+    last = runs[id].steps.last() else continue
     if timed.has(start.fleet) or last.stage != start.finish() - 1 { continue }
     likely = @open_to(id).first_where(other => {
       other.mark == entry.plan.marks[start.finish()]

@@ -126,6 +126,8 @@ test "the doubts, and settling them" with scenarios {
     To settle one, take the step that it gives, and run this again. If it gives none, add the answer
     to the number in its log, in place of any that it has: 34=1234 says who it was, 34=1234! makes it
     count even though she wasn't due, and 34=nobody leaves it out. Retirements go in the regatta file.
+    At the finishing mark, a ! on a boat's last sighting in a race makes that sighting her finish,
+    unless she's retired.
 
     """
   with_files(one_race, "{rough_log}\n10:22:05 line 1234\n10:14:00 top 99", () => {

@@ -61,6 +61,10 @@ pub fn Regatta.find_mark(self, name: Str) -> MarkId? {
   @marks.find_where(mark => mark.equals_no_case_ascii(name))
 }
 
+pub fn Regatta.is_finishing_mark(self, mark: MarkId) -> Bool {
+  @starts.any(start => start.finishing_mark() == mark)
+}
+
 // Returns the start that a fleet was sailing at this time, which is its latest one before it.
 pub fn Regatta.current_start(self, fleet: FleetId, time: Time) -> StartId? {
   claim if result is some(id) {

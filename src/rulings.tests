@@ -64,3 +64,32 @@ test "on the course and the start that any boat sailed, a ruling says what the w
   expect sailing(samples.reconstruct(outing.entries(), outing.log(typed)))
     == sailing(samples.reconstruct(outing.entries(), outing.log(["1111"; 5])))
 }
+
+// Returns how many roundings 1111 has, of the four in two laps that end at the line. The others
+// take 5 minutes over each leg.
+fn stages_reached(her_log: Str, listings: Str = "") -> Int {
+  boats = "boat 1111\nboat 2222\nboat 3333\nboat 4444"
+  others = steady_log("10:00:00", "w line w line", [("2222", 290), ("3333", 300), ("4444", 310)])
+  entries = "fleet A\nlaps 2 w line\nfinish line\n{boats}\nstart 10:00:00\n{listings}"
+  samples.reconstruct(entries, others + her_log).histories[0].roundings.size
+}
+
+const vouched_lap = "10:10:05 line 1111=1111!"
+
+test "only a ! on her last sighting, at the finishing mark, makes it her finish" {
+  expect stages_reached(vouched_lap, each("", "dsq 1111", "finished 1111 first")) == 4
+  expect stages_reached(vouched_lap, "retired 1111") == 2
+  expect stages_reached("10:10:05 line 1111=1111") == 2
+  expect stages_reached("10:05:05 w 1111=1111!") == 1
+  expect stages_reached("{vouched_lap}\n10:15:05 w {each("1111", "11")}") == 3
+}
+
+test "a later guess doesn't keep a ! from being her finish, unless it's her finish itself" {
+  guess = each("?", "1171")
+  expect stages_reached("{vouched_lap}\n10:15:05 w {guess}") == 4
+  entries = "fleet A\nlaps 2 line\nfinish line\nboat 1111\nboat 2222\nstart 10:00:00"
+  log = steady_log("10:00:00", "line line", [("2222", 595)])
+    + "{vouched_lap}\n10:20:05 line {guess}"
+  expect samples.reconstruct(entries, log).histories[0].roundings.map(rounding => rounding.time)
+    == [36_605, 37_205]
+}
