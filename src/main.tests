@@ -933,3 +933,60 @@ test "a ! makes it her finish, though only finishes were logged" with scenarios 
     """
   expect_results(laps_to_the_line, log, expected, is_settled: true)
 }
+
+test "a piece of another boat's number at a buoy doesn't overrule a `finished` line"
+    with scenarios {
+  entries = """
+    fleet Firefly
+    laps 1 windward leeward
+    finish line
+    boat 1101 Bath
+    boat 2202 Leeds
+    boat 3303 York
+    boat 4202 Exeter
+    start 10:00:00
+    finished 2202 first
+    """
+  log = """
+    10:05:00 windward 2202 1101 3303 4202
+    10:10:00 leeward 1101 3303
+    10:11:00 line 1101
+    10:11:20 line 3303
+    10:11:40 leeward 4202
+    10:11:45 leeward 202
+    10:12:50 line 4202
+    """
+  expected = """
+    Firefly race 1, started 10:00:00
+    Place  Sail  Name    Finish    Elapsed  Notes
+        1  2202  Leeds   -               -  placed by hand
+        2  1101  Bath    10:11:00    11:00
+        3  3303  York    10:11:20    11:20
+        4  4202  Exeter  10:12:50    12:50
+    """
+  expect_results(entries, log, expected, is_settled: true)
+}
+
+// 2202 is missed at the last buoy and the line, and is then logged as she sails home.
+const sailing_home_log = """
+  10:05:00 windward 2202 1101 3303 4404
+  10:10:00 leeward 2202 1101 3303 4404
+  10:15:00 windward 2202 1101 3303 4404
+  10:20:00 leeward 1101 3303 4404
+  10:22:00 line 1101
+  10:22:20 line 3303
+  10:23:00 line 4404
+  10:24:00 leeward 2202
+  """
+
+test "a buoy sighting that overrules a `finished` line is a doubt on her row" with scenarios {
+  expected = """
+    Firefly race 1, started 10:00:00
+    Place  Sail  Name   Finish    Elapsed  Notes
+        1  1101  Bath   10:22:00    22:00
+        2  3303  York   10:22:20    22:20
+        3  4404  Kent   10:23:00    23:00
+        4  2202  Leeds  -               -  placed by hand; see doubt 1
+    """
+  expect_results("{two_laps}\nstart 10:00:00\nfinished 2202 first", sailing_home_log, expected)
+}
