@@ -1,7 +1,7 @@
 // Reads a printed report back, as a careful race officer might, and holds its parts against each
 // other and against the log. It knows nothing of the fit, and calls none of the report's code.
 import ./clock { Time }
-import ./logs { Logbook }
+import ./logs { Logbook, Sighting }
 import ./regatta { Boat, BoatId, Regatta, Start }
 
 // A row of the list of sightings.
@@ -14,7 +14,7 @@ data Cell { time: Time, line: Int? }
 data Sailed { id: BoatId, boat: Boat, ruled_out: Text?, cells: List<Cell> }
 
 // `printed` has to have all four sections, and each line of `log` just one sighting. `book` only
-// says which numbers are guesses.
+// says which boats a number could be.
 pub fn check(regatta: Regatta, book: Logbook, log: Str, printed: Str) {
   listed = read_sightings(regatta, log, between(printed, "\nSIGHTINGS\n\n", "\n\n"))
   urgent = read_doubts(listed, between(printed, "\nDOUBTS\n", "\nLAP HISTORIES"))
@@ -207,8 +207,9 @@ fn check_last_ruling(regatta: Regatta, book: Logbook, start: Start, listed: [Lis
 }
 
 // Returns the boats that have places, in order. `gaps` has the boats that are placed by hand ahead
-// of each one that crossed the line, and then those behind the last.
-fn placed(book: Logbook, start: Start, fleet: [Sailed]) -> List<Sailed> {
+// of each one that crossed the line, and then those behind the last. Only a sighting in `sightings`
+// can move a boat from where her line puts her.
+fn placed(sightings: [Sighting], start: Start, fleet: [Sailed]) -> List<Sailed> {
   crossed = fleet
     .filter(one => one.cells.size == start.course.size)
     .sorted_by(one => (one.cells[one.cells.size - 1].time, one.cells.last()?.line else 0))
@@ -221,9 +222,13 @@ fn placed(book: Logbook, start: Start, fleet: [Sailed]) -> List<Sailed> {
       gap = (crossed.find_where(one => one.id == leader) else continue) + 1
     }
 
-    named = book.sightings.filter(
-      seen => seen.names(her.id) and her.cells.any(cell => cell.line == seen.source.line)
-    )
+    named = sightings.filter(seen => {
+      is_shared_piece = seen.reading_for(her.id) == :partial and seen.suspects.size > 1
+      seen.names(her.id)
+        and not is_shared_piece
+        and her.cells.any(cell => cell.line == seen.source.line)
+    })
+
     while crossed[gap..].any(one => {
       finish = one.cells[one.cells.size - 1].time
       not start.retired.has(one.id) and named.any(seen => seen.time > finish)
@@ -248,7 +253,8 @@ fn check_results(
   urgent: Map<Int, Text>,
   rows: [Str],
 ) {
-  order = placed(book, start, fleet)
+  order = placed(book.sightings, start, fleet)
+  as_written = placed([], start, fleet)
   rest = fleet.filter(one => not order.has(one)).sorted_by(one => -one.cells.size)
   expect rows.size == fleet.size
   for at, one in order + rest {
@@ -257,6 +263,7 @@ fn check_results(
     if at < order.size and one.cells.size < start.course.size {
       place = "{at + 1}"
       notes.push("placed by hand")
+      if not as_written[at..].has(one) { expect pointer is not none }
     } else if at < order.size {
       finish = one.cells[one.cells.size - 1].time
       place = "{at + 1}"

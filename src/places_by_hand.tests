@@ -1,0 +1,57 @@
+// What a sighting at a buoy may do to a boat that's placed by hand.
+import ./clock { Time }
+import ./doubts
+import ./fates
+import ./results
+import ./samples { edited, firefly_log, one_race }
+
+// Ways to type 8002. A Laser has the sail 9902.
+table Typed    | text: Str  | is_sure: Bool {
+  whole        | "8002"     | true
+  ruled        | "02=8002"  | true
+  vouched      | "02=8002!" | true
+  piece        | "002"      | true
+  her_fleets   | "00"       | false
+  other_fleets | "02"       | false
+  slip         | "8020"     | false
+  unread       | "?"        | false
+}
+
+type Second = Int where 0 <= it <= 240
+type Place = Int where 0 <= it <= 3
+
+const others: List<Text> = ["1234", "5634", "7001"]
+
+// The others finish a minute apart, from 10:20:00. The finish of 8002 was missed, and her line puts
+// this many of them `ahead`. She's logged at her last buoy this many `seconds` after 10:19:00.
+data ByHand { ahead: Place, seconds: Second, typed: Typed }
+
+fn ByHand.entries(self) -> Text {
+  position = if others.get(@ahead - 1) is some(leader) { "after {leader}" } else { "first" }
+  lasers = "fleet Laser\nlaps 1 top\nfinish line\nboat 9902"
+  "{one_race}\nfinished 8002 {position}\n{lasers}"
+}
+
+fn ByHand.log(self) -> Text {
+  edited(firefly_log(), [
+    ("10:18:24 bottom 8002", "{clock.show(Time(37_140 + @seconds))} bottom {@typed.text}"),
+    ("10:23:00 line 8002", ""),
+  ])
+}
+
+// Returns how many boats are placed ahead of 8002, and how many doubts her row cites.
+fn outcome(entries: Str, log: Str) -> (Int, Int) {
+  day = samples.reconstruct(entries, log)
+  ahead =
+    results.placings(day, 0).find_where(placing => placing.boat == 3) else panic("she's placed")
+  (ahead, doubts.find(day, fates.of(day)).count(one => one.is_urgent and one.histories.has(3)))
+}
+
+test "only a number that's surely hers moves her from her line's place, and just then is a doubt" (
+  by_hand: ByHand,
+) {
+  finished_before = [60, 120, 180].count(finish => finish < by_hand.seconds)
+  is_moved = by_hand.typed.is_sure and finished_before > by_hand.ahead
+  expect outcome(by_hand.entries(), by_hand.log())
+    == if is_moved { (finished_before, 1) } else { (by_hand.ahead, 0) }
+}
