@@ -4,16 +4,6 @@
 - **Should the list of sightings give the fleet of a shared sail?** It always did, as in
   `Firefly/3412`, but the ticket's case 1 has a plain `3412`. So the fleet is left out there while
   every other boat with that sail is in an abandoned start. A doubt still gives it, for the ruling.
-- **Can a boat be placed by hand behind one that's penalized or retired?** We say yes, if that
-  boat's finish is in her lap history. Otherwise a penalty would cost the follower her place,
-  against rule 12. She goes where that boat crossed the line.
-- **What if a `finished` line puts her ahead of a boat that finished while she was still seen on the
-  course?** Rule 6 wins. She's taken to follow the last boat that isn't retired and had finished by
-  then, with no doubt. A slip or a bare `?` doesn't show that she was there, and `=nobody` on the
-  sighting lets the line stand.
-- **Does a place by hand raise doubts of its own?** We say no. She isn't asked a finisher's
-  questions about her course or the race before, and her row doesn't cite the doubts of the boat
-  that she follows. Nobody is asked about that boat's finish if it's penalized or retired.
 
 ## Rules that must always hold
 1. One sighting never counts for two boats, or twice for one.
@@ -34,8 +24,8 @@
 14. Nobody is ahead in the series of a boat with fewer net points.
 15. A boat that's placed by hand is never given a finish time.
 16. A `finished` line never changes a lap history, or the order of the other boats in a race.
-17. A boat never loses a logged finish to another fleet's abandoned start without a doubt on her
-    row.
+17. A boat never loses a logged finish to another fleet's abandoned start, or a place by hand to a
+    buoy sighting, without a doubt on her row.
 18. The report never suggests a `!` that would make a sighting her finish without saying so.
 
 ## Other rules
@@ -94,6 +84,13 @@
   pace. Retiring her from the abandoned start settles nothing.
 - A boat that was seen racing but has no finish is a doubt until she has one, or is retired,
   penalized or placed by hand.
+- A boat that's placed by hand can follow one that's penalized or retired, if that boat's finish is
+  in her lap history. Nobody is asked about that finish.
+- She isn't asked a finisher's questions about her course or the race before, and her row doesn't
+  cite the doubts of the boat that she follows.
+- If a sighting overrules her line, she follows the last boat that isn't retired and had finished by
+  then. It's only a doubt if that puts her behind a boat that has a place. A whole sail can move
+  her even if another fleet has it too.
 - A boat that's placed by hand is still suggested for a sighting that fits no boat, and may still be
   asked about as a tail-ender in the next race.
 - A retired or penalized boat has no place, even if she was seen to finish. She isn't suggested for

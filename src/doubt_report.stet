@@ -103,6 +103,7 @@ fn explain(day: Reconstruction, doubt: Doubt, reason: Reason) -> Text {
     :tail_ender(last, _) => "She may still have been sailing the race before, after {quote(day, day.book.sightings[last])}."
     :no_finish => "She wasn't seen to finish, and this is her last sighting. Did she retire?"
     :may_be_finish_of(racing) => "It could be the missing finish of {entrant(day, racing)}."
+    :still_racing(after) => "It has her still racing after {day.regatta.label(day.histories[after].boat)} finished, so she's placed lower than her `finished` line says."
     :guessed_finish => "The number is a guess, from when she was due."
     :may_be_double(place) => "It may be a double of {day.describe(place)}."
     :rarely_named => "Most of her sightings have a number that fits another boat as well."
@@ -140,7 +141,8 @@ fn advice(day: Reconstruction, doubt: Doubt, reason: Reason) -> Text? {
   label = day.regatta.label(one.boat)
   vouch = vouch_step(day, doubt, one, doubt.sighting)
   start = "the {clock.show(day.regatta.starts[day.regatta.last_attempt(one.start)].time)} start"
-  retire = "list {day.regatta.boats[one.boat].sail} as retired from {start}"
+  sail = day.regatta.boats[one.boat].sail
+  retire = "list {sail} as retired from {start}"
   match reason {
     :unseen_lap(_) | :too_quick(_) =>
       "If she sailed the whole course from {start}, {vouch}. If not, {retire}."
@@ -161,6 +163,10 @@ fn advice(day: Reconstruction, doubt: Doubt, reason: Reason) -> Text? {
     :may_be_finish_of(racing) => {
       hers = day.regatta.label(day.histories[racing].boat)
       "If it was {hers}, write {ruling(sighting, hers)} here. If not, {dismiss}."
+    }
+    :still_racing(after) => {
+      leader = day.regatta.boats[day.histories[after].boat].sail
+      "If she was still racing, correct that line, as in `finished {sail} after {leader}`. If not, {dismiss}."
     }
     :earlier_double(id) | :later_double(id) => {
       other = day.book.sightings[id]

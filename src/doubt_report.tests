@@ -20,7 +20,10 @@ data Asked {
 
 const warning = "sighting her finish"
 
-type Step = write(line: Int, word: Text) | retire(sail: Text, gun: Text)
+type Step =
+  | write(line: Int, word: Text)
+  | retire(sail: Text, gun: Text)
+  | follow(sail: Text, leader: Text)
 
 fn line_number(source: Str) -> Int {
   source.trim_prefix("log:").to_int() else panic("it's a line")
@@ -51,12 +54,17 @@ fn Files.doubts(self) -> List<Asked> {
   found
 }
 
-// Reads "write WORD here", "write WORD in log:7" and "list SAIL as retired from the TIME start".
+// Reads "write WORD here", "write WORD in log:7", "list SAIL as retired from the TIME start" and
+// "`finished SAIL after SAIL`".
 fn steps_in(advice: Str, here: Int) -> List<Step> {
   words = advice.words().list()
   var steps = List<Step>()
   for at, word in words {
     if word == "list" { steps.push(:retire(words[at + 1], words[at + 6])) }
+    if word == "`finished" {
+      steps.push(:follow(words[at + 1], words[at + 3].trim_suffix("`.")))
+    }
+
     if word == "write" {
       line = if words[at + 2] == "in" { line_number(words[at + 3]) } else { here }
       steps.push(:write(line, words[at + 1]))
@@ -78,6 +86,10 @@ fn Asked.steps(self) -> List<Step> {
 fn Files.apply(edit self, step: Step) {
   match step {
     :write(line, word) => @log[line - 1] = "{@log[line - 1].cut_last(' ').0} {word}"
+    :follow(sail, leader) => {
+      (before, some(rest)) = @entries.cut_text("finished {sail} ") else panic("she has a line")
+      @entries = "{before}finished {sail} after {leader}\n{rest.cut('\n').1 else ""}"
+    }
     :retire(sail, gun) => {
       (before, some(rest)) = @entries.cut_text("start {gun}") else panic("that's a start")
       (kind, after) = rest.cut('\n')

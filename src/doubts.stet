@@ -16,6 +16,7 @@ pub type Reason =
   | tail_ender(last: SightingId, first: SightingId)  // In the race before, and in this one
   | no_finish
   | may_be_finish_of(history: Size)  // It's set aside with another fleet's abandoned start.
+  | still_racing(after: Size)  // She's placed by hand, and this history had reached the finish.
   | guessed_finish
   | may_be_double(Place)
   | rarely_named

@@ -59,6 +59,11 @@ pub fn find(
     }
   }
 
+  for overruling in results.overrulings(day, id) {
+    leader = places.get(overruling.behind) else panic("a finish is counted")
+    found.push((overruling.sighting, :still_racing(leader.history)))
+  }
+
   found + finishes_set_aside(day, all_fates, places, id)
 }
 

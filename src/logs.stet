@@ -43,6 +43,11 @@ pub fn Sighting.names(self, boat: BoatId) -> Bool {
   @reading_for(boat) is some(reading) and not reading.is_guess()
 }
 
+// Whether the number names this boat, and isn't a piece that fits another sail too.
+pub fn Sighting.singles_out(self, boat: BoatId) -> Bool {
+  @names(boat) and (@reading_for(boat) != :partial or @suspects.size == 1)
+}
+
 // Returns the boats that the number fits best.
 pub fn Sighting.likeliest_boats(self) -> List<BoatId> {
   claim every boat in result {

@@ -990,3 +990,22 @@ test "a buoy sighting that overrules a `finished` line is a doubt on her row" wi
     """
   expect_results("{two_laps}\nstart 10:00:00\nfinished 2202 first", sailing_home_log, expected)
 }
+
+test "either of its steps settles a sighting that overrules a `finished` line" with scenarios {
+  entries = "{two_laps}\nstart 10:00:00\nfinished 2202 first"
+  expected = """
+    "10:24:00 leeward 2202": 2202 at leeward on lap 2 in Firefly race 1
+           It has her still racing after 4404 finished, so she's placed lower than her `finished` line says.
+           If she was still racing, correct that line, as in `finished 2202 after 4404`. If not, write 2202=nobody here.
+    """
+  with_files(entries, sailing_home_log, () => {
+    expect run_command("regatta log --show doubts").stdout.contains(expected)
+    if each(false, true) {
+      write_file("regatta", edited(entries, [("first", "after 4404")]))
+    } else {
+      write_file("log", "{sailing_home_log}=nobody")
+    }
+
+    expect run_command("regatta log --show doubts").stdout == no_doubts
+  })
+}

@@ -55,3 +55,23 @@ test "only a number that's surely hers moves her from her line's place, and just
   expect outcome(by_hand.entries(), by_hand.log())
     == if is_moved { (finished_before, 1) } else { (by_hand.ahead, 0) }
 }
+
+const after_the_winner = ByHand { ahead: 0, seconds: 90, typed: :whole }
+
+test "a sighting that puts her behind only a penalized boat moves nobody, and isn't a doubt" {
+  entries = edited(after_the_winner.entries(), [("finished", "dsq 1234\nfinished")])
+  expect outcome(entries, after_the_winner.log()) == (0, 0)
+}
+
+test "a sighting that puts her behind another boat that's placed by hand is a doubt" {
+  entries = edited(after_the_winner.entries(), [
+    ("start 10:00:00", "boat 3333\nstart 10:00:00\ndsq 1234"),
+    ("finished 8002 first", "finished 8002 first\nfinished 3333 first"),
+  ])
+  expect outcome(entries, after_the_winner.log()) == (1, 1)
+}
+
+test "each sighting that moves her is a doubt" {
+  late = ByHand { ahead: 0, seconds: 240, typed: :whole }
+  expect outcome(late.entries(), edited(late.log(), [("10:13:48 top", "10:20:10 top")])) == (3, 2)
+}

@@ -166,7 +166,8 @@ test "a `finished` line changes no lap history, no other boat's order and no oth
     }
   }
 
-  expect questions(after) == questions(before).filter(question => {
+  others = questions(after).filter(question => question.1 is not :still_racing(_))
+  expect others == questions(before).filter(question => {
     if question.1 is :may_be_finish_of(index) {
       one = after.histories[index]
       return not placed_boats(after, one.start).has(one.boat)

@@ -9,7 +9,8 @@ pub data Finish { boat: BoatId, time: Time, sighting: SightingId }
 
 // A boat that has a place. She has no `finish` if she's placed by hand. Her `rank` is the sighting
 // of her finish and 0, or else that of the finish that she follows and the number of her line.
-pub data Placing { boat: BoatId, finish: Finish?, rank: (Int, Int) }
+// `written` is what her rank would be if no sighting overruled a line.
+pub data Placing { boat: BoatId, finish: Finish?, rank: (Int, Int), written: (Int, Int) }
 
 // A boat that's `first` follows this in place of a sighting.
 const before_any_sighting = -1
@@ -106,42 +107,49 @@ pub fn hand_placing(day: Reconstruction, one: History) -> Placing? {
     follows = try crossing_of(day.history_of(leader, one.start), start)?.sighting
   }
 
-  follows = max(follows, last_home_before(day, one))
-  Placing { boat: one.boat, finish: none, rank: (follows, at + 1) }
+  rank = (max(follows, last_home_while_racing(day, one)), at + 1)
+  Placing { boat: one.boat, finish: none, rank, written: (follows, at + 1) }
 }
 
 // Returns the last finish from before she was last seen racing, since no line can put her ahead of
-// that boat. A penalized one counts, so that a penalty moves nobody else.
-fn last_home_before(day: Reconstruction, one: History) -> Int {
+// that boat.
+fn last_home_while_racing(day: Reconstruction, one: History) -> Int {
   claim if day.histories.has(one) {
     every finish in finishers(day, one.start) {
       (finish.sighting <= result) == was_racing_after(day, one, finish.time)
     }
   }
 
-  start = day.regatta.starts[one.start]
-  var latest = before_any_sighting
-  seen =
-    one.roundings.last_where(rounding => is_named_in(day, one.boat, rounding)) else return latest
+  seen = one.roundings.last_where(rounding => shows_her(day, one.boat, rounding))
+    else return before_any_sighting
   prove if day.histories.has(one) {
     every finish in finishers(day, one.start) {
       was_racing_after(day, one, finish.time) == (finish.time < seen.time)
     }
   }
 
+  last_home_before(day, one.start, seen.time)
+}
+
+// Returns the last finish before this time. A penalized boat's counts, so that a penalty moves
+// nobody else.
+fn last_home_before(day: Reconstruction, id: StartId, time: Time) -> Int {
+  require id < day.regatta.starts.size
+  claim every finish in finishers(day, id) { (finish.sighting <= result) == (finish.time < time) }
+
+  start = day.regatta.starts[id]
+  var latest = before_any_sighting
   for at, other in day.histories {
     invariant latest == before_any_sighting
-      or (day.book.sightings.get(latest) is some(sighting) and sighting.time < seen.time)
+      or (day.book.sightings.get(latest) is some(sighting) and sighting.time < time)
     invariant every done in day.histories[..at] {
-      if done.start == one.start
-          and finish_of(done, start) is some(finish)
-          and finish.time < seen.time {
+      if done.start == id and finish_of(done, start) is some(finish) and finish.time < time {
         finish.sighting <= latest
       }
     }
 
-    if other.start != one.start or start.retired.has(other.boat) { continue }
-    if crossing_of(other, start) is some(finish) and finish.time < seen.time {
+    if other.start != id or start.retired.has(other.boat) { continue }
+    if crossing_of(other, start) is some(finish) and finish.time < time {
       latest = max(latest, finish.sighting)
     }
   }
@@ -149,9 +157,10 @@ fn last_home_before(day: Reconstruction, one: History) -> Int {
   latest
 }
 
-// A guess is hers only because she was due, so it can't show that she was still racing.
-fn is_named_in(day: Reconstruction, boat: BoatId, rounding: Rounding) -> Bool {
-  rounding.sighting is some(id) and day.book.sightings[id].names(boat)
+// A guess or a shared piece is hers only because she was due, so it can't show that she was still
+// racing.
+fn shows_her(day: Reconstruction, boat: BoatId, rounding: Rounding) -> Bool {
+  rounding.sighting is some(id) and day.book.sightings[id].singles_out(boat)
 }
 
 // Returns a race's finishers and the boats that are placed by hand, winner first.
@@ -206,8 +215,13 @@ pub fn placings(day: Reconstruction, id: StartId) -> List<Placing> {
     }
   }
 
-  var found = finishers(day, id)
-    .map(finish => Placing { boat: finish.boat, finish, rank: (finish.sighting, 0) })
+  var found = finishers(day, id).map(finish => Placing {
+    boat: finish.boat,
+    finish,
+    rank: (finish.sighting, 0),
+    written: (finish.sighting, 0),
+  })
+
   for at, one in day.histories {
     invariant found.all_distinct(placing => placing.boat)
     invariant every placing in found {
@@ -225,6 +239,28 @@ pub fn placings(day: Reconstruction, id: StartId) -> List<Placing> {
   placed = found.sorted_by(placing => placing.rank)
   proof permutation_distinct(placed, unsorted, placing => placing.boat)
   placed
+}
+
+// A sighting of a boat that's placed by hand, which has her still racing after the finish `behind`.
+pub data Overruling { sighting: SightingId, behind: SightingId }
+
+// Returns the sightings that put a boat behind one that the `finished` lines have her ahead of.
+pub fn overrulings(day: Reconstruction, id: StartId) -> List<Overruling> {
+  var found = List<Overruling>()
+  order = placings(day, id)
+  for at, placing in order {
+    if placing.rank == placing.written { continue }
+    passed = order[..at].first_where(other => other.written > placing.written) else continue
+    for rounding in day.history_of(placing.boat, id).roundings {
+      sighting = rounding.sighting else continue
+      behind = last_home_before(day, id, rounding.time)
+      if shows_her(day, placing.boat, rounding) and (behind, placing.rank.1) > passed.rank {
+        found.push(Overruling { sighting, behind: SightingId(behind) })
+      }
+    }
+  }
+
+  found
 }
 
 // Returns the positions of a race's histories: the placed boats', and then the rest by how far they
@@ -287,9 +323,7 @@ spec fn goes_behind(day: Reconstruction, one: History, finish: Finish) -> Bool {
 }
 
 spec fn was_racing_after(day: Reconstruction, one: History, time: Int) -> Bool {
-  any rounding in one.roundings {
-    rounding.time > time and is_named_in(day, one.boat, rounding)
-  }
+  any rounding in one.roundings { rounding.time > time and shows_her(day, one.boat, rounding) }
 }
 
 spec fn has_finish(one: History, start: Start) -> Bool {
