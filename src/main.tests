@@ -1,5 +1,6 @@
 // These tests run the real main on a simulated machine.
 import server/scenarios { CommandResult, run_command, write_file }
+import ./clock { Time }
 import ./samples { edited, fireflies, firefly_log, one_race, procession, steady_log }
 
 fn with_files(entries: Str, log: Str, scene: fn()) {
@@ -1007,5 +1008,27 @@ test "either of its steps settles a sighting that overrules a `finished` line" w
     }
 
     expect run_command("regatta log --show doubts").stdout == no_doubts
+  })
+}
+
+test "two-digit numbers at the buoys don't cost the fleet its finishes" with scenarios {
+  var entries = "fleet Firefly\nlaps 4 windward leeward\nfinish line\n"
+  var seen = List<(Time, Text, Text)>()
+  for index in 0..12 {
+    (sail, seconds) = (1211 + index, 240 + 5 * index)
+    entries.add("boat {sail}\n")
+    for stage in 0..8 {
+      mark = ["windward", "leeward"][stage % 2]
+      time = Time(36_000 + (stage + 1) * seconds)
+      seen.push((time, "{mark} {sail % 100}", "{sail} at {mark} on lap {stage / 2 + 1}"))
+    }
+
+    seen.push((Time(36_060 + 8 * seconds), "line {sail}", "{sail} at the finish"))
+  }
+
+  seen.sort()
+  log = seen.map(((time, typed, _)) => "{clock.show(time)} {typed}\n").join("")
+  with_files("{entries}start 10:00:00", log, () => {
+    expect taken_as() == seen.map(((_, _, rounding)) => "{rounding} in Firefly race 1")
   })
 }
