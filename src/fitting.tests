@@ -236,3 +236,52 @@ fn expect_finishes(runs: [Text]) {
 test "a fleet keeps a finisher even if the boats that share a sail are mixed up" {
   expect_finishes(sharing_a_sail(387, 10, ["1234", "1234"]))
 }
+
+// Returns a log in which each boat takes her own time over every leg, and `last_leg` seconds from
+// her last buoy to the line. Only there is her sail typed in full.
+fn log_in_pieces(boats: [(Text, Int)], laps: Int, last_leg: Int, piece: fn(Str) -> Text) -> Text {
+  var log = ""
+  for (sail, seconds) in boats {
+    log.add(steady_log("10:00:00", "top bottom ".repeat(laps), [(piece(sail)[..], seconds)]))
+    log.add("{clock.show(Time(36_000 + 2 * laps * seconds + last_leg))} line {sail}\n")
+  }
+
+  log
+}
+
+type FleetSize = Int where 11 <= it <= 16
+type LapCount = Int where 2 <= it <= 8
+type Spread = Int where 2 <= it <= 10
+
+// A fleet's sails are consecutive, and each boat takes `spread` seconds more over a leg than the
+// one before.
+data Consecutive { boats: FleetSize, laps: LapCount, spread: Spread, last_leg: LastLeg }
+
+// Returns the sails of the boats that aren't fitted to their own finishes.
+fn Consecutive.lost(self, sail_of: fn(Int) -> Text, piece: fn(Str) -> Text) -> List<Text> {
+  boats = List.filled_by(@boats, at => (sail_of(at), 240 + at * @spread))
+  listed = boats.map(((sail, _)) => "boat {sail}\n").join("")
+  entries = "fleet A\nlaps {@laps} top bottom\nfinish line\n{listed}start 10:00:00"
+  (regatta, book) = samples.read(entries, log_in_pieces(boats, @laps, @last_leg, piece))
+  fit(regatta, book).runs
+    .filter(run => run.steps.last()?.time != 36_000 + 2 * @laps * boats[run.boat].1 + @last_leg)
+    .map(run => boats[run.boat].0)
+}
+
+test "if the buoys have each boat's last two digits, every finish in full counts" (
+  fleet: Consecutive,
+) {
+  set_time_limit(120s)
+  first = each(1211, 4540, 1101)
+  expect fleet.lost(at => "{first + at}", sail => sail.last_bytes(2)) == []
+}
+
+// Here 21 fits every boat, and both 12 and 21 fit 1221 and 2121, so those two may be mixed up.
+test "if the buoys have each boat's first two digits, the fleet doesn't lose its finishes" (
+  fleet: Consecutive,
+) {
+  set_time_limit(120s)
+  expect fleet
+    .lost(at => "{11 + at}21", sail => sail.first_bytes(2))
+    .all(sail => sail is "1221" | "2121")
+}
