@@ -3,7 +3,7 @@
 import ./logs { Logbook, SightingId }
 import ./pace { Run }
 import ./recalls
-import ./regatta { BoatId, FleetId, MarkId, Regatta, StartId }
+import ./regatta { BoatId, MarkId, Regatta, StartId }
 import ./track { Candidate, Plan, Step, Track }
 
 // A position in `Fit.runs`.
@@ -54,7 +54,9 @@ type Fitter {
 }
 
 pub fn fit(regatta: Regatta, book: Logbook) -> Fit {
-  var fitter = Fitter.new(regatta, book), runs = fitter.rough_runs(), legs = List<List<F64>>()
+  var fitter = Fitter.new(regatta, book)
+  var runs = fitter.rough_runs(regatta, book)
+  var legs = List<List<F64>>()
   finish_where_vouched(regatta, book, edit runs)
   for round in 0..rounds {
     if round > 0 { fitter.add_likely_finishes(regatta, edit runs) }
@@ -198,27 +200,28 @@ fn favorites_among(contenders: [Contender]) -> List<RunId> {
 
 // Fits each run by course order alone, to get a first idea of pace. Two runs may share a sighting
 // here, or fleets with the same sail numbers would have nothing to go on.
-fn Fitter.rough_runs(self) -> List<Run> {
+fn Fitter.rough_runs(self, regatta: Regatta, book: Logbook) -> List<Run> {
+  // Course order would race round on every piece that fits her. Most pieces are the end of a sail.
+  owners = List.filled_by(@favorites.size, id => {
+    typed = book.sightings[id].typed.upper_ascii()
+    ending = @favorites[id].filter(run => regatta.boats[@entries[run].boat].sail.ends_with(typed))
+    if ending.is_empty() { @favorites[id] } else { ending }
+  })
+
   List.filled_by(@entries.size, run => {
     entry = @entries[run]
-    likely = entry.candidates.filter(candidate => @favorites[candidate.sighting].has(run))
+    likely = entry.candidates.filter(candidate => owners[candidate.sighting].has(run))
     entry.run(track.best(entry.plan, likely))
   })
 }
 
-// If a fleet's last leg was taken to be so long that none of it could finish, nothing would ever
+// If a fleet's last leg was taken to be so long that few of it could finish, too few would ever
 // time that leg again. So it's timed by each boat that was named at the line after her last buoy.
 fn Fitter.add_likely_finishes(self, regatta: Regatta, edit runs: List<Run>) {
-  var timed = Set<FleetId>()
-  for run in runs {
-    start = regatta.starts[run.start]
-    if run.steps.last()?.stage == start.finish() { timed.add(start.fleet) }
-  }
-
   for id, entry in @entries {
     start = regatta.starts[entry.start]
     last = runs[id].steps.last() else continue
-    if timed.has(start.fleet) or last.stage != start.finish() - 1 { continue }
+    if last.stage != start.finish() - 1 { continue }
     likely = @open_to(id).first_where(other => {
       other.mark == entry.plan.marks[start.finish()]
         and @favorites[other.sighting].has(id)
