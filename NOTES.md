@@ -70,6 +70,9 @@
   boat's number as well, if a whole lap went unseen, if any stretch took under 70% of her expected
   time, or if the last took over twice that. A `!` ruling on her finish settles all of these. A
   plain one leaves the unseen lap and the quick stretch.
+- A race's first laps are taken to be unlogged if that fits at least half of its finishers. Such a
+  boat has laps missing, was unseen from the gun for a fifth longer than at any later time, and that
+  was at least 70% of what her first sighting on the later lap would need.
 - A slip or a bare `?` is a guess. Until it's ruled on, it doesn't show that she sailed that lap, or
   that she restarted.
 - A boat in a restart is asked about if, going by her later legs, she set off early by 40% of the

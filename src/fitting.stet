@@ -1,5 +1,6 @@
 // Shares the sightings out among the boats, so that their tracks together are as likely as we can
 // make them. Pace comes from the fit and the fit from pace, so it's done in rounds.
+import ./late_logs
 import ./logs { Logbook, SightingId }
 import ./pace { Run }
 import ./recalls
@@ -58,6 +59,7 @@ pub fn fit(regatta: Regatta, book: Logbook) -> Fit {
   var runs = fitter.rough_runs(regatta, book)
   var legs = List<List<F64>>()
   finish_where_vouched(regatta, book, edit runs)
+  late_logs.realign(regatta, edit runs)
   for round in 0..rounds {
     if round > 0 { fitter.add_likely_finishes(regatta, edit runs) }
 

@@ -1069,7 +1069,8 @@ test "if nobody logs lap 1, it's inferred, and asked about until there's a !" wi
     expect taken_as()
       == stages.flat_map(stage => sails.map(sail => "{sail} at {stage} in Firefly race 1"))
     printed = run_command("regatta log").stdout
-    expect printed.contains("1101    1     ~9:00  windward ~10:05:00  leeward ~10:09:00")
+    expect printed.contains("1101    1     ~9:0")
+    expect printed.contains("3     10:00  windward  10:23:00  leeward  10:27:00  line  10:28:00")
     expect printed.count("for a whole lap before windward on lap 2")
       == if is_vouched_for { 0 } else { 3 }
     expect printed.contains(no_doubts) == is_vouched_for

@@ -66,12 +66,23 @@ pub data Paces { legs: List<List<F64>>, timed_fleets: Set<FleetId> }
 
 // Works out the legs' times without supposing that we know which start of a race a boat took.
 pub fn regardless_of_recalls(regatta: Regatta, runs: [Run]) -> Paces {
+  regardless_of_guns(regatta, runs, id => {
+    start = regatta.starts[id]
+    regatta.starts.count(other => other.fleet == start.fleet and other.race == start.race) > 1
+  })
+}
+
+// Works out the legs' times without timing any from the gun of a start that's left out.
+pub fn regardless_of_guns(
+  regatta: Regatta,
+  runs: [Run],
+  is_left_out: fn(StartId) -> Bool,
+) -> Paces {
   var spans = List<List<Span>>(), timed_fleets = Set<FleetId>()
   for run in runs {
     start = regatta.starts[run.start]
-    has_one_gun =
-      regatta.starts.count(other => other.fleet == start.fleet and other.race == start.race) == 1
-    sure = spans_of(start, run).filter(span => has_one_gun or span.first > 0)
+    has_gun = not is_left_out(run.start)
+    sure = spans_of(start, run).filter(span => has_gun or span.first > 0)
     if not sure.is_empty() { timed_fleets.add(start.fleet) }
     spans.push(sure)
   }
