@@ -193,8 +193,8 @@ fn vouch_step(day: Reconstruction, doubt: Doubt, one: History, id: SightingId) -
 // Whether a ! would make this sighting her finish. A later guess only matters if it's her finish.
 fn is_last_at_finishing_mark(day: Reconstruction, one: History, id: SightingId) -> Bool {
   sighting = day.book.sightings[id]
-  current = day.regatta.current_start(day.regatta.starts[one.start].fleet, sighting.time)
-    else panic("she was seen after a start")
+  current =
+    day.regatta.current_start(day.regatta.starts[one.start].fleet, sighting.time) else return false
   start = day.regatta.starts[current]
   if start.is_abandoned or sighting.mark != start.finishing_mark() { return false }
   doubts.same_race(day, one).all(index => {

@@ -258,3 +258,15 @@ test "if the laps end at the finishing mark, the report's own steps give each bo
     files.apply(vouch)
   }
 }
+
+test "a stray from before the gun can be offered to a boat that was due just after it" {
+  log = steady_log("10:00:00", "top bottom top bottom line", [("1234", 40), ("5634", 41)])
+  files = Files {
+    entries: samples.one_race,
+    log: samples.edited(log, [("10:00:40 top 1234", "09:59:55 top 99")])
+      .lines()
+      .map(line => copy line),
+  }
+
+  expect files.doubts().any(asked => asked.reasons.any(reason => reason.contains("not seen: 1234")))
+}
