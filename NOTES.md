@@ -27,6 +27,8 @@
 17. A boat never loses a logged finish to another fleet's abandoned start, or a place by hand to a
     buoy sighting, without a doubt on her row.
 18. The report never suggests a `!` that would make a sighting her finish without saying so.
+19. A boat that sails a lap short, or ignores a recall, gets no place or else is asked about, except
+    as README.md says.
 
 ## Other rules
 - The volunteers' clocks are taken to agree to within 5 seconds.
