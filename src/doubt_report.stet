@@ -130,9 +130,12 @@ fn advice(day: Reconstruction, doubt: Doubt, reason: Reason) -> Text? {
     }
 
     var vouch = "write {sighting.typed}! here"
-    if day.regatta.is_finishing_mark(sighting.mark) {
-      vouch.add(", {makes_finish} if it's her last")
-    }
+    could_finish = doubt.histories.any(index => {
+      start = day.regatta.starts[day.histories[index].start]
+      start.finishing_mark() == sighting.mark and not start.retired.has(day.histories[index].boat)
+    })
+
+    if could_finish { vouch.add(", {makes_finish} if it's her last") }
 
     return "If she had sailed the course this far, {vouch}. If not, {dismiss}."
   }

@@ -270,3 +270,19 @@ test "a stray from before the gun can be offered to a boat that was due just aft
 
   expect files.doubts().any(asked => asked.reasons.any(reason => reason.contains("not seen: 1234")))
 }
+
+test "a ruling that can't be followed is only said to make a finish if she isn't retired" {
+  listing = each("", "retired 1234")
+  log = samples.edited(samples.firefly_log(), [
+    ("10:12:00 top 1234", "10:08:30 line 34=1234"),
+    ("10:16:00 bottom 1234", ""),
+    ("10:20:00 line 1234", ""),
+  ])
+  files = Files {
+    entries: "{samples.one_race}\n{listing}",
+    log: log.lines().map(line => copy line),
+  }
+
+  asked = files.doubts().first_where(one => one.word == "34=1234") else panic("it's too soon")
+  expect asked.is_warned == listing.is_empty()
+}
