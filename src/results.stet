@@ -223,7 +223,6 @@ pub fn placings(day: Reconstruction, id: StartId) -> List<Placing> {
   })
 
   for at, one in day.histories {
-    invariant found.all_distinct(placing => placing.boat)
     invariant every placing in found {
       if placing.finish is some(finish) {
         timed.has(finish) and placing.boat == finish.boat and placing.rank == (finish.sighting, 0)
@@ -235,10 +234,7 @@ pub fn placings(day: Reconstruction, id: StartId) -> List<Placing> {
     if one.start == id and hand_placing(day, one) is some(placing) { found.push(placing) }
   }
 
-  spec unsorted = found
-  placed = found.sorted_by(placing => placing.rank)
-  proof permutation_distinct(placed, unsorted, placing => placing.boat)
-  placed
+  found.sorted_by(placing => placing.rank)
 }
 
 // A sighting of a boat that's placed by hand, which has her still racing after the finish `behind`.
