@@ -131,8 +131,7 @@ fn advice(day: Reconstruction, doubt: Doubt, reason: Reason) -> Text? {
 
     var vouch = "write {sighting.typed}! here"
     could_finish = doubt.histories.any(index => {
-      start = day.regatta.starts[day.histories[index].start]
-      start.finishing_mark() == sighting.mark and not start.retired.has(day.histories[index].boat)
+      day.regatta.starts[day.histories[index].start].finishing_mark() == sighting.mark
     })
 
     if could_finish { vouch.add(", {makes_finish} if it's her last") }

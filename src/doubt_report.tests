@@ -271,7 +271,8 @@ test "a stray from before the gun can be offered to a boat that was due just aft
   expect files.doubts().any(asked => asked.reasons.any(reason => reason.contains("not seen: 1234")))
 }
 
-test "a ruling that can't be followed is only said to make a finish if she isn't retired" {
+// A ! there counts however soon she came, and the only stage at that mark is the finish.
+test "a ruling that can't be followed has the warning at her finishing mark, even if she's retired" {
   listing = each("", "retired 1234")
   log = samples.edited(samples.firefly_log(), [
     ("10:12:00 top 1234", "10:08:30 line 34=1234"),
@@ -284,5 +285,5 @@ test "a ruling that can't be followed is only said to make a finish if she isn't
   }
 
   asked = files.doubts().first_where(one => one.word == "34=1234") else panic("it's too soon")
-  expect asked.is_warned == listing.is_empty()
+  expect asked.is_warned
 }
