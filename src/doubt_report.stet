@@ -19,7 +19,12 @@ const at_the_finish = """
   unless she's retired.
   """
 
-const makes_finish = "which makes this sighting her finish"
+// Whether a ! on a sighting would make it her finish, and what the report then has to say.
+table Effect     | warning: Str {
+  no_finish      | ""
+  finish_if_last | ", which makes this sighting her finish if it's her last"
+  finish         | ", which makes this sighting her finish"
+}
 
 // The doubts are numbered from 1, in the order given.
 pub fn write(day: Reconstruction, all_fates: [Fate], all_doubts: [Doubt]) -> Text {
@@ -129,13 +134,9 @@ fn advice(day: Reconstruction, doubt: Doubt, reason: Reason) -> Text? {
       return "Correct it, or any ruling that contradicts it, or else {dismiss}."
     }
 
-    var vouch = "write {sighting.typed}! here"
-    could_finish = doubt.histories.any(index => {
-      day.regatta.starts[day.histories[index].start].finishing_mark() == sighting.mark
-    })
-
-    if could_finish { vouch.add(", {makes_finish} if it's her last") }
-
+    effect =
+      doubt.histories.first().map(index => effect_of(day, day.histories[index], doubt.sighting))
+    vouch = "write {sighting.typed}! here{(effect else :no_finish).warning}"
     return "If she had sailed the course this far, {vouch}. If not, {dismiss}."
   }
 
@@ -152,14 +153,14 @@ fn advice(day: Reconstruction, doubt: Doubt, reason: Reason) -> Text? {
     // One ! on her finish would settle both, so they're asked as one question.
     :may_have_sailed_on if doubt.reasons.any(other => other is :unseen_lap(_) | :too_quick(_)) =>
       none
-    :may_have_sailed_on | :sailed_on if is_last_at_finishing_mark(day, one, doubt.sighting) => "If she had restarted and sailed the whole course, {vouch}. If she restarted but this wasn't her finish, {dismiss}. If she never did, {retire}."
+    :may_have_sailed_on | :sailed_on if effect_of(day, one, doubt.sighting) == :finish => "If she had restarted and sailed the whole course, {vouch}. If she restarted but this wasn't her finish, {dismiss}. If she never did, {retire}."
     :may_have_sailed_on | :sailed_on => "If she had restarted, {vouch}. If she came back to start later, {dismiss}. If she never did, {retire}."
     :tail_ender(_, first) =>
       "If she started this race, {vouch_step(day, doubt, one, first)}. If not, {retire}."
     :no_finish => {
       missed = "If her finish was missed, and it was before her fleet's next start, add a line for it. If not, {retire}."
       last = day.last_named(one) else doubt.sighting
-      if not is_last_at_finishing_mark(day, one, last) { return missed }
+      if effect_of(day, one, last) != :finish { return missed }
       "If she had sailed the whole course by then, {vouch_step(day, doubt, one, last)}. {missed}"
     }
     :may_be_finish_of(racing) => {
@@ -188,22 +189,25 @@ fn advice(day: Reconstruction, doubt: Doubt, reason: Reason) -> Text? {
 fn vouch_step(day: Reconstruction, doubt: Doubt, one: History, id: SightingId) -> Text {
   sighting = day.book.sightings[id]
   place = if id == doubt.sighting { "here" } else { "in {quote(day, sighting)}" }
-  step = "write {ruling(sighting, day.regatta.label(one.boat))}! {place}"
-  if is_last_at_finishing_mark(day, one, id) { "{step}, {makes_finish}" } else { step }
+  "write {ruling(sighting, day.regatta.label(one.boat))}! {place}{effect_of(day, one, id).warning}"
 }
 
-// Whether a ! would make this sighting her finish. A later guess only matters if it's her finish.
-fn is_last_at_finishing_mark(day: Reconstruction, one: History, id: SightingId) -> Bool {
+fn effect_of(day: Reconstruction, one: History, id: SightingId) -> Effect {
   sighting = day.book.sightings[id]
-  current =
-    day.regatta.current_start(day.regatta.starts[one.start].fleet, sighting.time) else return false
+  current = day.regatta.current_start(day.regatta.starts[one.start].fleet, sighting.time)
+    else return :no_finish
   start = day.regatta.starts[current]
-  if start.is_abandoned or sighting.mark != start.finishing_mark() { return false }
-  doubts.same_race(day, one).all(index => {
+  if start.is_abandoned or sighting.mark != start.finishing_mark() { return :no_finish }
+  if start.course.count(stage => stage.mark == sighting.mark) == 1 { return :finish }
+
+  // A later guess only matters if it's her finish.
+  is_last = doubts.same_race(day, one).all(index => {
     attempt = day.histories[index]
     later = attempt.roundings.get(start.finish())?.sighting else day.last_named(attempt)
     (later else id) <= id
   })
+
+  if is_last and not start.retired.has(one.boat) { :finish } else { :finish_if_last }
 }
 
 // No ruling can make a double her finish if it's after the next start, or too near her last buoy.

@@ -287,3 +287,13 @@ test "a ruling that can't be followed has the warning at her finishing mark, eve
   asked = files.doubts().first_where(one => one.word == "34=1234") else panic("it's too soon")
   expect asked.is_warned
 }
+
+test "a ! that says she restarted has the warning, though she crosses the line again later" {
+  recalled = "{samples.fireflies}\nstart 09:50:00 abandoned\nstart 10:00:00"
+  hers = steady_log("09:50:00", "top bottom", [("1234", 240)]) + "10:10:00 line 1234\n"
+  others = steady_log("10:00:00", "top bottom top bottom line", [("5634", 240), ("7001", 245)])
+  log = "{hers}10:20:10 line 1234=1234\n{others}"
+  files = Files { entries: recalled, log: log.lines().map(line => copy line) }
+  asked = files.doubts().first_where(one => one.line == 3) else panic("she seems to have sailed on")
+  expect asked.steps().has(:write(3, "1234=1234!")) and asked.is_warned
+}
