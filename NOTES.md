@@ -1,10 +1,5 @@
 # Notes
 
-## Open questions about the spec
-- **Should the list of sightings give the fleet of a shared sail?** It always did, as in
-  `Firefly/3412`, but the ticket's case 1 has a plain `3412`. So the fleet is left out there while
-  every other boat with that sail is in an abandoned start. A doubt still gives it, for the ruling.
-
 ## Rules that must always hold
 1. One sighting never counts for two boats, or twice for one.
 2. A boat's buoys come in course order, and her times never go backward.
@@ -115,5 +110,7 @@
 - The notes in the series include the doubts that her rows cite in races that aren't scored.
 - The numbers after `discards` are digits alone, with no sign, and have to fit in 64 bits.
 - An abandoned start has no lap histories in the report. Its sightings are listed as set aside.
+- The list of sightings gives a counted boat's fleet if her sail is shared, as in `Firefly/3412`,
+  unless every other boat with that sail is in an abandoned start just then. A doubt always gives it.
 - Names of fleets, marks and sails are compared without regard to ASCII case.
 - A course can't have more roundings than a day has seconds.
