@@ -7,7 +7,7 @@ import ./samples { edited, fireflies, firefly_log, one_race, steady_log }
 // Returns each doubt, as what was typed, whether it's urgent, and the reasons.
 fn doubts_in(log: Str, entries: Str = one_race) -> List<(Text, Bool, List<Reason>)> {
   day = samples.reconstruct(entries, log)
-  find(day, fates.of(day))
+  samples.doubts_of(day)
     .map(one => (day.book.sightings[one.sighting].typed, one.is_urgent, one.reasons))
 }
 
@@ -165,14 +165,14 @@ test "finishes in the same second are raised if they're from different logs" {
   first = Log { name: "a", text: edited(firefly_log(), [("10:23:00 line 8002", "")]) }
   book = logs.read(regatta, [first, Log { name: "b", text: "10:22:00 line 8002" }])
   day = Reconstruction(regatta, book)
-  expect find(day, fates.of(day)).map(one => one.reasons) == [[:too_close(18)]]
+  expect samples.doubts_of(day).map(one => one.reasons) == [[:too_close(18)]]
 }
 
 // Returns the boats whose finish in a simulated regatta is wrong or lost, with no doubt to say so.
 fn silent_mistakes(seed: Int, conditions: Conditions) -> List<Text> {
   simulated = simulator.sail(seed, conditions)
   day = samples.reconstruct(simulated.entries, simulated.log)
-  urgent = find(day, fates.of(day)).filter(one => one.is_urgent)
+  urgent = samples.urgent_doubts_of(day)
   raised = Set.of(urgent.flat_map(one => one.histories.map(index => day.histories[index].boat)))
   var silent = List<Text>()
   for one in day.histories {

@@ -1,14 +1,12 @@
 import random
 import ./clock { Time }
-import ./doubts
 import ./logs { Log }
 import ./regatta_file
 import ./samples { one_race, steady_log }
 
 // Returns the boats that are placed in the last start with no doubt beside their names.
-fn unquestioned(day: Reconstruction) -> List<Text> {
-  asked = doubts.find(day, fates.of(day))
-    .filter(doubt => doubt.is_urgent)
+fn placed_unasked(day: Reconstruction) -> List<Text> {
+  asked = samples.urgent_doubts_of(day)
     .flat_map(doubt => doubt.histories)
     .filter(index => day.histories[index].start == day.regatta.starts.size - 1)
     .map(index => day.histories[index].boat)
@@ -36,7 +34,7 @@ fn race_with(laps: [Lap], her_log: Str) -> Reconstruction {
 
 test "a boat that sails the triangle and leaves out the sausage is asked about" {
   her_log = "{steady_log("10:00:00", "top wing bottom", [("1234", 240)])}10:21:00 line 1234"
-  expect unquestioned(race_with([:triangle, :sausage], her_log)) == ["5634", "7001", "8002"]
+  expect placed_unasked(race_with([:triangle, :sausage], her_log)) == ["5634", "7001", "8002"]
 }
 
 type Laps = List<Lap> where 2 <= it.size <= 4
@@ -52,17 +50,17 @@ test "a boat that leaves out any lap of any course is never placed unasked" (
   var sailed: List<Lap> = laps
   sailed.remove(left_out % laps.size)
   her_log = steady_log("10:00:00", route(sailed), [("1234", seconds)])
-  expect not unquestioned(race_with(laps, her_log)).has("1234")
+  expect not placed_unasked(race_with(laps, her_log)).has("1234")
 }
 
 test "a boat that sails every lap of any course is placed unasked" (laps: Laps) {
   her_log = steady_log("10:00:00", route(laps), [("1234", 230)])
-  expect unquestioned(race_with(laps, her_log)) == ["1234", "5634", "7001", "8002"]
+  expect placed_unasked(race_with(laps, her_log)) == ["1234", "5634", "7001", "8002"]
 }
 
 test "a bare ? doesn't show that a boat sailed her last lap" {
   her_log = "10:04:00 top 1234\n10:08:00 bottom 1234\n10:11:30 top ?\n10:18:30 line 1234"
-  expect unquestioned(race_with([:sausage, :sausage], her_log)) == ["5634", "7001", "8002"]
+  expect placed_unasked(race_with([:sausage, :sausage], her_log)) == ["5634", "7001", "8002"]
 }
 
 table Guess | text: Str {
@@ -82,7 +80,7 @@ test "no guesses make up for a lap that she left out" (
   hurried = seconds * route(sailed).words().count() / route(laps).words().count()
   guesses = steady_log("10:00:00", route(laps).trim_suffix(" line"), [(guess.text, hurried)])
   her_log = steady_log("10:00:00", route(sailed), [("1234", seconds)])
-  expect not unquestioned(race_with(laps, her_log + guesses)).has("1234")
+  expect not placed_unasked(race_with(laps, her_log + guesses)).has("1234")
 }
 
 // The Fireflies sail close together, and each of `finishes` is one volunteer's log of the finish.
@@ -99,7 +97,7 @@ fn finish_logged_by(finishes: [Str]) -> Reconstruction {
 test "a boat isn't put ahead unasked because only one of two volunteers saw her rival finish" {
   both = "10:20:03 line 1234\n10:20:04 line 5634\n10:20:40 line 7001"
   slow_clock = "10:20:01 line 5634\n10:20:37 line 7001"
-  expect unquestioned(finish_logged_by([both, slow_clock])) == ["7001"]
+  expect placed_unasked(finish_logged_by([both, slow_clock])) == ["7001"]
 }
 
 // A clock runs this many seconds fast, and its owner logs this share of the finishers.
@@ -125,7 +123,7 @@ fn close_finish(edit rng: random.Rng, volunteers: [Volunteer]) -> (List<Text>, R
 fn expect_wrong_places_are_raised(order: [Text], day: Reconstruction) {
   placed = results.finishers(day, 0).map(finish => day.regatta.label(finish.boat))
   expected = order.filter(sail => placed.has(sail))
-  for sail in unquestioned(day) { expect placed.find(sail) == expected.find(sail) }
+  for sail in placed_unasked(day) { expect placed.find(sail) == expected.find(sail) }
 }
 
 test "if the clocks are within five seconds, no wrong place goes unasked" (seed: Int) {
@@ -151,7 +149,7 @@ test "two volunteers who both saw every finish raise no doubts" (seed: Int) {
   var rng = random.new(seed)
   other = Volunteer { fast_by: rng.below(61) - 30, share_seen: 1.0 }
   (order, day) = close_finish(edit rng, [Volunteer { fast_by: 0, share_seen: 1.0 }, other])
-  expect unquestioned(day) == order
+  expect placed_unasked(day) == order
 }
 
 type LastSeenBefore = Int where 0 <= it <= 1200
@@ -188,14 +186,14 @@ test "a finisher is asked about just if she was still sailing the race before, 1
   day = samples.reconstruct(tail_enders.entries(), tail_enders.log())
   was_racing = tail_enders.stages < 5 and tail_enders.before <= 15 * 60
   expect results.finishers(day, day.regatta.starts.size - 1).size == 3
-  asked = doubts.find(day, fates.of(day))
-    .filter(doubt => doubt.is_urgent and doubt.reasons.any(why => why is :tail_ender(_, _)))
+  asked = samples.urgent_doubts_of(day)
+    .filter(doubt => doubt.reasons.any(why => why is :tail_ender(_, _)))
     .map(doubt => day.book.sightings[doubt.sighting].typed)
   expect asked == if was_racing { ["1234", "5634"] } else { [] }
 
   // A recall just before the gun puts the whole fleet in doubt, by a rule of its own.
   if not tail_enders.is_recalled {
-    expect unquestioned(day) == if was_racing { ["7001"] } else { ["1234", "5634", "7001"] }
+    expect placed_unasked(day) == if was_racing { ["7001"] } else { ["1234", "5634", "7001"] }
   }
 }
 
@@ -205,7 +203,7 @@ test "a tail-ender is asked about if she was seen 15 minutes before the gun, and
   before = each(900, 901)
   tail_enders = TailEnders { ..just_seen, before, is_recalled: each(false, true) }
   day = samples.reconstruct(tail_enders.entries(), tail_enders.log())
-  expect unquestioned(day).has("1234") == (before == 901)
+  expect placed_unasked(day).has("1234") == (before == 901)
 }
 
 test "only a ! on her first sighting in the new race clears a tail-ender, and it clears no other" {
@@ -213,13 +211,13 @@ test "only a ! on her first sighting in the new race clears a tail-ender, and it
   ruling = each("=1234", "=1234!")
   log = samples.edited(just_seen.log(), [(at, "{at}{ruling}")])
   is_cleared = at.contains("top") and ruling.ends_with("!")
-  expect unquestioned(samples.reconstruct(just_seen.entries(), log))
+  expect placed_unasked(samples.reconstruct(just_seen.entries(), log))
     == if is_cleared { ["1234", "7001"] } else { ["7001"] }
 }
 
 test "to retire a tail-ender from the new race settles it" {
   day = samples.reconstruct("{just_seen.entries()}\nretired 1234 5634", just_seen.log())
-  expect doubts.find(day, fates.of(day)) == []
+  expect samples.doubts_of(day) == []
 }
 
 test "only her own fleet's previous race makes a boat a tail-ender" {
@@ -227,7 +225,7 @@ test "only her own fleet's previous race makes a boat a tail-ender" {
   entries =
     samples.edited(just_seen.entries(), [("start 11:00:00", "start 10:50:00\nstart 11:00:00")])
   day = samples.reconstruct("{other_fleet}\n{entries}", just_seen.log())
-  expect unquestioned(day) == ["1234", "5634", "7001"]
+  expect placed_unasked(day) == ["1234", "5634", "7001"]
   expect day.regatta.previous_race(1) is none
 }
 
@@ -262,7 +260,7 @@ test "a finisher is asked about just if another boat finished between two of her
   logs: List<Str> = each([log[..]], [log[..], log[..]], [log.cut('\n').0, log[..]])
   day = finish_logged_by(logs)
   expect results.finishers(day, 0).map(finish => day.regatta.label(finish.boat)) == in_order
-  expect unquestioned(day) == safe
+  expect placed_unasked(day) == safe
 }
 
 // Returns the winner, and whether there's any doubt, if 1234 crosses either side of 5634.
@@ -271,7 +269,7 @@ fn after_crossing_twice(first: Str, second: Str) -> (Text, Bool) {
     "10:20:00 line {first}\n10:20:10 line 5634\n10:20:25 line {second}\n10:20:40 line 7001 8002",
   ])
   winner = results.finishers(day, 0)[0].boat
-  (day.regatta.label(winner), not doubts.find(day, fates.of(day)).is_empty())
+  (day.regatta.label(winner), not samples.doubts_of(day).is_empty())
 }
 
 test "any ruling on either of two crossings settles which is her finish" {
@@ -285,12 +283,12 @@ test "any ruling on either of two crossings settles which is her finish" {
 
 test "a later double isn't a second crossing if it's all that another log has of her" {
   day = finish_logged_by(["10:20:00 line 1234\n10:20:10 line 5634", "10:20:25 line 1234"])
-  expect unquestioned(day) == ["1234", "5634"]
+  expect placed_unasked(day) == ["1234", "5634"]
 }
 
 test "the boat that finishes between two crossings may be in another log" {
   day = finish_logged_by(["10:20:00 line 1234\n10:20:25 line 1234", "10:20:10 line 5634"])
-  expect unquestioned(day) == ["5634"]
+  expect placed_unasked(day) == ["5634"]
 }
 
 test "a boat that has no place in her race can't come between two crossings" {
@@ -302,5 +300,5 @@ test "a boat that has no place in her race can't come between two crossings" {
     ("10:21:00 line 5634", "10:20:10 line 5634\n10:20:25 line 1234"),
   ])
   day = samples.reconstruct(entries, log)
-  expect doubts.find(day, fates.of(day)) == []
+  expect samples.doubts_of(day) == []
 }

@@ -1,5 +1,4 @@
 import ./clock { Time }
-import ./doubts
 import ./fates
 import ./reconstruction { Reconstruction }
 import ./results
@@ -72,7 +71,7 @@ test "however many of the first laps go unlogged, each sighting is on its own la
   ruling = each("", "!")
   (day, stages) = race.logged(race.laps, lap => lap >= unlogged, ruling)
   expect counted_stages(day) == stages
-  asked = doubts.find(day, fates.of(day)).map(doubt => doubt.reasons)
+  asked = samples.doubts_of(day).map(doubt => doubt.reasons)
   expect asked.size == if ruling == "!" { 0 } else { race.boats }
   expect asked.all(reasons => reasons == [:unseen_lap(stages[0])])
 }
@@ -81,7 +80,7 @@ test "a fleet that's logged from the gun, and comes in a lap short, isn't placed
   race: Race,
 ) {
   (day, _) = race.logged(race.laps[..race.laps.size - 1], _ => true)
-  asked = doubts.find(day, fates.of(day)).filter(doubt => doubt.is_urgent)
+  asked = samples.urgent_doubts_of(day)
   expect counted_stages(day)[0] == 0
   for finish in results.finishers(day, 0) {
     expect asked.any(doubt => doubt.histories.has(finish.boat))

@@ -6,7 +6,7 @@ import ./samples { edited, one_race, steady_log }
 type Delay = Int where -300 <= it <= 900
 type Finisher = Int where 0 <= it <= 3
 
-const fireflies: List<(Str, Int)> = [("1234", 240), ("5678", 252), ("7001", 264), ("8002", 276)]
+const firefly_paces: List<(Str, Int)> = [("1234", 240), ("5678", 252), ("7001", 264), ("8002", 276)]
 
 // The Lasers' start is `delay` seconds after the Fireflies', and is abandoned. One of them has the
 // same sail as a Firefly, or else the same last two digits, which are all that's typed of either.
@@ -18,7 +18,7 @@ data Recall {
   are_lasers_first: Bool,
 }
 
-fn Recall.sail(self) -> Str { fireflies[@firefly].0 }
+fn Recall.sail(self) -> Str { firefly_paces[@firefly].0 }
 
 fn Recall.typed(self) -> Str {
   if @shares_sail { @sail() } else { @sail().last_bytes(2) }
@@ -39,7 +39,7 @@ fn Recall.entries(self, listings: Str = "") -> Text {
 }
 
 fn Recall.firefly_log(self) -> Text {
-  steady_log("10:00:00", @marks(), fireflies).replace(@sail(), @typed())
+  steady_log("10:00:00", @marks(), firefly_paces).replace(@sail(), @typed())
 }
 
 // Returns the words of a Firefly's row in the results.
@@ -84,11 +84,11 @@ const near_miss = Recall {
 
 fn laser_finish(typed: Str) -> Text {
   lasers: List<(Str, Int)> = [("4444", 150), ("9934", 160), ("6666", 170)]
-  steady_log("10:00:00", near_miss.marks(), fireflies[1..])
+  steady_log("10:00:00", near_miss.marks(), firefly_paces[1..])
     + steady_log(near_miss.gun(), near_miss.marks(), lasers).replace("line 9934", "line {typed}")
 }
 
-fn doubts_in(entries: Str, log: Str) -> Text {
+fn printed_doubts(entries: Str, log: Str) -> Text {
   report.write(samples.reconstruct(entries, log), [:doubts])
 }
 
@@ -101,7 +101,7 @@ test "a finish that's set aside is a doubt on the row of a racing boat that it c
            It could be the missing finish of 1234 in Firefly race 1.
            If it was 1234, write {typed}=1234 here. If not, write {typed}=nobody here.
     """
-  expect doubts_in(near_miss.entries(), laser_finish(typed)).contains(expected)
+  expect printed_doubts(near_miss.entries(), laser_finish(typed)).contains(expected)
 }
 
 test "any answer settles whose finish it was" {
@@ -118,5 +118,5 @@ test "it's no doubt if she has a result, or was seen later, or hadn't started" {
     (near_miss.entries(), "10:16:00 bottom 1234"),
     (edited(near_miss.entries(), [("start 10:00:00", "start 10:14:20")]), ""),
   )
-  expect not doubts_in(entries, laser_finish("34") + extra).contains("missing finish")
+  expect not printed_doubts(entries, laser_finish("34") + extra).contains("missing finish")
 }

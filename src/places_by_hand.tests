@@ -1,7 +1,5 @@
 // What a sighting at a buoy may do to a boat that's placed by hand.
 import ./clock { Time }
-import ./doubts
-import ./fates
 import ./results
 import ./samples { edited, firefly_log, one_race }
 
@@ -44,7 +42,7 @@ fn outcome(entries: Str, log: Str) -> (Int, Int) {
   day = samples.reconstruct(entries, log)
   ahead =
     results.placings(day, 0).find_where(placing => placing.boat == 3) else panic("she's placed")
-  (ahead, doubts.find(day, fates.of(day)).count(one => one.is_urgent and one.histories.has(3)))
+  (ahead, samples.urgent_doubts_of(day).count(one => one.histories.has(3)))
 }
 
 test "only a number that's surely hers moves her from her line's place, and just then is a doubt" (

@@ -1,6 +1,4 @@
 import ./clock { Time }
-import ./doubts
-import ./fates
 import ./results
 import ./samples { edited, steady_log }
 
@@ -44,12 +42,10 @@ fn Recall.log(self) -> Text {
 }
 
 // Returns the boats that are placed in the restart with no question of their having sailed on.
-fn unquestioned(entries: Str, log: Str) -> List<Text> {
+fn taken_as_restarted(entries: Str, log: Str) -> List<Text> {
   day = samples.reconstruct(entries, log)
-  asked = doubts.find(day, fates.of(day))
-    .filter(
-      doubt => doubt.is_urgent and doubt.reasons.any(why => why is :may_have_sailed_on | :sailed_on)
-    )
+  asked = samples.urgent_doubts_of(day)
+    .filter(doubt => doubt.reasons.any(why => why is :may_have_sailed_on | :sailed_on))
     .flat_map(doubt => doubt.histories.map(index => day.histories[index].boat))
   results.finishers(day, day.regatta.starts.size - 1)
     .filter(finish => not asked.has(finish.boat))
@@ -58,12 +54,12 @@ fn unquestioned(entries: Str, log: Str) -> List<Text> {
 
 fn doubted(entries: Str, log: Str) -> List<Text> {
   day = samples.reconstruct(entries, log)
-  doubts.find(day, fates.of(day)).map(doubt => day.book.sightings[doubt.sighting].typed)
+  samples.doubts_of(day).map(doubt => day.book.sightings[doubt.sighting].typed)
 }
 
 test "two boats of three that sail on are asked about, until they're retired" {
   recall = Recall { sailing_on: 2, restarting: 1 }
-  expect unquestioned(recall.entries(), recall.log()) == ["3333"]
+  expect taken_as_restarted(recall.entries(), recall.log()) == ["3333"]
   expect doubted(recall.entries(), recall.log()) == ["1111", "2222"]
   expect doubted("{recall.entries()}retired 1111 2222", recall.log()) == []
 }
@@ -79,20 +75,21 @@ test "however many boats sail on, none is placed in the restart without a doubt"
     first_leg: each(150, 300, 540),
   }
 
-  expect unquestioned(recall.entries(), recall.log()).filter(sail => sails[..sailing_on].has(sail))
+  expect taken_as_restarted(recall.entries(), recall.log())
+      .filter(sail => sails[..sailing_on].has(sail))
     == []
 }
 
 test "if the whole fleet sails on, all of it is asked about" {
   course = each(Course.all)
   recall = Recall { sailing_on: each(1, 3), restarting: 0, gap: each(60, 240, 300, 1400), course }
-  expect unquestioned(recall.entries(), recall.log()) == []
+  expect taken_as_restarted(recall.entries(), recall.log()) == []
 }
 
 test "boats that sail on through two recalls are asked about" {
   recall = Recall { sailing_on: 2, restarting: 1 }
   entries = edited(recall.entries(), [("abandoned\n", "abandoned\nstart 10:02:00 abandoned\n")])
-  expect not unquestioned(entries, recall.log()).has(each("1111", "2222"))
+  expect not taken_as_restarted(entries, recall.log()).has(each("1111", "2222"))
 }
 
 test "a fleet that restarts together isn't asked about" {
@@ -104,7 +101,7 @@ test "a fleet that restarts together isn't asked about" {
     first_leg: each(240, 300, 540),
   }
 
-  expect unquestioned(recall.entries(), recall.log()) == recall.boats()
+  expect taken_as_restarted(recall.entries(), recall.log()) == recall.boats()
 }
 
 test "if only the finish was watched, the fleet is asked about until the winner is ruled on" {
@@ -116,9 +113,9 @@ test "if only the finish was watched, the fleet is asked about until the winner 
     first_leg: each(240, 300, 540),
   }
 
-  expect unquestioned(recall.entries(), recall.log()) == []
+  expect taken_as_restarted(recall.entries(), recall.log()) == []
   log = edited(recall.log(), [("line 1111", "line 1111=1111!")])
-  expect unquestioned(recall.entries(), log) == recall.boats()
+  expect taken_as_restarted(recall.entries(), log) == recall.boats()
 }
 
 test "one late boat in eight doesn't put the others in doubt" {
@@ -129,19 +126,19 @@ test "one late boat in eight doesn't put the others in doubt" {
 
 test "if the first leg really was short, a ruling on the leader settles it for the fleet" {
   recall = Recall { sailing_on: 0, restarting: 3, first_leg: 60 }
-  expect unquestioned(recall.entries(), recall.log()) == []
+  expect taken_as_restarted(recall.entries(), recall.log()) == []
   named = edited(recall.log(), [("10:05:00 w 1111", "10:05:00 w 1111=1111")])
-  expect unquestioned(recall.entries(), named) == []
+  expect taken_as_restarted(recall.entries(), named) == []
   log = edited(recall.log(), [("10:05:00 w 1111", "10:05:00 w 1111=1111!")])
-  expect unquestioned(recall.entries(), log) == recall.boats()
+  expect taken_as_restarted(recall.entries(), log) == recall.boats()
 }
 
 test "a ruling on a boat that's far behind, or retired, clears nobody else" {
   recall = Recall { sailing_on: 2, restarting: 1 }
   behind = edited(recall.log(), [("10:09:00 w 3333", "10:09:00 w 3333=3333!")])
-  expect unquestioned(recall.entries(), behind) == ["3333"]
+  expect taken_as_restarted(recall.entries(), behind) == ["3333"]
   ahead = edited(recall.log(), [("10:05:00 w 1111", "10:05:00 w 1111=1111!")])
-  expect unquestioned("{recall.entries()}retired 1111", ahead) == ["3333"]
+  expect taken_as_restarted("{recall.entries()}retired 1111", ahead) == ["3333"]
 }
 
 test "a boat that sails the whole course isn't placed unasked in a shortened restart" {
@@ -150,10 +147,10 @@ test "a boat that sails the whole course isn't placed unasked in a shortened res
   ])
   log = Recall { sailing_on: 2, restarting: 0 }.log()
     + steady_log("10:04:00", "w l line", [("3333", 300)])
-  expect not unquestioned(entries, log).has(each("1111", "2222"))
+  expect not taken_as_restarted(entries, log).has(each("1111", "2222"))
 
   // Their long last leg makes her finish look too soon, until they're retired.
-  expect unquestioned("{entries}retired 1111 2222", log) == ["3333"]
+  expect taken_as_restarted("{entries}retired 1111 2222", log) == ["3333"]
 }
 
 test "another fleet's start is no restart" {
@@ -172,7 +169,7 @@ fn log_with_straggler(recall: Recall, seconds: Int, missed: Size) -> Text {
 test "a bare ? at the first buoy doesn't show that a boat restarted" {
   recall = Recall { sailing_on: 1, restarting: 6 }
   log = "{log_with_straggler(recall, 320, 2)}\n10:09:00 w ?"
-  expect not unquestioned(recall.entries(), log).has("1111")
+  expect not taken_as_restarted(recall.entries(), log).has("1111")
 }
 
 type Gap = Int where 60 <= it <= 600
@@ -190,7 +187,7 @@ test "no guesses make a boat that sailed on seem to have restarted" (
   marks = course.watched.words().list()[..each(1, missed)].join(" ")
   guesses = steady_log(clock.show(Time(36_000 + gap)), marks, [(each("?", "1112"), 300)])
   log = "{log_with_straggler(recall, seconds, missed)}\n{guesses}"
-  expect not unquestioned(recall.entries(), log).has("1111")
+  expect not taken_as_restarted(recall.entries(), log).has("1111")
 }
 
 fn placed(entries: Str, log: Str) -> List<Text> {

@@ -2,7 +2,6 @@ import random { Rng }
 import ./audit
 import ./clock { Time }
 import ./doubts { Reason }
-import ./fates
 import ./report
 import ./results
 import ./samples { firefly_log, steady_log }
@@ -142,7 +141,7 @@ fn placed_boats(day: Reconstruction, id: StartId) -> List<BoatId> {
 
 // Returns each reason for doubt with its sighting, in order of sighting.
 fn questions(day: Reconstruction) -> List<(Int, Reason)> {
-  doubts.find(day, fates.of(day))
+  samples.doubts_of(day)
     .sorted_by(doubt => doubt.sighting)
     .flat_map(doubt => { doubt.reasons.map(reason => (Int(doubt.sighting), reason)) })
 }

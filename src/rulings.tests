@@ -1,7 +1,6 @@
 // What the race officer's answers say, and what they don't.
 import ./clock { Time }
 import ./doubts { Reason }
-import ./fates
 import ./history { History }
 import ./reconstruction { Reconstruction }
 import ./samples { steady_log }
@@ -44,7 +43,7 @@ fn Outing.log(self, typed: [Str]) -> Text {
 
 // Returns every boat's roundings, and each question of the course or start that any boat sailed.
 fn sailing(day: Reconstruction) -> (List<History>, List<(Size, Reason)>) {
-  questions = doubts.find(day, fates.of(day)).flat_map(doubt => {
+  questions = samples.doubts_of(day).flat_map(doubt => {
     doubt.reasons
       .filter(
         why => why is :unseen_lap(_) | :too_quick(_) | :may_have_sailed_on | :sailed_on | :no_finish

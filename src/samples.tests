@@ -1,5 +1,7 @@
 // Small regattas for the tests to share.
 import ./clock { Time }
+import ./doubts { Doubt }
+import ./fates
 import ./logs { Log, Logbook }
 import ./reconstruction { Reconstruction }
 import ./regatta { Regatta }
@@ -60,6 +62,13 @@ pub fn read(entries: Str, log: Str) -> (Regatta, Logbook) {
 pub fn reconstruct(entries: Str, log: Str) -> Reconstruction {
   (regatta, book) = read(entries, log)
   Reconstruction(regatta, book)
+}
+
+pub fn doubts_of(day: Reconstruction) -> List<Doubt> { doubts.find(day, fates.of(day)) }
+
+// Returns the doubts that the rows of the results cite.
+pub fn urgent_doubts_of(day: Reconstruction) -> List<Doubt> {
+  doubts_of(day).filter(doubt => doubt.is_urgent)
 }
 
 // A race round w to the line, in which the boats keep the order given. They finish 15 seconds
