@@ -1,7 +1,7 @@
 // These tests run the real main on a simulated machine.
 import server/scenarios { CommandResult, run_command, write_file }
 import ./clock { Time }
-import ./samples { edited, fireflies, firefly_log, one_race, procession, steady_log }
+import ./samples { edited, fireflies, firefly_log, fleet, one_race, procession, steady_log }
 
 fn with_files(entries: Str, log: Str, scene: fn()) {
   scenarios.run(main, autostart: false, () => {
@@ -189,15 +189,6 @@ test "a ruling that's typed with a space before it is reported, and isn't anothe
   })
 }
 
-const three_boats = """
-  fleet Firefly
-  laps 2 w l
-  finish line
-  boat 1101 Bath
-  boat 2202 Leeds
-  boat 3303 York
-  """
-
 const no_doubts = "DOUBTS\n\nThere are none.\n"
 
 fn expect_results(entries: Str, log: Str, races: Str, is_settled: Bool = false) {
@@ -207,6 +198,8 @@ fn expect_results(entries: Str, log: Str, races: Str, is_settled: Bool = false) 
     expect (run_command("regatta log --show doubts").stdout == no_doubts) == is_settled
   })
 }
+
+const two_lap_race = "{fleet(boats: 3, laps: "2 w l")}\nstart 10:00:00"
 
 // 3303 comes in a lap short.
 const lap_short_log = """
@@ -233,7 +226,7 @@ test "to say who finished isn't to say that she sailed the course" with scenario
         2  1101  Bath   10:20:00    20:00
         3  2202  Leeds  10:20:35    20:35
     """
-  expect_results("{three_boats}\nstart 10:00:00", lap_short_log, expected)
+  expect_results(two_lap_race, lap_short_log, expected)
 }
 
 test "a ! on her finish says that she sailed the course" with scenarios {
@@ -245,10 +238,10 @@ test "a ! on her finish says that she sailed the course" with scenarios {
         3  2202  Leeds  10:20:35    20:35
     """
   log = edited(lap_short_log, [("=3303", "=3303!")])
-  expect_results("{three_boats}\nstart 10:00:00", log, expected, is_settled: true)
+  expect_results(two_lap_race, log, expected, is_settled: true)
 }
 
-const recalled = "{three_boats}\nstart 09:56:00 abandoned\nstart 10:00:00"
+const recalled = "{fleet(boats: 3, laps: "2 w l")}\nstart 09:56:00 abandoned\nstart 10:00:00"
 
 // 3303 sails on from the abandoned start.
 const sailing_on_log = """
@@ -295,7 +288,8 @@ test "a ! on her first sighting says that she restarted" with scenarios {
   expect_results(recalled, edited(sailing_on_log, [("=3303", "=3303!")]), expected)
 }
 
-const short_second_race = "{three_boats}\nstart 10:00:00\nretired 3303\nstart 10:22:00 shortened 1"
+const short_second_race =
+  "{fleet(boats: 3, laps: "2 w l")}\nstart 10:00:00\nretired 3303\nstart 10:22:00 shortened 1"
 
 // 3303 capsizes in race 1, and is still sailing it when race 2 starts.
 const tail_ender_log = """
@@ -374,8 +368,8 @@ test "a boat that crosses the line again behind another is asked about" with sce
         2  2202  Leeds  10:20:10    20:10
         3  3303  York   10:21:10    21:10
     """
-  expect_results("{three_boats}\nstart 10:00:00", penalty_log, expected)
-  with_files("{three_boats}\nstart 10:00:00", penalty_log, () => {
+  expect_results(two_lap_race, penalty_log, expected)
+  with_files(two_lap_race, penalty_log, () => {
     expect run_command("regatta log --show doubts").stdout.contains(`log:15 "10:20:25 line 1101"`)
   })
 }
@@ -389,7 +383,7 @@ test "a ruling on her second crossing makes it her finish" with scenarios {
         3  3303  York   10:21:10    21:10
     """
   log = edited(penalty_log, [("10:20:25 line 1101", "10:20:25 line 1101=1101")])
-  expect_results("{three_boats}\nstart 10:00:00", log, expected, is_settled: true)
+  expect_results(two_lap_race, log, expected, is_settled: true)
 }
 
 fn expect_series(entries: Str, log: Str, fleets: Str) {
@@ -400,12 +394,8 @@ fn expect_series(entries: Str, log: Str, fleets: Str) {
   })
 }
 
-const one_lap = "laps 1 w\nfinish line"
-const three_entries = "fleet Firefly\n{one_lap}\nboat 1101 Bath\nboat 2202 Leeds\nboat 3303 York"
-const four_entries = "{three_entries}\nboat 4404 Kent"
-
 test "penalized boats have no place and no doubts, and the rest move up" with scenarios {
-  entries = "{four_entries}\nstart 10:00:00\ndsq 1101\nocs 4404"
+  entries = "{fleet(boats: 4)}\nstart 10:00:00\ndsq 1101\nocs 4404"
   log = "{procession("10:00:00", "1101 3303 2202")}10:05:30 w 4404"
   expected = """
     Firefly race 1, started 10:00:00
@@ -430,7 +420,7 @@ test "penalized boats have no place and no doubts, and the rest move up" with sc
 
 test "a black flag carries to the race's last start, and no other penalty does" with scenarios {
   entries = """
-    {four_entries}
+    {fleet(boats: 4)}
     start 09:20:00 abandoned
     bfd 1101 4404
     ocs 2202
@@ -474,7 +464,7 @@ test "a black flag carries to the race's last start, and no other penalty does" 
 }
 
 test "a penalized boat keeps a finish whose number fits another boat" with scenarios {
-  entries = "{edited(three_entries, [("2202", "2201")])}\nstart 10:00:00\ndsq 1101"
+  entries = "{edited(fleet(boats: 3), [("2202", "2201")])}\nstart 10:00:00\ndsq 1101"
   log = "10:05:00 w 1101\n10:05:20 w 3303\n10:06:30 w 2201\n10:10:00 line 01\n10:10:30 line 3303"
   expected = """
     PROVISIONAL RESULTS
@@ -502,7 +492,7 @@ test "a penalized boat keeps a finish whose number fits another boat" with scena
 }
 
 test "a race that isn't scored has no column, but the notes cite its doubts" with scenarios {
-  entries = "{three_entries}\nstart 10:00:00\nstart 10:30:00\nstart 11:00:00\nretired 2202"
+  entries = "{fleet(boats: 3)}\nstart 10:00:00\nstart 10:30:00\nstart 11:00:00\nretired 2202"
   log = procession("10:00:00", "1101 2202")
     + "10:05:20 w 3303\n10:35:00 w 3303\n"
     + procession("11:00:00", "1101")
@@ -517,13 +507,13 @@ test "a race that isn't scored has no column, but the notes cite its doubts" wit
 }
 
 test "a fleet with no starts or no boats has no series, and its name is made safe" with scenarios {
-  entries = "{three_entries}\nfleet \u{1b}B\n{one_lap}\nstart 10:00:00"
+  entries = "{fleet(boats: 3)}\nfleet \u{1b}B\nlaps 1 w\nfinish line\nstart 10:00:00"
   expect_series(entries, "", "Firefly: no races scored\n\n\u{fffd}B: no races scored")
 }
 
 test "only scored races earn a discard" with scenarios {
   entries = """
-    {three_entries}
+    {fleet(boats: 3)}
     discards 4
     start 10:00:00
     start 10:20:00 abandoned
@@ -531,7 +521,8 @@ test "only scored races earn a discard" with scenarios {
     start 11:10:00
     start 11:40:00
     fleet Laser
-    {one_lap}
+    laps 1 w
+    finish line
     boat 4404 Kent
     boat 5505 Hull
     start 12:00:00
@@ -553,7 +544,7 @@ test "only scored races earn a discard" with scenarios {
 
 test "a boat discards her worst score, unless it's a DNE" with scenarios {
   entries = """
-    {four_entries}
+    {fleet(boats: 4)}
     discards 3 6
     start 10:00:00
     start 10:30:00
@@ -579,14 +570,14 @@ test "a boat discards her worst score, unless it's a DNE" with scenarios {
 test "a tie goes by the scores that count, and then by the last race even if it's discarded"
     with scenarios {
   entries = """
-    {four_entries}
-    boat 5505 Hull
+    {fleet(boats: 5)}
     discards 3
     start 10:00:00
     start 10:30:00
     start 11:00:00
     fleet Laser
-    {one_lap}
+    laps 1 w
+    finish line
     boat 8808 Oxford
     boat 7707 Exeter
     boat 6606 Durham
@@ -619,7 +610,7 @@ test "a tie goes by the scores that count, and then by the last race even if it'
 }
 
 test "discards that don't rise are a mistake in the file" with scenarios {
-  entries = "{three_entries}\ndiscards 4 4\nstart 10:00:00"
+  entries = "{fleet(boats: 3)}\ndiscards 4 4\nstart 10:00:00"
   with_files(entries, procession("10:00:00", "1101 2202 3303"), () => {
     outcome = run_command("regatta log --show series")
     expect outcome.exit_code == 2 and outcome.stdout == "" and outcome.stderr.contains("regatta:7")
@@ -628,7 +619,7 @@ test "discards that don't rise are a mistake in the file" with scenarios {
 
 test "redress scores the average of her other races, before discards" with scenarios {
   entries = """
-    {three_entries}
+    {fleet(boats: 3)}
     discards 5
     start 10:00:00
     start 10:30:00
@@ -655,30 +646,10 @@ test "redress scores the average of her other races, before discards" with scena
   expect_series(entries, log, expected)
 }
 
-const two_laps = """
-  fleet Firefly
-  laps 2 windward leeward
-  finish line
-  boat 1101 Bath
-  boat 2202 Leeds
-  boat 3303 York
-  boat 4404 Kent
-  """
+const two_laps = fleet(boats: 4, laps: "2 windward leeward")
 
-const all_four = "1101 2202 3303 4404"
-
-// The boats sail two laps 15 seconds apart, and each leg takes 5 minutes. Only those in `logged`
-// are seen to finish.
-fn bunch(hour: Str, order: Str, logged: Str) -> Text {
-  var log = ""
-  for leg, mark in ["windward", "leeward", "windward", "leeward", "line"] {
-    for at, sail in order.words().list() {
-      if mark == "line" and not logged.contains(sail) { continue }
-      log.add("{hour}:{(5 * leg + 5).zero_pad(2)}:{(15 * at).zero_pad(2)} {mark} {sail}\n")
-    }
-  }
-
-  log
+fn two_lap_log(missed: Str, order: Str = "1101 2202 3303 4404", gun: Str = "10:00:00") -> Text {
+  procession(gun, order, "windward leeward windward leeward", seconds_apart: 15, missed: missed)
 }
 
 test "a boat after herself, or with two `finished` lines, is a mistake in the file" with scenarios {
@@ -686,7 +657,7 @@ test "a boat after herself, or with two `finished` lines, is a mistake in the fi
     ("finished 2202 after 2202", "regatta:9"),
     ("finished 2202 after 1101\nfinished 2202 first", "regatta:10"),
   )
-  with_files("{two_laps}\nstart 10:00:00\n{lines}", bunch("10", all_four, "1101 3303 4404"), () => {
+  with_files("{two_laps}\nstart 10:00:00\n{lines}", two_lap_log(missed: "2202"), () => {
     outcome = run_command("regatta log --show results")
     expect outcome.exit_code == 2 and outcome.stdout == "" and outcome.stderr.contains(source)
   })
@@ -702,7 +673,7 @@ test "a boat that's placed by hand has a place and no time, and isn't asked abou
         4  4404  Kent   10:25:45    25:45
     """
   entries = "{two_laps}\nstart 10:00:00\nfinished 2202 after 1101"
-  expect_results(entries, bunch("10", all_four, "1101 3303 4404"), expected, is_settled: true)
+  expect_results(entries, two_lap_log(missed: "2202"), expected, is_settled: true)
 }
 
 test "a boat that's placed first keeps her other notes and her lap history" with scenarios {
@@ -731,7 +702,7 @@ test "a boat that's placed first keeps her other notes and her lap history" with
             2     15:00  windward  10:15:45  leeward  10:20:45  line  10:25:45
 
     """
-  log = edited(bunch("10", all_four, "2202 3303 4404"), [("10:10:00 leeward 1101\n", "")])
+  log = edited(two_lap_log(missed: "1101"), [("10:10:00 leeward 1101\n", "")])
   with_files("{two_laps}\nstart 10:00:00\nfinished 1101 first", log, () => {
     expect run_command("regatta log --show results --show laps")
       == CommandResult { stdout: expected }
@@ -748,7 +719,8 @@ test "boats that follow the same one are in the order of their lines, seen or no
         4  3303  York   10:25:30    25:30
     """
   entries = "{two_laps}\nstart 10:00:00\nfinished 4404 after 1101\nfinished 2202 after 1101"
-  expect_results(entries, bunch("10", "1101 2202 3303", "1101 3303"), expected, is_settled: true)
+  log = two_lap_log(missed: "2202", order: "1101 2202 3303")
+  expect_results(entries, log, expected, is_settled: true)
 }
 
 test "a `finished` line does nothing below an abandoned start, or if she finished or retired"
@@ -772,7 +744,8 @@ test "a `finished` line does nothing below an abandoned start, or if she finishe
         -  2202  Leeds  -               -  retired
         -  4404  Kent   -               -  not seen
     """
-  expect_results(entries, bunch("10", "1101 2202 3303", "1101 3303"), expected, is_settled: true)
+  log = two_lap_log(missed: "2202", order: "1101 2202 3303")
+  expect_results(entries, log, expected, is_settled: true)
 }
 
 test "a boat can't follow one that's placed by hand, and is still asked about" with scenarios {
@@ -799,7 +772,7 @@ test "a boat can't follow one that's placed by hand, and is still asked about" w
 
     """
   entries = "{two_laps}\nstart 10:00:00\nfinished 2202 after 1101\nfinished 3303 after 2202"
-  with_files(entries, bunch("10", all_four, "1101 4404"), () => {
+  with_files(entries, two_lap_log(missed: "2202 3303"), () => {
     expect run_command("regatta log --show results --show doubts")
       == CommandResult { stdout: expected }
   })
@@ -807,7 +780,7 @@ test "a boat can't follow one that's placed by hand, and is still asked about" w
 
 test "a boat that's placed by hand keeps her other doubts" with scenarios {
   entries = "{two_laps}\nstart 10:00:00\nfinished 2202 after 1101"
-  with_files(entries, "{bunch("10", all_four, "1101 3303 4404")}10:25:16 line 99", () => {
+  with_files(entries, "{two_lap_log(missed: "2202")}10:25:16 line 99", () => {
     printed = run_command("regatta log").stdout
     expect printed.contains("2  2202  Leeds  -               -  placed by hand; see doubt 1\n")
     expect printed.contains("Due about then, and not seen: 2202 at the finish.")
@@ -827,9 +800,9 @@ test "a place by hand counts in the series like any other" with scenarios {
     start 12:00:00
     redress 2202
     """
-  log = bunch("10", all_four, "1101 3303 4404")
-    + bunch("11", "2202 1101 3303 4404", "")
-    + bunch("12", "3303 1101 4404 2202", all_four)
+  log = two_lap_log(missed: "2202")
+    + two_lap_log(missed: "2202 1101 3303 4404", order: "2202 1101 3303 4404", gun: "11:00:00")
+    + two_lap_log(missed: "", order: "3303 1101 4404 2202", gun: "12:00:00")
   expected = """
     Firefly: 3 races, 1 discard
     Place  Sail  Name    R1       R2       R3  Total  Net  Notes
@@ -896,15 +869,7 @@ test "another fleet's recall doesn't take a winner's finish that's typed in part
   })
 }
 
-const laps_to_the_line = """
-  fleet Firefly
-  laps 2 windward line
-  finish line
-  boat 1101 Bath
-  boat 2202 Leeds
-  boat 3303 York
-  start 10:00:00
-  """
+const laps_to_the_line = "{fleet(boats: 3, laps: "2 windward line")}\nstart 10:00:00"
 
 test "a ! makes it her finish, though she was missed at that mark on lap 1" with scenarios {
   log = """
@@ -938,12 +903,7 @@ test "a ! makes it her finish, though only finishes were logged" with scenarios 
 test "a piece of another boat's number at a buoy doesn't overrule a `finished` line"
     with scenarios {
   entries = """
-    fleet Firefly
-    laps 1 windward leeward
-    finish line
-    boat 1101 Bath
-    boat 2202 Leeds
-    boat 3303 York
+    {fleet(boats: 3, laps: "1 windward leeward")}
     boat 4202 Exeter
     start 10:00:00
     finished 2202 first
@@ -1064,7 +1024,7 @@ test "if nobody logs lap 1, it's inferred, and asked about until there's a !" wi
   stages = [
     "windward on lap 2", "leeward on lap 2", "windward on lap 3", "leeward on lap 3", "the finish",
   ]
-  entries = edited(laps_to_the_line, [("2 windward line", "3 windward leeward")])
+  entries = "{fleet(boats: 3, laps: "3 windward leeward")}\nstart 10:00:00"
   with_files(entries, log, () => {
     expect taken_as()
       == stages.flat_map(stage => sails.map(sail => "{sail} at {stage} in Firefly race 1"))

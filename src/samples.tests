@@ -71,14 +71,31 @@ pub fn urgent_doubts_of(day: Reconstruction) -> List<Doubt> {
   doubts_of(day).filter(doubt => doubt.is_urgent)
 }
 
-// A race round w to the line, in which the boats keep the order given. They finish 15 seconds
-// apart, from 10 minutes after the gun.
-pub fn procession(gun: Str, order: Str) -> Text {
+// The fleet of the worked examples, with no starts. `laps` is what follows that word in the file.
+pub fn fleet(boats: Size, laps: Str = "1 w") -> Text {
+  entered = ["1101 Bath", "2202 Leeds", "3303 York", "4404 Kent", "5505 Hull"][..boats].map(
+    boat => "\nboat {boat}"
+  )
+  "fleet Firefly\nlaps {laps}\nfinish line{entered.join("")}"
+}
+
+// A log in which the boats keep the order given, and the leader takes 5 minutes over each leg. They
+// round the buoys `seconds_apart`, and finish 15 seconds apart. The finishes of those in `missed`
+// aren't logged.
+pub fn procession(
+  gun: Str,
+  order: Str,
+  buoys: Str = "w",
+  seconds_apart: Int = 10,
+  missed: Str = "",
+) -> Text {
   start = clock.parse(gun) else panic("that's a time")
   var log = ""
-  for (mark, first, gap) in [("w", 300, 10), ("line", 600, 15)] {
+  for stage, mark in "{buoys} line".words().list() {
+    gap = if mark == "line" { 15 } else { seconds_apart }
     for at, sail in order.words().list() {
-      log.add("{clock.show(Time(start + first + at * gap))} {mark} {sail}\n")
+      if mark == "line" and missed.words().has(sail) { continue }
+      log.add("{clock.show(Time(start + 300 * (stage + 1) + at * gap))} {mark} {sail}\n")
     }
   }
 
