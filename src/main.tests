@@ -1,73 +1,14 @@
 // These tests run the real main on a simulated machine.
 import server/scenarios { CommandResult, run_command, write_file }
-import ./clock { Time }
 import ./samples { edited, fireflies, firefly_log, fleet, one_race, procession, steady_log }
+import ./end_to_end/helpers { expect_results, expect_series, no_doubts, taken_as }
 
-fn with_files(entries: Str, log: Str, scene: fn()) {
+// Runs the scene on a machine that has the files `regatta` and `log`.
+pub fn with_files(entries: Str, log: Str, scene: fn()) {
   scenarios.run(main, autostart: false, () => {
     write_file("regatta", entries)
     write_file("log", log)
     scene()
-  })
-}
-
-// 1234 is missed once, 5634 is typed in part, 7001's finish is missed and 8002 never appears.
-const rough_log = """
-  10:04:00 top 1234
-  10:04:12 top 34
-  10:04:24 top 7001
-  10:08:24 bottom 5634
-  10:08:48 bottom 7001
-  10:12:00 top 1234
-  10:12:36 top 5634
-  10:13:12 top 7001
-  10:16:00 bottom 1234
-  10:16:48 bottom 5634
-  10:17:36 bottom 7001
-  10:20:00 line 1234
-  10:21:00 line 5634
-  """
-
-test "the results" with scenarios {
-  expected = """
-    PROVISIONAL RESULTS
-
-    Firefly race 1, started 10:00:00
-    Place  Sail  Name   Finish    Elapsed  Notes
-        1  1234  Bath   10:20:00    20:00  1 rounding inferred
-        2  5634  Leeds  10:21:00    21:00
-        -  7001  York   -               -  no finish; last seen at bottom on lap 2; see doubt 1
-        -  8002  Hull   -               -  not seen
-
-    """
-  with_files(one_race, rough_log, () => {
-    expect run_command("regatta log --show results") == CommandResult { stdout: expected }
-  })
-}
-
-test "the lap histories mark an inferred rounding, and both lap times that rest on it"
-    with scenarios {
-  expected = """
-    Sail  Lap  Lap time  Roundings
-    1234    1     ~8:00  top  10:04:00       bottom ~10:08:00
-            2    ~12:00  top  10:12:00       bottom  10:16:00  line  10:20:00
-    5634    1      8:24  top  10:04:12 [34]  bottom  10:08:24
-            2     12:36  top  10:12:36       bottom  10:16:48  line  10:21:00
-    7001    1      8:48  top  10:04:24       bottom  10:08:48
-            2         -  top  10:13:12       bottom  10:17:36
-    8002    -         -  not seen
-
-    """
-  with_files(one_race, rough_log, () => {
-    expect run_command("regatta log --show laps").stdout.cut_text("10:00:00\n").1 == expected
-  })
-}
-
-test "a log can be split among volunteers" with scenarios {
-  with_files(one_race, rough_log, () => {
-    write_file("top", rough_log.lines().filter(line => line.contains("top")).join("\n"))
-    write_file("rest", rough_log.lines().filter(line => not line.contains("top")).join("\n"))
-    expect run_command("regatta rest top --show laps") == run_command("regatta log --show laps")
   })
 }
 
@@ -89,54 +30,6 @@ test "a bad regatta file or command line gives exit code 2, and no report" with 
     expect run_command("x log")
       == CommandResult { exit_code: 2, stderr: "laps: \"x\": no such file or folder\n" }
     expect run_command("regatta").exit_code == 2
-  })
-}
-
-test "the list of sightings says what became of each" with scenarios {
-  expected = """
-    SIGHTINGS
-
-    Where  Time      Mark  Typed     Taken as
-    log:1  10:04:00  top   1234      1234 at top on lap 1 in Firefly race 1
-    log:1  10:04:00  top   99        set aside, as it fits no boat
-    log:2  10:04:03  top   234       set aside, as a double of 1234 at top on lap 1
-    log:2  10:04:03  top   7=nobody  set aside, as it was ruled to be nobody
-
-    """
-  with_files(one_race, "10:04:00 top 1234 99\n10:04:03 top 234 7=nobody", () => {
-    expect run_command("regatta log --show sightings") == CommandResult { stdout: expected }
-  })
-}
-
-test "the doubts, and settling them" with scenarios {
-  expected = """
-    DOUBTS
-
-    These could change the results:
-      1. log:11 "10:17:36 bottom 7001": 7001 at bottom on lap 2 in Firefly race 1
-           She wasn't seen to finish, and this is her last sighting. Did she retire?
-           If her finish was missed, and it was before her fleet's next start, add a line for it. If not, list 7001 as retired from the 10:00:00 start.
-      2. log:14 "10:22:05 line 1234": set aside, as it fits no boat
-           1234 wasn't due here. She had been at the finish at 10:20:00.
-           Due about then, and not seen: 7001 at the finish.
-
-    These are at the buoys:
-      3. log:15 "10:14:00 top 99": set aside, as it fits no boat
-           No boat is entered with a number like that.
-
-    To settle one, take the step that it gives, and run this again. If it gives none, add the answer
-    to the number in its log, in place of any that it has: 34=1234 says who it was, 34=1234! makes it
-    count even though she wasn't due, and 34=nobody leaves it out. Retirements go in the regatta file.
-    At the finishing mark, a ! on a boat's last sighting in a race makes that sighting her finish,
-    unless she's retired.
-
-    """
-  with_files(one_race, "{rough_log}\n10:22:05 line 1234\n10:14:00 top 99", () => {
-    expect run_command("regatta log --show doubts") == CommandResult { stdout: expected }
-
-    write_file("log", "{rough_log}\n10:22:05 line 1234=7001\n10:14:00 top 99=nobody")
-    expect run_command("regatta log --show doubts").stdout == "DOUBTS\n\nThere are none.\n"
-    expect run_command("regatta log").stdout.contains("3  7001  York   10:22:05    22:05\n")
   })
 }
 
@@ -186,16 +79,6 @@ test "a ruling that's typed with a space before it is reported, and isn't anothe
   with_files(one_race, log, () => {
     outcome = run_command("regatta log --show results")
     expect outcome.exit_code == 1 and outcome.stderr.contains("=5634")
-  })
-}
-
-const no_doubts = "DOUBTS\n\nThere are none.\n"
-
-fn expect_results(entries: Str, log: Str, races: Str, is_settled: Bool = false) {
-  with_files(entries, log, () => {
-    expect run_command("regatta log --show results")
-      == CommandResult { stdout: "PROVISIONAL RESULTS\n\n{races}\n" }
-    expect (run_command("regatta log --show doubts").stdout == no_doubts) == is_settled
   })
 }
 
@@ -384,14 +267,6 @@ test "a ruling on her second crossing makes it her finish" with scenarios {
     """
   log = edited(penalty_log, [("10:20:25 line 1101", "10:20:25 line 1101=1101")])
   expect_results(two_lap_race, log, expected, is_settled: true)
-}
-
-fn expect_series(entries: Str, log: Str, fleets: Str) {
-  with_files(entries, log, () => {
-    expect run_command("regatta log --show series")
-      == CommandResult { stdout: "PROVISIONAL SERIES\n\n{fleets}\n" }
-    expect not run_command("regatta log").stdout.contains("SERIES")
-  })
 }
 
 test "penalized boats have no place and no doubts, and the rest move up" with scenarios {
@@ -814,13 +689,6 @@ test "a place by hand counts in the series like any other" with scenarios {
   expect_series(entries, log, expected)
 }
 
-// Returns what each sighting is taken as, in order of time.
-fn taken_as() -> List<Text> {
-  run_command("regatta log --show sightings").stdout
-    .lines()[3..]
-    .map(row => row.words().list()[4..].join(" "))
-}
-
 // The Lasers are recalled while the Fireflies race.
 fn beside_a_recall(laser: Str) -> Text {
   """
@@ -968,71 +836,5 @@ test "either of its steps settles a sighting that overrules a `finished` line" w
     }
 
     expect run_command("regatta log --show doubts").stdout == no_doubts
-  })
-}
-
-test "two-digit numbers at the buoys don't cost the fleet its finishes" with scenarios {
-  var entries = "fleet Firefly\nlaps 4 windward leeward\nfinish line\n"
-  var seen = List<(Time, Text, Text)>()
-  for index in 0..12 {
-    (sail, seconds) = (1211 + index, 240 + 5 * index)
-    entries.add("boat {sail}\n")
-    for stage in 0..8 {
-      mark = ["windward", "leeward"][stage % 2]
-      time = Time(36_000 + (stage + 1) * seconds)
-      seen.push((time, "{mark} {sail % 100}", "{sail} at {mark} on lap {stage / 2 + 1}"))
-    }
-
-    seen.push((Time(36_060 + 8 * seconds), "line {sail}", "{sail} at the finish"))
-  }
-
-  seen.sort()
-  log = seen.map(((time, typed, _)) => "{clock.show(time)} {typed}\n").join("")
-  with_files("{entries}start 10:00:00", log, () => {
-    expect taken_as() == seen.map(((_, _, rounding)) => "{rounding} in Firefly race 1")
-  })
-}
-
-// The volunteers reached the buoys late. Laps take 9 minutes, so the first that they logged is
-// lap 2.
-const late_log = """
-  10:14:00 windward 1101
-  10:14:20 windward 2202
-  10:14:40 windward 3303
-  10:18:00 leeward 1101
-  10:18:20 leeward 2202
-  10:18:40 leeward 3303
-  10:23:00 windward 1101
-  10:23:20 windward 2202
-  10:23:40 windward 3303
-  10:27:00 leeward 1101
-  10:27:20 leeward 2202
-  10:27:40 leeward 3303
-  10:28:00 line 1101
-  10:28:20 line 2202
-  10:28:40 line 3303
-  """
-
-test "if nobody logs lap 1, it's inferred, and asked about until there's a !" with scenarios {
-  sails: List<Text> = ["1101", "2202", "3303"]
-  is_vouched_for = each(false, true)
-  var log: Text = late_log
-  if is_vouched_for {
-    for sail in sails { log = edited(log, [("line {sail}", "line {sail}={sail}!")]) }
-  }
-
-  stages = [
-    "windward on lap 2", "leeward on lap 2", "windward on lap 3", "leeward on lap 3", "the finish",
-  ]
-  entries = "{fleet(boats: 3, laps: "3 windward leeward")}\nstart 10:00:00"
-  with_files(entries, log, () => {
-    expect taken_as()
-      == stages.flat_map(stage => sails.map(sail => "{sail} at {stage} in Firefly race 1"))
-    printed = run_command("regatta log").stdout
-    expect printed.contains("1101    1     ~9:0")
-    expect printed.contains("3     10:00  windward  10:23:00  leeward  10:27:00  line  10:28:00")
-    expect printed.count("for a whole lap before windward on lap 2")
-      == if is_vouched_for { 0 } else { 3 }
-    expect printed.contains(no_doubts) == is_vouched_for
   })
 }

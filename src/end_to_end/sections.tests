@@ -1,0 +1,113 @@
+// How each section of the report is laid out.
+import server/scenarios { CommandResult, run_command, write_file }
+import ../clock { Time }
+import ../main { with_files }
+import ../samples { one_race }
+
+// 1234 is missed once, 5634 is typed in part, 7001's finish is missed and 8002 never appears.
+const rough_log = """
+  10:04:00 top 1234
+  10:04:12 top 34
+  10:04:24 top 7001
+  10:08:24 bottom 5634
+  10:08:48 bottom 7001
+  10:12:00 top 1234
+  10:12:36 top 5634
+  10:13:12 top 7001
+  10:16:00 bottom 1234
+  10:16:48 bottom 5634
+  10:17:36 bottom 7001
+  10:20:00 line 1234
+  10:21:00 line 5634
+  """
+
+test "the results" with scenarios {
+  expected = """
+    PROVISIONAL RESULTS
+
+    Firefly race 1, started 10:00:00
+    Place  Sail  Name   Finish    Elapsed  Notes
+        1  1234  Bath   10:20:00    20:00  1 rounding inferred
+        2  5634  Leeds  10:21:00    21:00
+        -  7001  York   -               -  no finish; last seen at bottom on lap 2; see doubt 1
+        -  8002  Hull   -               -  not seen
+
+    """
+  with_files(one_race, rough_log, () => {
+    expect run_command("regatta log --show results") == CommandResult { stdout: expected }
+  })
+}
+
+test "the lap histories mark an inferred rounding, and both lap times that rest on it"
+    with scenarios {
+  expected = """
+    Sail  Lap  Lap time  Roundings
+    1234    1     ~8:00  top  10:04:00       bottom ~10:08:00
+            2    ~12:00  top  10:12:00       bottom  10:16:00  line  10:20:00
+    5634    1      8:24  top  10:04:12 [34]  bottom  10:08:24
+            2     12:36  top  10:12:36       bottom  10:16:48  line  10:21:00
+    7001    1      8:48  top  10:04:24       bottom  10:08:48
+            2         -  top  10:13:12       bottom  10:17:36
+    8002    -         -  not seen
+
+    """
+  with_files(one_race, rough_log, () => {
+    expect run_command("regatta log --show laps").stdout.cut_text("10:00:00\n").1 == expected
+  })
+}
+
+test "a log can be split among volunteers" with scenarios {
+  with_files(one_race, rough_log, () => {
+    write_file("top", rough_log.lines().filter(line => line.contains("top")).join("\n"))
+    write_file("rest", rough_log.lines().filter(line => not line.contains("top")).join("\n"))
+    expect run_command("regatta rest top --show laps") == run_command("regatta log --show laps")
+  })
+}
+
+test "the list of sightings says what became of each" with scenarios {
+  expected = """
+    SIGHTINGS
+
+    Where  Time      Mark  Typed     Taken as
+    log:1  10:04:00  top   1234      1234 at top on lap 1 in Firefly race 1
+    log:1  10:04:00  top   99        set aside, as it fits no boat
+    log:2  10:04:03  top   234       set aside, as a double of 1234 at top on lap 1
+    log:2  10:04:03  top   7=nobody  set aside, as it was ruled to be nobody
+
+    """
+  with_files(one_race, "10:04:00 top 1234 99\n10:04:03 top 234 7=nobody", () => {
+    expect run_command("regatta log --show sightings") == CommandResult { stdout: expected }
+  })
+}
+
+test "the doubts, and settling them" with scenarios {
+  expected = """
+    DOUBTS
+
+    These could change the results:
+      1. log:11 "10:17:36 bottom 7001": 7001 at bottom on lap 2 in Firefly race 1
+           She wasn't seen to finish, and this is her last sighting. Did she retire?
+           If her finish was missed, and it was before her fleet's next start, add a line for it. If not, list 7001 as retired from the 10:00:00 start.
+      2. log:14 "10:22:05 line 1234": set aside, as it fits no boat
+           1234 wasn't due here. She had been at the finish at 10:20:00.
+           Due about then, and not seen: 7001 at the finish.
+
+    These are at the buoys:
+      3. log:15 "10:14:00 top 99": set aside, as it fits no boat
+           No boat is entered with a number like that.
+
+    To settle one, take the step that it gives, and run this again. If it gives none, add the answer
+    to the number in its log, in place of any that it has: 34=1234 says who it was, 34=1234! makes it
+    count even though she wasn't due, and 34=nobody leaves it out. Retirements go in the regatta file.
+    At the finishing mark, a ! on a boat's last sighting in a race makes that sighting her finish,
+    unless she's retired.
+
+    """
+  with_files(one_race, "{rough_log}\n10:22:05 line 1234\n10:14:00 top 99", () => {
+    expect run_command("regatta log --show doubts") == CommandResult { stdout: expected }
+
+    write_file("log", "{rough_log}\n10:22:05 line 1234=7001\n10:14:00 top 99=nobody")
+    expect run_command("regatta log --show doubts").stdout == "DOUBTS\n\nThere are none.\n"
+    expect run_command("regatta log").stdout.contains("3  7001  York   10:22:05    22:05\n")
+  })
+}
