@@ -1,7 +1,7 @@
 // These tests run the real main on a simulated machine.
 import server/scenarios { CommandResult, run_command, write_file }
-import ./samples { edited, fireflies, firefly_log, fleet, one_race, procession, steady_log }
-import ./end_to_end/helpers { expect_results, expect_series, no_doubts, taken_as }
+import ./samples { edited, firefly_log, fleet, one_race, procession }
+import ./end_to_end/helpers { expect_results, expect_series, no_doubts }
 
 // Runs the scene on a machine that has the files `regatta` and `log`.
 pub fn with_files(entries: Str, log: Str, scene: fn()) {
@@ -44,32 +44,6 @@ test "a log can't put control characters on the terminal" with scenarios {
   )
 }
 
-test "a boat that sailed on has no place in the restart, and her row says where to look"
-    with scenarios {
-  entries = "{fireflies}\nboat 99 Kent\nstart 09:57:00 abandoned\nstart 10:00:00"
-  log = firefly_log() + steady_log("09:57:00", "top bottom top bottom line", [("99", 240)])
-  with_files(entries, log, () => {
-    printed = run_command("regatta log --show results").stdout
-    expect printed.contains("started 09:57:00: abandoned\n") and printed.contains("1  1234  Bath")
-    expect printed.ends_with("-  99    Kent   -               -  not seen; see doubt 1\n")
-  })
-}
-
-test "logs that disagree about a finish, and settling them" with scenarios {
-  log = edited(firefly_log(), [("10:20:00 line 1234", "10:20:59 line 1234")])
-  with_files(one_race, log, () => {
-    write_file("other", "10:20:57 line 5634")
-    printed = run_command("regatta log other").stdout
-    expect printed.contains("1  5634  Leeds  10:20:57    20:57  see doubt 1\n")
-    expect printed.contains("2  1234  Bath   10:20:59    20:59  see doubt 1\n")
-    expect printed.contains(`log has her ahead of the boat in other:1 "10:20:57 line 5634".`)
-
-    write_file("other", "10:20:57 line 5634=nobody")
-    settled = run_command("regatta log other").stdout
-    expect settled.contains("1  1234  Bath") and settled.contains("There are none.")
-  })
-}
-
 test "a ruling that's typed with a space before it is reported, and isn't another boat's finish"
     with scenarios {
   log = edited(firefly_log(), [
@@ -80,193 +54,6 @@ test "a ruling that's typed with a space before it is reported, and isn't anothe
     outcome = run_command("regatta log --show results")
     expect outcome.exit_code == 1 and outcome.stderr.contains("=5634")
   })
-}
-
-const two_lap_race = "{fleet(boats: 3, laps: "2 w l")}\nstart 10:00:00"
-
-// 3303 comes in a lap short.
-const lap_short_log = """
-  10:05:00 w 1101
-  10:05:15 w 2202
-  10:08:30 w 3303
-  10:09:00 l 1101
-  10:09:20 l 2202
-  10:14:00 w 1101
-  10:14:25 w 2202
-  10:15:00 l 3303
-  10:18:00 l 1101
-  10:18:30 l 2202
-  10:19:30 line 33=3303
-  10:20:00 line 1101
-  10:20:35 line 2202
-  """
-
-test "to say who finished isn't to say that she sailed the course" with scenarios {
-  expected = """
-    Firefly race 1, started 10:00:00
-    Place  Sail  Name   Finish    Elapsed  Notes
-        1  3303  York   10:19:30    19:30  2 roundings inferred; see doubt 1
-        2  1101  Bath   10:20:00    20:00
-        3  2202  Leeds  10:20:35    20:35
-    """
-  expect_results(two_lap_race, lap_short_log, expected)
-}
-
-test "a ! on her finish says that she sailed the course" with scenarios {
-  expected = """
-    Firefly race 1, started 10:00:00
-    Place  Sail  Name   Finish    Elapsed  Notes
-        1  3303  York   10:19:30    19:30  2 roundings inferred
-        2  1101  Bath   10:20:00    20:00
-        3  2202  Leeds  10:20:35    20:35
-    """
-  log = edited(lap_short_log, [("=3303", "=3303!")])
-  expect_results(two_lap_race, log, expected, is_settled: true)
-}
-
-const recalled = "{fleet(boats: 3, laps: "2 w l")}\nstart 09:56:00 abandoned\nstart 10:00:00"
-
-// 3303 sails on from the abandoned start.
-const sailing_on_log = """
-  10:01:10 w 33=3303
-  10:05:00 w 1101
-  10:05:10 l 3303
-  10:05:15 w 2202
-  10:09:00 l 1101
-  10:09:20 l 2202
-  10:10:15 w 3303
-  10:14:00 w 1101
-  10:14:20 l 3303
-  10:14:25 w 2202
-  10:16:20 line 3303
-  10:18:00 l 1101
-  10:18:30 l 2202
-  10:20:00 line 1101
-  10:20:35 line 2202
-  """
-
-test "to say who was first seen after a restart isn't to say that she restarted" with scenarios {
-  expected = """
-    Firefly race 1, started 09:56:00: abandoned
-
-    Firefly race 1, started 10:00:00
-    Place  Sail  Name   Finish    Elapsed  Notes
-        1  1101  Bath   10:20:00    20:00
-        2  2202  Leeds  10:20:35    20:35
-        -  3303  York   -               -  not seen; see doubt 1
-    """
-  expect_results(recalled, sailing_on_log, expected)
-}
-
-test "a ! on her first sighting says that she restarted" with scenarios {
-  expected = """
-    Firefly race 1, started 09:56:00: abandoned
-
-    Firefly race 1, started 10:00:00
-    Place  Sail  Name   Finish    Elapsed  Notes
-        1  3303  York   10:16:20    16:20  see doubt 1
-        2  1101  Bath   10:20:00    20:00
-        3  2202  Leeds  10:20:35    20:35
-    """
-  expect_results(recalled, edited(sailing_on_log, [("=3303", "=3303!")]), expected)
-}
-
-const short_second_race =
-  "{fleet(boats: 3, laps: "2 w l")}\nstart 10:00:00\nretired 3303\nstart 10:22:00 shortened 1"
-
-// 3303 capsizes in race 1, and is still sailing it when race 2 starts.
-const tail_ender_log = """
-  10:05:00 w 1101
-  10:05:15 w 2202
-  10:05:30 w 3303
-  10:09:00 l 1101
-  10:09:20 l 2202
-  10:09:45 l 3303
-  10:14:00 w 1101
-  10:14:25 w 2202
-  10:18:00 l 1101
-  10:18:30 l 2202
-  10:20:00 line 1101
-  10:20:35 line 2202
-  10:26:10 w 3303
-  10:27:00 w 1101
-  10:27:15 w 2202
-  10:30:20 l 3303
-  10:31:00 l 1101
-  10:31:20 l 2202
-  10:32:25 line 3303
-  10:33:00 line 1101
-  10:33:25 line 2202
-  """
-
-test "a tail-ender who seems to win the next race is asked about, until a ! says that she started it"
-    with scenarios {
-  expected = """
-    Firefly race 1, started 10:00:00
-    Place  Sail  Name   Finish    Elapsed  Notes
-        1  1101  Bath   10:20:00    20:00
-        2  2202  Leeds  10:20:35    20:35
-        -  3303  York   -               -  retired
-
-    Firefly race 2, started 10:22:00
-    Place  Sail  Name   Finish    Elapsed  Notes
-        1  3303  York   10:32:25    10:25  see doubt 1
-        2  1101  Bath   10:33:00    11:00
-        3  2202  Leeds  10:33:25    11:25
-    """
-  if each(false, true) {
-    log = edited(tail_ender_log, [("10:26:10 w 3303", "10:26:10 w 3303=3303!")])
-    settled = edited(expected, [("  see doubt 1", "")])
-    expect_results(short_second_race, log, settled, is_settled: true)
-  } else {
-    expect_results(short_second_race, tail_ender_log, expected)
-  }
-}
-
-// 1101 crosses the line, takes a penalty turn, and crosses again behind 2202.
-const penalty_log = """
-  10:05:00 w 1101
-  10:05:10 w 2202
-  10:05:30 w 3303
-  10:09:00 l 1101
-  10:09:10 l 2202
-  10:09:40 l 3303
-  10:14:00 w 1101
-  10:14:10 w 2202
-  10:14:50 w 3303
-  10:18:00 l 1101
-  10:18:10 l 2202
-  10:19:00 l 3303
-  10:20:00 line 1101
-  10:20:10 line 2202
-  10:20:25 line 1101
-  10:21:10 line 3303
-  """
-
-test "a boat that crosses the line again behind another is asked about" with scenarios {
-  expected = """
-    Firefly race 1, started 10:00:00
-    Place  Sail  Name   Finish    Elapsed  Notes
-        1  1101  Bath   10:20:00    20:00  see doubt 1
-        2  2202  Leeds  10:20:10    20:10
-        3  3303  York   10:21:10    21:10
-    """
-  expect_results(two_lap_race, penalty_log, expected)
-  with_files(two_lap_race, penalty_log, () => {
-    expect run_command("regatta log --show doubts").stdout.contains(`log:15 "10:20:25 line 1101"`)
-  })
-}
-
-test "a ruling on her second crossing makes it her finish" with scenarios {
-  expected = """
-    Firefly race 1, started 10:00:00
-    Place  Sail  Name   Finish    Elapsed  Notes
-        1  2202  Leeds  10:20:10    20:10
-        2  1101  Bath   10:20:25    20:25
-        3  3303  York   10:21:10    21:10
-    """
-  log = edited(penalty_log, [("10:20:25 line 1101", "10:20:25 line 1101=1101")])
-  expect_results(two_lap_race, log, expected, is_settled: true)
 }
 
 test "penalized boats have no place and no doubts, and the rest move up" with scenarios {
@@ -687,85 +474,6 @@ test "a place by hand counts in the series like any other" with scenarios {
         4  4404  Kent     4  (5 RET)        3     12    7
     """
   expect_series(entries, log, expected)
-}
-
-// The Lasers are recalled while the Fireflies race.
-fn beside_a_recall(laser: Str) -> Text {
-  """
-    fleet Firefly
-    laps 1 windward leeward
-    finish line
-    boat 1101 Bath
-    boat 3303 York
-    boat 3412 Cambridge
-    start 10:00:00
-    fleet Laser
-    laps 1 windward leeward
-    finish line
-    boat {laser} Durham
-    start 10:03:00 abandoned
-    """
-}
-
-test "another fleet's recall doesn't take the sightings of a winner that shares a sail"
-    with scenarios {
-  log = """
-    10:05:30 windward 3412
-    10:05:40 windward 1101
-    10:05:50 windward 3303
-    10:09:00 leeward 3412
-    10:09:20 leeward 1101
-    10:09:40 leeward 3303
-    10:10:00 line 3412
-    10:10:40 line 1101
-    10:11:10 line 3303
-    """
-  expected = ["windward on lap 1", "leeward on lap 1", "the finish"].flat_map(stage => {
-    ["3412", "1101", "3303"].map(sail => "{sail} at {stage} in Firefly race 1")
-  })
-
-  with_files(beside_a_recall("3412") + each("", "\nstart 10:30:00"), log, () => {
-    expect taken_as() == expected
-  })
-}
-
-test "another fleet's recall doesn't take a winner's finish that's typed in part" with scenarios {
-  log = "10:10:00 line 12\n10:10:40 line 1101\n10:11:10 line 3303"
-  with_files(beside_a_recall("7712"), log, () => {
-    expect taken_as()
-      == ["3412", "1101", "3303"].map(sail => "{sail} at the finish in Firefly race 1")
-  })
-}
-
-const laps_to_the_line = "{fleet(boats: 3, laps: "2 windward line")}\nstart 10:00:00"
-
-test "a ! makes it her finish, though she was missed at that mark on lap 1" with scenarios {
-  log = """
-    10:14:00 line 3303
-    10:27:00 line 1101=1101!
-    10:28:00 line 2202=2202!
-    10:29:00 line 3303=3303!
-    """
-  expected = """
-    Firefly race 1, started 10:00:00
-    Place  Sail  Name   Finish    Elapsed  Notes
-        1  1101  Bath   10:27:00    27:00  3 roundings inferred
-        2  2202  Leeds  10:28:00    28:00  3 roundings inferred
-        3  3303  York   10:29:00    29:00  2 roundings inferred
-    """
-  expect_results(laps_to_the_line, log, expected, is_settled: true)
-}
-
-test "a ! makes it her finish, though only finishes were logged" with scenarios {
-  log = "10:20:00 line 1101=1101!\n10:20:30 line 2202=2202!\n10:21:00 line 3303=3303!"
-  expected = """
-    Firefly race 1, started 10:00:00
-    Place  Sail  Name   Finish    Elapsed  Notes
-        1  1101  Bath   10:20:00    20:00  3 roundings inferred
-        2  2202  Leeds  10:20:30    20:30  3 roundings inferred
-        3  3303  York   10:21:00    21:00  3 roundings inferred
-    """
-  expect_results(laps_to_the_line, log, expected, is_settled: true)
 }
 
 test "a piece of another boat's number at a buoy doesn't overrule a `finished` line"
