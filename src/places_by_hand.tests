@@ -16,18 +16,19 @@ table Typed    | text: Str  | is_sure: Bool {
 }
 
 type Second = Int where 0 <= it <= 240
-type Place = Int where 0 <= it <= 3
+type BoatsAhead = Int where 0 <= it <= 3
 
 const others: List<Text> = ["1234", "5634", "7001"]
 
 // The others finish a minute apart, from 10:20:00. The finish of 8002 was missed, and her line puts
 // this many of them `ahead`. She's logged at her last buoy this many `seconds` after 10:19:00.
-data ByHand { ahead: Place, seconds: Second, typed: Typed }
+data ByHand { ahead: BoatsAhead, seconds: Second, typed: Typed }
 
-fn ByHand.entries(self) -> Text {
+// `listings` go below the Fireflies' start.
+fn ByHand.entries(self, listings: Str = "") -> Text {
   position = if others.get(@ahead - 1) is some(leader) { "after {leader}" } else { "first" }
   lasers = "fleet Laser\nlaps 1 top\nfinish line\nboat 9902"
-  "{one_race}\nfinished 8002 {position}\n{lasers}"
+  "{one_race}\nfinished 8002 {position}\n{listings}\n{lasers}"
 }
 
 fn ByHand.log(self) -> Text {
@@ -35,6 +36,25 @@ fn ByHand.log(self) -> Text {
     ("10:18:24 bottom 8002", "{clock.show(Time(37_140 + @seconds))} bottom {@typed.text}"),
     ("10:23:00 line 8002", ""),
   ])
+}
+
+// Returns the sails in order of place, and checks that the sighting is in her history.
+fn ByHand.order(self, listings: Str = "") -> Text {
+  day = samples.reconstruct(@entries(listings), @log())
+  expect day.history_of(3, 0).roundings.size == 4
+  results.placings(day, 0).map(placing => day.regatta.label(placing.boat)).join(" ")
+}
+
+test "no line puts her ahead of a boat that finished while she was still seen racing" {
+  after_second = ByHand { ahead: each(0, 1), seconds: 121, typed: :whole }
+  expect after_second.order() == "1234 5634 8002 7001"
+  expect ByHand { ..after_second, seconds: 120 }.order() == "1234 8002 5634 7001"
+  expect after_second.order("dsq 5634") == "1234 8002 7001"
+}
+
+test "a guess doesn't show that she was still racing" {
+  guessed = ByHand { ahead: 0, seconds: 61, typed: each(Typed.unread, :slip) }
+  expect guessed.order() == "8002 1234 5634 7001"
 }
 
 // Returns how many boats are placed ahead of 8002, and how many doubts her row cites.
@@ -57,15 +77,11 @@ test "only a number that's surely hers moves her from her line's place, and just
 const after_the_winner = ByHand { ahead: 0, seconds: 90, typed: :whole }
 
 test "a sighting that puts her behind only a penalized boat moves nobody, and isn't a doubt" {
-  entries = edited(after_the_winner.entries(), [("finished", "dsq 1234\nfinished")])
-  expect outcome(entries, after_the_winner.log()) == (0, 0)
+  expect outcome(after_the_winner.entries("dsq 1234"), after_the_winner.log()) == (0, 0)
 }
 
 test "a sighting that puts her behind another boat that's placed by hand is a doubt" {
-  entries = edited(after_the_winner.entries(), [
-    ("start 10:00:00", "boat 3333\nstart 10:00:00\ndsq 1234"),
-    ("finished 8002 first", "finished 8002 first\nfinished 3333 first"),
-  ])
+  entries = after_the_winner.entries("boat 3333\ndsq 1234\nfinished 3333 first")
   expect outcome(entries, after_the_winner.log()) == (1, 1)
 }
 

@@ -68,25 +68,6 @@ test "a boat that follows a retired or penalized finisher goes where that one cr
     == "1234 5634 8002"
 }
 
-// 8002 is last seen at the bottom mark, at this time and by this number. The others finish at
-// 10:20:00, 10:21:00 and 10:22:00.
-fn placed_if_seen(time: Str, typed: Str, lines: Str) -> Text {
-  log = edited(firefly_log(), [
-    ("10:18:24 bottom 8002", "{time} bottom {typed}"),
-    ("10:23:00 line 8002", ""),
-  ])
-  day = samples.reconstruct("{one_race}\n{lines}", log)
-  expect day.history_of(3, 0).roundings.size == 4
-  placings(day, 0).map(placing => day.regatta.label(placing.boat)).join(" ")
-}
-
-test "no line puts her ahead of a boat that finished while she was still seen racing" {
-  line = each("finished 8002 first", "finished 8002 after 1234")
-  expect placed_if_seen("10:21:01", "8002", line) == "1234 5634 8002 7001"
-  expect placed_if_seen("10:21:00", "8002", line) == "1234 8002 5634 7001"
-  expect placed_if_seen("10:21:01", "8002", "{line}\ndsq 5634") == "1234 8002 7001"
-}
-
 test "a retired boat's finish doesn't hold back one that's placed by hand" {
   entries = "{one_race}\nretired 1234\nfinished 8002 first\nfinished 7001 first"
   log = steady_log("10:00:00", "top bottom top bottom line", [("1234", 240)])
@@ -94,9 +75,4 @@ test "a retired boat's finish doesn't hold back one that's placed by hand" {
   day = samples.reconstruct(entries, log)
   expect day.histories.map(one => one.roundings.size) == [5, 0, 0, 4]
   expect placings(day, 0).map(placing => placing.boat) == [3, 2]
-}
-
-test "a guess doesn't show that she was still racing" {
-  expect placed_if_seen("10:20:01", each("?", "8020"), "finished 8002 first")
-    == "8002 1234 5634 7001"
 }

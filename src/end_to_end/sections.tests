@@ -1,6 +1,5 @@
 // How each section of the report is laid out.
 import server/scenarios { CommandResult, run_command, write_file }
-import ../clock { Time }
 import ../main { with_files }
 import ../samples { one_race }
 
