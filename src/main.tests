@@ -1,7 +1,7 @@
 // These tests run the real main on a simulated machine, and try its exit codes and messages. Those
 // of what the report says are in end_to_end/, by topic.
 import server/scenarios { CommandResult, run_command, write_file }
-import ./samples { edited, firefly_log, one_race }
+import ./samples { edited, firefly_log, fleet, one_race }
 
 // Runs the scene on a machine that has the files `regatta` and `log`.
 pub fn with_files(entries: Str, log: Str, scene: fn()) {
@@ -53,5 +53,42 @@ test "a ruling that's typed with a space before it is reported, and isn't anothe
   with_files(one_race, log, () => {
     outcome = run_command("regatta log --show results")
     expect outcome.exit_code == 1 and outcome.stderr.contains("=5634")
+  })
+}
+
+test "the doubts list a line that can't be read, and its rounding is inferred" with scenarios {
+  entries = "{fleet(boats: 3, laps: "1 windward leeward")}\nstart 10:00:00"
+  log = """
+    10:05:00 windward 1101
+    10:05:20 windward 2202
+    10:05:40 windward 3303
+    10:09:00 leeward 1101
+    10:09:30 leward 2202
+    10:10:00 leeward 3303
+    10:11:00 line 1101
+    10:11:40 line 2202
+    10:12:20 line 3303
+    """
+  expected = """
+    PROVISIONAL RESULTS
+
+    Firefly race 1, started 10:00:00
+    Place  Sail  Name   Finish    Elapsed  Notes
+        1  1101  Bath   10:11:00    11:00
+        2  2202  Leeds  10:11:40    11:40  1 rounding inferred
+        3  3303  York   10:12:20    12:20
+
+    DOUBTS
+
+    Left out, because they couldn't be read:
+      log:5  no course has a mark called leward
+
+    """
+  with_files(entries, log, () => {
+    expect run_command("regatta log --show results --show doubts") == CommandResult {
+      exit_code: 1,
+      stdout: expected,
+      stderr: "laps: log:5: left out: no course has a mark called leward\n",
+    }
   })
 }

@@ -1,5 +1,5 @@
 // Which sighting is a boat's finish, and what a ruling on it says.
-import server/scenarios { run_command, write_file }
+import server/scenarios { CommandResult, run_command, write_file }
 import ../main { with_files }
 import ../samples { edited, firefly_log, fleet, one_race }
 import ./helpers { expect_results }
@@ -136,4 +136,73 @@ test "a ! makes it her finish, though only finishes were logged" with scenarios 
         3  3303  York   10:21:00    21:00  3 roundings inferred
     """
   expect_results(laps_to_the_line, log, expected, is_settled: true)
+}
+
+test "finishes 5 seconds apart in different logs are a doubt on both rows" with scenarios {
+  entries = "{fleet(boats: 3, laps: "1 windward leeward")}\nstart 10:00:00"
+  log = """
+    10:05:00 windward 1101
+    10:05:20 windward 2202
+    10:05:40 windward 3303
+    10:09:00 leeward 1101
+    10:09:30 leeward 2202
+    10:10:00 leeward 3303
+    10:11:20 line 1101
+    10:12:20 line 3303
+    """
+  expected = """
+    PROVISIONAL RESULTS
+
+    Firefly race 1, started 10:00:00
+    Place  Sail  Name   Finish    Elapsed  Notes
+        1  1101  Bath   10:11:20    11:20  see doubt 1
+        2  2202  Leeds  10:11:25    11:25  see doubt 1
+        3  3303  York   10:12:20    12:20
+
+    """
+  with_files(entries, log, () => {
+    write_file("pin", "10:11:25 line 2202")
+    expect run_command("regatta log pin --show results") == CommandResult { stdout: expected }
+  })
+}
+
+test "a boat that was last seen at the finishing mark is offered a ! to make it her finish"
+    with scenarios {
+  log = """
+    10:05:00 windward 1101
+    10:05:20 windward 2202
+    10:05:40 windward 3303
+    10:10:00 line 1101
+    10:10:20 line 2202
+    10:10:40 line 3303
+    10:15:00 windward 1101
+    10:15:20 windward 2202
+    10:20:00 line 1101
+    10:20:20 line 2202
+    """
+  expected = """
+    PROVISIONAL RESULTS
+
+    Firefly race 1, started 10:00:00
+    Place  Sail  Name   Finish    Elapsed  Notes
+        1  1101  Bath   10:20:00    20:00
+        2  2202  Leeds  10:20:20    20:20
+        -  3303  York   -               -  no finish; last seen at line on lap 1; see doubt 1
+
+    DOUBTS
+
+    These could change the results:
+      1. log:6 "10:10:40 line 3303": 3303 at line on lap 1 in Firefly race 1
+           She wasn't seen to finish, and this is her last sighting. Did she retire?
+           If she had sailed the whole course by then, write 3303=3303! here, which makes this sighting her finish. If her finish was missed, and it was before her fleet's next start, add a line for it. If not, list 3303 as retired from the 10:00:00 start.
+
+    To settle one, take the step that it gives, and run this again. If it gives none, add the answer
+    to the number in its log, in place of any that it has: 34=1234 says who it was, 34=1234! makes it
+    count even though she wasn't due, and 34=nobody leaves it out. Retirements go in the regatta file.
+
+    """
+  with_files(laps_to_the_line, log, () => {
+    expect run_command("regatta log --show results --show doubts")
+      == CommandResult { stdout: expected }
+  })
 }

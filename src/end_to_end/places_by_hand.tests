@@ -242,3 +242,35 @@ test "either of its steps settles a sighting that overrules a `finished` line" w
     expect run_command("regatta log --show doubts").stdout == no_doubts
   })
 }
+
+test "a boat that follows a disqualified winner is first" with scenarios {
+  entries = "{fleet(boats: 3, laps: "1 windward leeward")}\nstart 10:00:00\ndsq 1101\nfinished 2202 after 1101"
+  log = """
+    10:05:00 windward 1101
+    10:05:20 windward 2202
+    10:05:40 windward 3303
+    10:09:00 leeward 1101
+    10:09:30 leeward 2202
+    10:10:00 leeward 3303
+    10:11:00 line 1101
+    10:12:20 line 3303
+    """
+  expected = """
+    PROVISIONAL RESULTS
+
+    Firefly race 1, started 10:00:00
+    Place  Sail  Name   Finish    Elapsed  Notes
+        1  2202  Leeds  -               -  placed by hand
+        2  3303  York   10:12:20    12:20
+        -  1101  Bath   -               -  DSQ
+
+    DOUBTS
+
+    There are none.
+
+    """
+  with_files(entries, log, () => {
+    expect run_command("regatta log --show results --show doubts")
+      == CommandResult { stdout: expected }
+  })
+}

@@ -1,5 +1,5 @@
 // Logs with partial numbers and missed laps.
-import server/scenarios { run_command }
+import server/scenarios { CommandResult, run_command, write_file }
 import ../clock { Time }
 import ../main { with_files }
 import ../samples { edited, fleet }
@@ -68,5 +68,68 @@ test "if nobody logs lap 1, it's inferred, and asked about until there's a !" wi
     expect printed.count("for a whole lap before windward on lap 2")
       == if is_vouched_for { 0 } else { 3 }
     expect printed.contains(no_doubts) == is_vouched_for
+  })
+}
+
+test "each kind of poor number is repaired on a triangle and a sausage, with no doubts"
+    with scenarios {
+  entries = """
+    # A triangle, and then a sausage.
+    Fleet Firefly
+    laps 1 windward wing leeward
+    laps 1 windward leeward
+    finish line
+    boat 1101 Bath
+    boat 2202 Leeds
+    boat 3303 York
+    start 10:00:00
+    """
+  log = """
+    # From the rescue boat
+    10:05:00,WINDWARD,1101
+    10:05:20,windward,202
+    10:05:40,windward,3303
+    10:08:00,wing,1101
+    10:08:30,wing,2202
+    10:09:00,wing,3330  # hard to read
+    10:11:00,leeward,1?01
+    10:11:40,leeward,2202
+    10:12:20,leeward,3303
+    10:16:00,windward,1101
+    10:17:00,windward,?
+    10:18:00,windward,3303
+    10:20:00,leeward,1101
+    10:21:15,leeward,2202
+    10:22:30,leeward,3303
+    """
+  expected = """
+    PROVISIONAL RESULTS
+
+    Firefly race 1, started 10:00:00
+    Place  Sail  Name   Finish    Elapsed  Notes
+        1  1101  Bath   10:21:00    21:00
+        2  2202  Leeds  10:22:20    22:20
+        3  3303  York   10:23:40    23:40
+
+    DOUBTS
+
+    There are none.
+
+    LAP HISTORIES
+    ~ marks a time that was inferred, not seen. [ ] shows what was typed, if it wasn't her sail.
+
+    Firefly race 1, started 10:00:00
+    Sail  Lap  Lap time  Roundings
+    1101    1     11:00  windward  10:05:00        wing  10:08:00         leeward  10:11:00 [1?01]
+            2     10:00  windward  10:16:00        leeward  10:20:00      line  10:21:00
+    2202    1     11:40  windward  10:05:20 [202]  wing  10:08:30         leeward  10:11:40
+            2     10:40  windward  10:17:00 [?]    leeward  10:21:15      line  10:22:20
+    3303    1     12:20  windward  10:05:40        wing  10:09:00 [3330]  leeward  10:12:20
+            2     11:20  windward  10:18:00        leeward  10:22:30      line  10:23:40
+
+    """
+  with_files(entries, log, () => {
+    write_file("finish", "10:21:00 line 1101\n10:22:20 line 2202\n10:23:40 line 3303")
+    expect run_command("regatta log finish") == CommandResult { stdout: expected }
   })
 }

@@ -1,7 +1,7 @@
 // How each section of the report is laid out.
 import server/scenarios { CommandResult, run_command, write_file }
 import ../main { with_files }
-import ../samples { one_race }
+import ../samples { fleet, one_race }
 
 // 1234 is missed once, 5634 is typed in part, 7001's finish is missed and 8002 never appears.
 const rough_log = """
@@ -108,5 +108,93 @@ test "the doubts, and settling them" with scenarios {
     write_file("log", "{rough_log}\n10:22:05 line 1234=7001\n10:14:00 top 99=nobody")
     expect run_command("regatta log --show doubts").stdout == "DOUBTS\n\nThere are none.\n"
     expect run_command("regatta log").stdout.contains("3  7001  York   10:22:05    22:05\n")
+  })
+}
+
+test "the list of sightings gives each reason for setting one aside" with scenarios {
+  entries =
+    "{fleet(boats: 3, laps: "1 windward leeward")}\nstart 09:50:00 abandoned\nstart 10:00:00"
+  log = """
+    09:55:00 windward 3303
+    10:05:00 windward 1101
+    10:05:04 windward 101
+    10:05:20 windward 2202 77=nobody
+    10:07:30 windward 8888
+    10:09:00 leeward 1101
+    10:09:30 leeward 2202
+    10:11:00 line 1101
+    10:11:40 line 2202
+    """
+  expected = """
+    SIGHTINGS
+
+    Where  Time      Mark      Typed      Taken as
+    log:1  09:55:00  windward  3303       set aside, as it's from an abandoned start
+    log:2  10:05:00  windward  1101       1101 at windward on lap 1 in Firefly race 1
+    log:3  10:05:04  windward  101        set aside, as a double of 1101 at windward on lap 1
+    log:4  10:05:20  windward  2202       2202 at windward on lap 1 in Firefly race 1
+    log:4  10:05:20  windward  77=nobody  set aside, as it was ruled to be nobody
+    log:5  10:07:30  windward  8888       set aside, as it fits no boat
+    log:6  10:09:00  leeward   1101       1101 at leeward on lap 1 in Firefly race 1
+    log:7  10:09:30  leeward   2202       2202 at leeward on lap 1 in Firefly race 1
+    log:8  10:11:00  line      1101       1101 at the finish in Firefly race 1
+    log:9  10:11:40  line      2202       2202 at the finish in Firefly race 1
+
+    """
+  with_files(entries, log, () => {
+    expect run_command("regatta log --show sightings") == CommandResult { stdout: expected }
+  })
+}
+
+test "the list of sightings gives the fleet of a sail that two racing boats share" with scenarios {
+  entries = """
+    {fleet(boats: 2, laps: "1 windward")}
+    start 10:00:00
+    fleet Laser
+    laps 1 windward
+    finish line
+    boat 1101 Durham
+    boat 5505 Hull
+    start 10:03:00
+    """
+  log = """
+    10:05:00 windward 1101
+    10:05:20 windward 2202
+    10:08:00 windward 5505
+    10:08:20 windward 1101
+    10:10:00 line 1101=Firefly/1101
+    10:10:40 line 2202
+    10:13:00 line 5505
+    10:13:40 line 1101=Laser/1101
+    """
+  expected = """
+    PROVISIONAL RESULTS
+
+    Firefly race 1, started 10:00:00
+    Place  Sail  Name   Finish    Elapsed  Notes
+        1  1101  Bath   10:10:00    10:00
+        2  2202  Leeds  10:10:40    10:40
+
+    Laser race 1, started 10:03:00
+    Place  Sail  Name    Finish    Elapsed  Notes
+        1  5505  Hull    10:13:00    10:00
+        2  1101  Durham  10:13:40    10:40
+
+    SIGHTINGS
+
+    Where  Time      Mark      Typed              Taken as
+    log:1  10:05:00  windward  1101               Firefly/1101 at windward on lap 1 in Firefly race 1
+    log:2  10:05:20  windward  2202               2202 at windward on lap 1 in Firefly race 1
+    log:3  10:08:00  windward  5505               5505 at windward on lap 1 in Laser race 1
+    log:4  10:08:20  windward  1101               Laser/1101 at windward on lap 1 in Laser race 1
+    log:5  10:10:00  line      1101=Firefly/1101  Firefly/1101 at the finish in Firefly race 1
+    log:6  10:10:40  line      2202               2202 at the finish in Firefly race 1
+    log:7  10:13:00  line      5505               5505 at the finish in Laser race 1
+    log:8  10:13:40  line      1101=Laser/1101    Laser/1101 at the finish in Laser race 1
+
+    """
+  with_files(entries, log, () => {
+    expect run_command("regatta log --show results --show sightings")
+      == CommandResult { stdout: expected }
   })
 }

@@ -1,6 +1,6 @@
 // Which start a sighting belongs to: an abandoned one, its restart, the race before or another
 // fleet's.
-import server/scenarios { run_command }
+import server/scenarios { CommandResult, run_command }
 import ../main { with_files }
 import ../samples { edited, fireflies, firefly_log, fleet, steady_log }
 import ./helpers { expect_results, taken_as }
@@ -160,5 +160,64 @@ test "another fleet's recall doesn't take a winner's finish that's typed in part
   with_files(beside_a_recall("7712"), log, () => {
     expect taken_as()
       == ["3412", "1101", "3303"].map(sail => "{sail} at the finish in Firefly race 1")
+  })
+}
+
+test "a finish that's set aside with another fleet's recall is a doubt on a racing boat's row"
+    with scenarios {
+  entries = """
+    {fleet(boats: 3, laps: "1 windward leeward")}
+    start 10:00:00
+    fleet Laser
+    laps 1 windward leeward
+    finish line
+    boat 5505 Hull
+    boat 7703 Exeter
+    boat 8808 Oxford
+    start 10:01:00 abandoned
+    """
+  log = """
+    10:03:30 windward 5505
+    10:03:40 windward 7703
+    10:03:50 windward 8808
+    10:05:00 windward 1101
+    10:05:20 windward 2202
+    10:06:00 leeward 5505
+    10:06:20 leeward 7703
+    10:06:40 leeward 8808
+    10:08:30 line 5505
+    10:09:00 leeward 1101
+    10:09:00 line 03
+    10:09:30 leeward 2202
+    10:09:30 line 8808
+    10:11:00 line 1101
+    10:11:40 line 2202
+    """
+  expected = """
+    PROVISIONAL RESULTS
+
+    Firefly race 1, started 10:00:00
+    Place  Sail  Name   Finish    Elapsed  Notes
+        1  1101  Bath   10:11:00    11:00
+        2  2202  Leeds  10:11:40    11:40
+        -  3303  York   -               -  not seen; see doubt 1
+
+    Laser race 1, started 10:01:00: abandoned
+
+    DOUBTS
+
+    These could change the results:
+      1. log:11 "10:09:00 line 03": set aside, as it's from an abandoned start
+           It could be the missing finish of 3303 in Firefly race 1.
+           If it was 3303, write 03=3303 here. If not, write 03=nobody here.
+
+    To settle one, take the step that it gives, and run this again. If it gives none, add the answer
+    to the number in its log, in place of any that it has: 34=1234 says who it was, 34=1234! makes it
+    count even though she wasn't due, and 34=nobody leaves it out. Retirements go in the regatta file.
+
+    """
+  with_files(entries, log, () => {
+    expect run_command("regatta log --show results --show doubts")
+      == CommandResult { stdout: expected }
   })
 }
