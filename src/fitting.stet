@@ -1,14 +1,12 @@
 // Shares the sightings out among the boats, so that their tracks together are as likely as we can
 // make them. Pace comes from the fit and the fit from pace, so it's done in rounds.
 import ./late_logs
+import ./lineup { Contender, Entry, Lineup, RunId }
 import ./logs { Logbook, SightingId }
 import ./pace { Run }
 import ./recalls
-import ./regatta { BoatId, MarkId, Regatta, StartId }
-import ./track { Candidate, Plan, Step, Track }
-
-// A position in `Fit.runs`.
-pub type RunId = Size
+import ./regatta { Regatta }
+import ./track { Candidate, Step, Track }
 
 // There's a run for each boat in each of her fleet's starts, and `legs` has its expected times.
 // `rivals` has, for each sighting, the runs that it fits nearly as well as the one that has it.
@@ -22,40 +20,25 @@ const close_margin = 3.0
 // Sailing on is rare, but it would win the race, so it's worth asking whenever the times allow it.
 const sailing_on_margin = track.sailing_on_cost + 1.0
 
-// Boats turn back from an abandoned start, so one is unlikely to be at a mark that her fleet isn't
-// known to have reached.
-const unreached_cost = 4.0
-
 // A change has to gain more than rounding could, or two equal fits might be swapped forever.
 const least_gain = 0.001
 
 // Far more than any track can score from one sighting, so that a track is sure to use it.
 const forcing_bonus = 1000.0
 
-// A run while it's being fitted. `attempts` are all of her runs in this race, in order: one for
-// each abandoned start, and one for the start that stood.
-data Entry {
-  start: StartId,
-  boat: BoatId,
-  plan: Plan,
-  attempts: List<RunId> = [],
-  candidates: List<Candidate> = [],
-  track: Track = Track {},
-}
-
-// A run that a sighting could belong to. She's sailing on if she's ignored a restart.
-data Contender { run: RunId, candidate: Candidate, is_sailing_on: Bool }
-
-// All but `entries` have an item for each sighting. Its holder is the run that has it now.
+// A lineup, with each run's track so far. A sighting's holder is the run whose track has it.
 type Fitter {
   entries: List<Entry>,
+  tracks: List<Track>,
   contenders: List<List<Contender>>,
   favorites: List<List<RunId>>,
   holders: List<RunId?>,
 }
 
 pub fn fit(regatta: Regatta, book: Logbook) -> Fit {
-  var fitter = Fitter.new(regatta, book)
+  var field = lineup.of(regatta, book)
+  field.favor_racing_boats(regatta, book)
+  var fitter = Fitter(field)
   var runs = fitter.rough_runs(regatta, book)
   var legs = List<List<F64>>()
   finish_where_vouched(regatta, book, edit runs)
@@ -66,7 +49,7 @@ pub fn fit(regatta: Regatta, book: Logbook) -> Fit {
     // The rough runs may have a whole fleet on the wrong lap, which neighbors would only confirm.
     legs = pace.expected_legs(regatta, runs, follows_neighbors: round > 0)
     fitter.share_out(legs)
-    runs = fitter.entries.map(entry => entry.run(entry.track))
+    runs = fitter.runs()
     finish_where_vouched(regatta, book, edit runs)
   }
 
@@ -98,106 +81,15 @@ fn finish_where_vouched(regatta: Regatta, book: Logbook, edit runs: List<Run>) {
   }
 }
 
-fn Entry.run(self, found: Track) -> Run { Run { start: @start, boat: @boat, steps: found.steps } }
-
-fn Fitter.new(regatta: Regatta, book: Logbook) -> Fitter {
-  var entries = List<Entry>(), attempts = Map<(BoatId, Int), List<RunId>>()
-  for start_id, start in regatta.starts {
-    plan = plan_for(regatta, book, start_id)
-    for boat_id, boat in regatta.boats {
-      if boat.fleet != start.fleet { continue }
-      attempts.get_or_insert((boat_id, start.race), []).push(entries.size)
-      has_retired = start.retired.has(boat_id)
-      entries.push(Entry { start: start_id, boat: boat_id, plan: Plan { ..plan, has_retired } })
-    }
-  }
-
-  for _, runs in attempts {
-    for run in runs { entries[run].attempts = runs }
-  }
-
-  var contenders = List.filled(book.sightings.size, List<Contender>())
-  for id, sighting in book.sightings {
-    for suspect in sighting.suspects {
-      start = regatta.current_start(regatta.boats[suspect.boat].fleet, sighting.time) else continue
-      runs = attempts.get((suspect.boat, regatta.starts[start].race))
-        else panic("a boat has a run in each of her fleet's races")
-      candidate = Candidate {
-        sighting: id,
-        time: sighting.time,
-        mark: sighting.mark,
-        reading: suspect.reading,
-        evidence: track.evidence(suspect.reading),
-      }
-
-      // A boat that misses the signal sails on after the restart, and would seem to be leading it.
-      // So her abandoned run competes for later sightings too.
-      for run in runs {
-        is_sailing_on = entries[run].start < start
-        if entries[run].start <= start {
-          entries[run].candidates.push(candidate)
-          contenders[id].push(Contender { run, candidate, is_sailing_on })
-        }
-      }
-    }
-  }
-
-  favorites = contenders.map(favorites_among)
-  var fitter = Fitter { entries, contenders, favorites, holders: book.sightings.map(_ => none) }
-  fitter.favor_racing_boats(regatta, book)
-  fitter
+fn Fitter.new(take field: Lineup) -> Fitter {
+  Lineup { entries, contenders, favorites } = take field
+  tracks = entries.map(_ => Track {})
+  holders: List<RunId?> = contenders.map(_ => none)
+  Fitter { entries, tracks, contenders, favorites, holders }
 }
 
-// If no other boat of an abandoned start was seen at a mark, whatever a run takes there sets her
-// own pace, and so fits it perfectly. That's no reason to take it from a boat that's racing.
-fn Fitter.favor_racing_boats(edit self, regatta: Regatta, book: Logbook) {
-  var reached = Set<(StartId, MarkId)>()
-  for id, runs in @favorites {
-    start = @entries[runs.first() else continue].start
-    if runs.all(run => @entries[run].start == start) {
-      reached.add((start, book.sightings[id].mark))
-    }
-  }
-
-  could_be_racing =
-    @contenders.map(all => all.any(one => not regatta.starts[@entries[one.run].start].is_abandoned))
-  for edit entry in @entries {
-    if not regatta.starts[entry.start].is_abandoned { continue }
-    for edit candidate in entry.candidates {
-      // After the restart, it's a question of sailing on, which has its own cost.
-      if entry.plan.restart is some(restart) and candidate.time > restart { break }
-      if could_be_racing[candidate.sighting] and not reached.has((entry.start, candidate.mark)) {
-        candidate.evidence -= unreached_cost
-      }
-    }
-  }
-}
-
-fn plan_for(regatta: Regatta, book: Logbook, id: StartId) -> Plan {
-  start = regatta.starts[id]
-  var watched = Set<MarkId>()
-  for sighting in book.sightings {
-    current = regatta.current_start(start.fleet, sighting.time) else continue
-    if regatta.starts[current].race == start.race { watched.add(sighting.mark) }
-  }
-
-  marks = start.course.map(stage => stage.mark)
-  Plan {
-    gun: start.time,
-    marks,
-    is_watched: marks.map(mark => watched.has(mark)),
-    restart: regatta.restart_of(id).map(next => regatta.starts[next].time),
-  }
-}
-
-// Returns the runs that a sighting's number points to best. A guess points to none.
-fn favorites_among(contenders: [Contender]) -> List<RunId> {
-  serious = contenders.filter(one => not one.is_sailing_on and not one.candidate.reading.is_guess())
-  serious
-    .filter(
-      one => not serious.any(other => other.candidate.reading.is_surer_than(one.candidate.reading))
-    )
-    .map(one => one.run)
+fn Fitter.runs(self) -> List<Run> {
+  List.filled_by(@entries.size, run => @entries[run].run(@tracks[run]))
 }
 
 // Fits each run by course order alone, to get a first idea of pace. Two runs may share a sighting
@@ -274,7 +166,7 @@ fn Fitter.share_out(edit self, legs: [List<F64>]) {
 // Of two sightings that could each be her finish, one that's ruled on is the truer one, however far
 // apart they are.
 fn Fitter.prefer_ruled_finish(edit self, run: RunId) {
-  var found = @entries[run].track
+  var found = @tracks[run]
   finish = found.steps.pop() else return
   if finish.stage != @entries[run].plan.marks.size - 1 { return }
   since = found.steps.last()?.time else @entries[run].plan.gun
@@ -291,8 +183,8 @@ fn Fitter.prefer_ruled_finish(edit self, run: RunId) {
 fn Fitter.prefer_surest_doubles(edit self, run: RunId) {
   open = @open_to(run)
   marks = @entries[run].plan.marks
-  var found = @entries[run].track
-  for at, step in @entries[run].track.steps {
+  var found = @tracks[run]
+  for at, step in @tracks[run].steps {
     used = open.first_where(candidate => candidate.sighting == step.sighting)
       else panic("a run's own sightings are open to it")
 
@@ -328,9 +220,9 @@ fn surest_double(used: Candidate, others: [Candidate]) -> Candidate {
 }
 
 fn Fitter.set_track(edit self, run: RunId, take found: Track) {
-  for step in @entries[run].track.steps { @holders[step.sighting] = none }
+  for step in @tracks[run].steps { @holders[step.sighting] = none }
   for step in found.steps { @holders[step.sighting] = run }
-  @entries[run].track = found
+  @tracks[run] = found
 }
 
 // Returns the candidates that a run could have without taking them from another. A boat sails one
@@ -338,7 +230,7 @@ fn Fitter.set_track(edit self, run: RunId, take found: Track) {
 fn Fitter.open_to(self, run: RunId) -> List<Candidate> {
   var after = Int.min_value(), until = Int.max_value()
   for other in @entries[run].attempts {
-    for step in @entries[other].track.steps {
+    for step in @tracks[other].steps {
       if other < run { after = max(after, step.time + track.double_seconds) }
       if other > run { until = min(until, step.time - track.double_seconds) }
     }
@@ -352,7 +244,7 @@ fn Fitter.open_to(self, run: RunId) -> List<Candidate> {
 // Returns whether the run found a better track.
 fn Fitter.refit(edit self, run: RunId) -> Bool {
   found = track.best(@entries[run].plan, @open_to(run))
-  if found.score < @entries[run].track.score + least_gain { return false }
+  if found.score < @tracks[run].score + least_gain { return false }
   @set_track(run, found)
   true
 }
@@ -374,7 +266,7 @@ fn Fitter.contest(edit self, sighting: SightingId) -> Bool {
 fn Fitter.close_rivals(edit self, sighting: SightingId) -> List<RunId> {
   var close = List<RunId>()
   holder = @holders[sighting] else return close
-  is_her_first = @entries[holder].track.steps[0].sighting == sighting
+  is_her_first = @tracks[holder].steps[0].sighting == sighting
   for rival in copy @contenders[sighting] {
     if rival.candidate.reading == :vouched { continue }  // There's nothing left to ask about it.
     is_her_earlier_attempt = rival.is_sailing_on and @entries[holder].attempts.has(rival.run)
@@ -400,7 +292,7 @@ fn Fitter.best_trade(edit self, holder: RunId, rival: Contender) -> Trade? {
 // rivals fail this, which saves fitting them: a bare ? has every boat on the water as a rival.
 fn Fitter.has_room_for(self, run: RunId, candidate: Candidate) -> Bool {
   entry = @entries[run]
-  steps = entry.track.steps
+  steps = @tracks[run].steps
   at = steps.partition_point(step => step.sighting < candidate.sighting)
   before = steps[..at].last_where(step => @is_clearly(run, step.sighting))
   after = steps[at..].first_where(step => @is_clearly(run, step.sighting))
@@ -425,8 +317,8 @@ fn Fitter.trade(
   wanted: Candidate,
   takes_rest: Bool,
 ) -> Trade? {
-  holder_had = @entries[holder].track
-  rival_had = @entries[rival].track
+  holder_had = @tracks[holder]
+  rival_had = @tracks[rival]
   kept = holder_had.steps.filter(step => {
     if takes_rest { step.sighting < wanted.sighting } else { step.sighting != wanted.sighting }
   })
