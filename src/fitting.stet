@@ -1,12 +1,13 @@
 // Shares the sightings out among the boats, so that their tracks together are as likely as we can
 // make them. Pace comes from the fit and the fit from pace, so it's done in rounds.
-import ./late_logs
 import ./lineup { Contender, Entry, Lineup, RunId }
 import ./logs { Logbook, SightingId }
+import ./overrides
 import ./pace { Run }
+import ./pace_setting
 import ./recalls
 import ./regatta { Regatta }
-import ./track { Candidate, Step, Track }
+import ./track { Candidate, Track }
 
 // There's a run for each boat in each of her fleet's starts, and `legs` has its expected times.
 // `rivals` has, for each sighting, the runs that it fits nearly as well as the one that has it.
@@ -27,30 +28,26 @@ const least_gain = 0.001
 const forcing_bonus = 1000.0
 
 // A lineup, with each run's track so far. A sighting's holder is the run whose track has it.
-type Fitter {
-  entries: List<Entry>,
-  tracks: List<Track>,
+pub type Fitter {
+  pub readonly entries: List<Entry>,
+  pub readonly tracks: List<Track>,
   contenders: List<List<Contender>>,
-  favorites: List<List<RunId>>,
+  pub readonly favorites: List<List<RunId>>,
   holders: List<RunId?>,
 }
 
 pub fn fit(regatta: Regatta, book: Logbook) -> Fit {
+  // This tilts the odds once, for every round. The search may still decide otherwise.
   var field = lineup.of(regatta, book)
   field.favor_racing_boats(regatta, book)
-  var fitter = Fitter(field)
-  var runs = fitter.rough_runs(regatta, book)
-  var legs = List<List<F64>>()
-  finish_where_vouched(regatta, book, edit runs)
-  late_logs.realign(regatta, edit runs)
-  for round in 0..rounds {
-    if round > 0 { fitter.add_likely_finishes(regatta, edit runs) }
 
-    // The rough runs may have a whole fleet on the wrong lap, which neighbors would only confirm.
-    legs = pace.expected_legs(regatta, runs, follows_neighbors: round > 0)
-    fitter.share_out(legs)
-    runs = fitter.runs()
-    finish_where_vouched(regatta, book, edit runs)
+  // `pace_setting` only steers the search, by saying when each boat is due.
+  var legs = pace_setting.first_legs(regatta, book, field)
+  var fitter = Fitter(field)
+  var runs = fit_to_pace(regatta, book, edit fitter, legs)
+  for _ in 1..rounds {
+    legs = pace_setting.refined_legs(regatta, fitter, runs)
+    runs = fit_to_pace(regatta, book, edit fitter, legs)
   }
 
   var rivals = List<List<RunId>>()
@@ -64,21 +61,15 @@ pub fn fit(regatta: Regatta, book: Logbook) -> Fit {
   Fit { runs, legs, rivals }
 }
 
-// A ! on her last sighting, if it's at the finishing mark, makes it her finish, whichever lap suits
-// her pace. A guess is hers only because she was due, so it doesn't show that she sailed on.
-fn finish_where_vouched(regatta: Regatta, book: Logbook, edit runs: List<Run>) {
-  for edit run in runs {
-    start = regatta.starts[run.start]
-    if start.is_abandoned or start.retired.has(run.boat) { continue }
-    if run.steps.last()?.stage == start.finish() { continue }
-    at = run.steps.find_last_where(step => book.sightings[step.sighting].names(run.boat))
-      else continue
-    last = book.sightings[run.steps[at].sighting]
-    if last.is_vouched_for() and last.mark == start.finishing_mark() {
-      run.steps.truncate(at + 1)
-      run.steps[at].stage = start.finish()
-    }
-  }
+// The search finds the likeliest tracks, and then `overrides` has the last word.
+fn fit_to_pace(
+  regatta: Regatta,
+  book: Logbook,
+  edit fitter: Fitter,
+  legs: [List<F64>],
+) -> List<Run> {
+  fitter.share_out(legs)
+  overrides.apply(regatta, book, edit fitter)
 }
 
 fn Fitter.new(take field: Lineup) -> Fitter {
@@ -88,46 +79,8 @@ fn Fitter.new(take field: Lineup) -> Fitter {
   Fitter { entries, tracks, contenders, favorites, holders }
 }
 
-fn Fitter.runs(self) -> List<Run> {
+pub fn Fitter.runs(self) -> List<Run> {
   List.filled_by(@entries.size, run => @entries[run].run(@tracks[run]))
-}
-
-// Fits each run by course order alone, to get a first idea of pace. Two runs may share a sighting
-// here, or fleets with the same sail numbers would have nothing to go on.
-fn Fitter.rough_runs(self, regatta: Regatta, book: Logbook) -> List<Run> {
-  // Course order would race round on every piece that fits her. Most pieces are the end of a sail.
-  owners = List.filled_by(@favorites.size, id => {
-    typed = book.sightings[id].typed.upper_ascii()
-    ending = @favorites[id].filter(run => regatta.boats[@entries[run].boat].sail.ends_with(typed))
-    if ending.is_empty() { @favorites[id] } else { ending }
-  })
-
-  List.filled_by(@entries.size, run => {
-    entry = @entries[run]
-    likely = entry.candidates.filter(candidate => owners[candidate.sighting].has(run))
-    entry.run(track.best(entry.plan, likely))
-  })
-}
-
-// If a fleet's last leg was taken to be so long that few of it could finish, too few would ever
-// time that leg again. So it's timed by each boat that was named at the line after her last buoy.
-fn Fitter.add_likely_finishes(self, regatta: Regatta, edit runs: List<Run>) {
-  for id, entry in @entries {
-    start = regatta.starts[entry.start]
-    last = runs[id].steps.last() else continue
-    if last.stage != start.finish() - 1 { continue }
-    likely = @open_to(id).first_where(other => {
-      other.mark == entry.plan.marks[start.finish()]
-        and @favorites[other.sighting].has(id)
-        and track.can_follow(entry.plan.marks[last.stage], last.time, other.mark, other.time)
-    }) else continue
-
-    runs[id].steps.push(Step {
-      stage: start.finish(),
-      sighting: likely.sighting,
-      time: likely.time,
-    })
-  }
 }
 
 // Starts from the sightings that are clearly one boat's, and improves on that until nothing helps.
@@ -156,70 +109,9 @@ fn Fitter.share_out(edit self, legs: [List<F64>]) {
       if @contest(sighting) { has_improved = true }
     }
   }
-
-  for run in 0..@entries.size {
-    @prefer_ruled_finish(run)
-    @prefer_surest_doubles(run)
-  }
 }
 
-// Of two sightings that could each be her finish, one that's ruled on is the truer one, however far
-// apart they are.
-fn Fitter.prefer_ruled_finish(edit self, run: RunId) {
-  var found = @tracks[run]
-  finish = found.steps.pop() else return
-  if finish.stage != @entries[run].plan.marks.size - 1 { return }
-  since = found.steps.last()?.time else @entries[run].plan.gun
-  open = @open_to(run).filter(other => other.time <= since or other.reading.is_ruling())
-  if not open.any(other => other.time > since) { return }
-  ruled = track.best(@entries[run].plan, open).steps.last() else return
-  if ruled.stage != finish.stage or ruled.time <= since { return }
-  found.steps.push(ruled)
-  @set_track(run, found)
-}
-
-// When a boat is typed twice, the surer number is the truer one, and then the first, whichever
-// suits her pace better. A bare ? repeats nobody.
-fn Fitter.prefer_surest_doubles(edit self, run: RunId) {
-  open = @open_to(run)
-  marks = @entries[run].plan.marks
-  var found = @tracks[run]
-  for at, step in @tracks[run].steps {
-    used = open.first_where(candidate => candidate.sighting == step.sighting)
-      else panic("a run's own sightings are open to it")
-
-    // It has to stay in order, and not become a double of her rounding before or after.
-    var others = open.filter(other => other.mark == used.mark and other.reading != :unread)
-    if found.steps.get(at - 1) is some(before) {
-      others.retain(
-        other => track.can_follow(marks[before.stage], before.time, other.mark, other.time)
-      )
-    }
-
-    if found.steps.get(at + 1) is some(after) {
-      others.retain(
-        other => track.can_follow(other.mark, other.time, marks[after.stage], after.time)
-      )
-    }
-
-    surest = surest_double(used, others)
-    found.steps[at] = Step { stage: step.stage, sighting: surest.sighting, time: surest.time }
-  }
-
-  @set_track(run, found)
-}
-
-// The one that takes its place may have a better double of its own.
-fn surest_double(used: Candidate, others: [Candidate]) -> Candidate {
-  better = others.first_where(other => {
-    (other.time - used.time).abs() <= track.double_seconds
-      and (Int(other.reading), other.sighting) < (Int(used.reading), used.sighting)
-  }) else return used
-
-  surest_double(better, others)
-}
-
-fn Fitter.set_track(edit self, run: RunId, take found: Track) {
+pub fn Fitter.set_track(edit self, run: RunId, take found: Track) {
   for step in @tracks[run].steps { @holders[step.sighting] = none }
   for step in found.steps { @holders[step.sighting] = run }
   @tracks[run] = found
@@ -227,7 +119,7 @@ fn Fitter.set_track(edit self, run: RunId, take found: Track) {
 
 // Returns the candidates that a run could have without taking them from another. A boat sails one
 // attempt at a time, so they're after her earlier attempts and before her later ones.
-fn Fitter.open_to(self, run: RunId) -> List<Candidate> {
+pub fn Fitter.open_to(self, run: RunId) -> List<Candidate> {
   var after = Int.min_value(), until = Int.max_value()
   for other in @entries[run].attempts {
     for step in @tracks[other].steps {
