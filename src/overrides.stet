@@ -1,9 +1,9 @@
 // The rules that decide the answer, whatever the search found likeliest.
-import ./fitting { Fitter }
 import ./lineup { RunId }
 import ./logs { Logbook }
 import ./pace { Run }
 import ./regatta { Regatta }
+import ./search { Fitter }
 import ./track { Candidate, Step }
 
 // Returns the runs that the search found, as these rules leave them.

@@ -1,12 +1,12 @@
 // Chooses the roundings that the legs are timed by, before each round of the search. Only the
 // expected times come out of here, so nothing that's assumed here puts a sighting in the answer.
-import ./fitting { Fitter }
 import ./late_logs
 import ./lineup { Lineup }
 import ./logs { Logbook }
 import ./overrides
 import ./pace { Run }
 import ./regatta { Regatta }
+import ./search { Fitter }
 import ./track { Step }
 
 // Returns each run's expected times for the first round, when nothing has been fitted yet.
