@@ -134,13 +134,17 @@ fn advice(day: Reconstruction, doubt: Doubt, reason: Reason) -> Text? {
       return "Correct it, or any ruling that contradicts it, or else {dismiss}."
     }
 
-    effect =
-      doubt.histories.first().map(index => effect_of(day, day.histories[index], doubt.sighting))
+    effect = doubt.subject.map(index => effect_of(day, day.histories[index], doubt.sighting))
     vouch = "write {sighting.typed}! here{(effect else :no_finish).warning}"
     return "If she had sailed the course this far, {vouch}. If not, {dismiss}."
   }
 
-  one = day.histories[try doubt.histories.first()]
+  if reason is :may_be_finish_of(racing) {
+    hers = day.regatta.label(day.histories[racing].boat)
+    return "If it was {hers}, write {ruling(sighting, hers)} here. If not, {dismiss}."
+  }
+
+  one = day.histories[try doubt.subject]
   label = day.regatta.label(one.boat)
   vouch = vouch_step(day, doubt, one, doubt.sighting)
   start = "the {clock.show(day.regatta.starts[day.regatta.last_attempt(one.start)].time)} start"
@@ -162,10 +166,6 @@ fn advice(day: Reconstruction, doubt: Doubt, reason: Reason) -> Text? {
       last = day.last_named(one) else doubt.sighting
       if effect_of(day, one, last) != :finish { return missed }
       "If she had sailed the whole course by then, {vouch_step(day, doubt, one, last)}. {missed}"
-    }
-    :may_be_finish_of(racing) => {
-      hers = day.regatta.label(day.histories[racing].boat)
-      "If it was {hers}, write {ruling(sighting, hers)} here. If not, {dismiss}."
     }
     :still_racing(after) => {
       leader = day.regatta.boats[day.histories[after].boat].sail
@@ -222,7 +222,7 @@ fn could_be_finish(day: Reconstruction, one: History, double: Sighting) -> Bool 
 fn ruling(sighting: Sighting, answer: Str) -> Text { "{sighting.typed.cut('=').0}={answer}" }
 
 fn stage_name(day: Reconstruction, doubt: Doubt, stage: Size) -> Text {
-  day.regatta.stage_name(day.histories[doubt.histories[0]].start, stage)
+  day.regatta.stage_name(day.histories[doubt.counted_in()].start, stage)
 }
 
 fn entrant(day: Reconstruction, index: Size) -> Text {

@@ -28,12 +28,20 @@ pub type Reason =
   | earlier_double(SightingId)
   | later_double(SightingId)
 
-// `histories` are those that the doubt is about. It's urgent if a place could turn on it.
+// `subject` is the history of the boat in question: the one that counts the sighting, or else hers
+// that it's ruled to be, if she had started. `histories` are all that the doubt could change, in no
+// special order. It's urgent if a place could turn on it.
 pub data Doubt {
   sighting: SightingId,
   reasons: List<Reason>,
+  subject: Size?,
   histories: List<Size>,
   is_urgent: Bool,
+}
+
+// Returns the subject, for a reason that's only given to a sighting that's in a history.
+pub fn Doubt.counted_in(self) -> Size {
+  @subject else panic("this doubt's sighting is in a history")
 }
 
 // A stray sighting is offered to the few boats that were due at its mark within this many seconds.
@@ -88,13 +96,16 @@ fn doubt(
   id: SightingId,
   reasons: [Reason],
 ) -> Doubt {
-  var histories = List<Size>(), is_urgent = false
+  sighting = day.book.sightings[id]
+  var subject: Size? = none, histories = List<Size>(), is_urgent = false
   if places.get(id) is some(counted) {
+    subject = counted.history
     histories.push(counted.history)
     is_urgent = is_finish(day, counted)
   } else {
-    histories = named_histories(day, day.book.sightings[id])
-    is_urgent = day.regatta.is_finishing_mark(day.book.sightings[id].mark)
+    histories = named_histories(day, sighting)
+    if sighting.is_ruled() and histories is [only] { subject = only }
+    is_urgent = day.regatta.is_finishing_mark(sighting.mark)
   }
 
   for reason in reasons {
@@ -103,15 +114,16 @@ fn doubt(
       :missed_nearby(unseen) => histories.append(unseen.map(missed => missed.history))
       :could_be(rival) => {
         histories.push(rival)
-        if would_be_finish(day, rival, day.book.sightings[id]) { is_urgent = true }
+        if would_be_finish(day, rival, sighting) { is_urgent = true }
       }
       :may_be_finish_of(racing) => {
         histories.push(racing)
         is_urgent = true
       }
-      :rarely_named => histories.append(named_histories(day, day.book.sightings[id]))
+      :rarely_named => histories.append(named_histories(day, sighting))
       :sailed_on => {
-        histories.append(same_race(day, day.histories[histories[0]]))
+        abandoned = day.histories[subject else panic("the start that she sailed on from has it")]
+        histories.append(same_race(day, abandoned))
         is_urgent = true
       }
       :too_close(ahead) | :logs_disagree(ahead, _) =>
@@ -120,7 +132,7 @@ fn doubt(
     }
   }
 
-  Doubt { sighting: id, reasons, histories, is_urgent }
+  Doubt { sighting: id, reasons, subject, histories, is_urgent }
 }
 
 // Returns the histories of the boats that a sighting's number points to, at its time.

@@ -37,6 +37,19 @@ test "a stray sighting at the finish comes first" {
     == [("7001", true, [:out_of_place]), ("1234", false, [:out_of_place])]
 }
 
+// Returns the subject of each doubt, if these lines take the place of 7001's finish.
+fn subjects_with(lines: Str) -> List<Size?> {
+  day = samples.reconstruct(one_race, edited(firefly_log(), [("10:22:00 line 7001", lines)]))
+  samples.doubts_of(day).map(one => one.subject)
+}
+
+test "a doubt's subject is the boat that counts its sighting, or that it's ruled to be" {
+  expect subjects_with("10:22:00 line ?") == [2]
+  expect subjects_with("10:22:00 line 7001=7001\n10:28:00 line 01=7001") == [2]
+  expect subjects_with("10:22:00 line 7001\n10:28:00 line 7001") == [none]
+  expect subjects_with("10:22:00 line 7001\n09:50:00 top 01=7001") == [none]
+}
+
 test "a ruling that can't be followed is raised again" {
   expect doubts_in("{firefly_log()}09:50:00 top 1=1234") == [("1=1234", true, [:impossible_ruling])]
 }
