@@ -1,4 +1,5 @@
 // Puts the day together: the fit, and the checked histories that everything else is drawn from.
+import ./clock
 import ./fitting
 import ./history { History }
 import ./logs { Logbook, SightingId }
@@ -51,6 +52,13 @@ pub fn Reconstruction.last_named(self, one: History) -> SightingId? {
 pub fn Reconstruction.describe(self, place: history.Place) -> Text {
   one = @histories[place.history]
   "{@regatta.label(one.boat)} at {@regatta.stage_name(one.start, place.stage)}"
+}
+
+// Shows a sighting as its log has it, as in: log:7 "10:42:13 windward 3412"
+pub fn Reconstruction.quote(self, id: SightingId) -> Text {
+  sighting = @book.sightings[id]
+  mark = @regatta.marks[sighting.mark]
+  "{sighting.source.show()} \"{clock.show(sighting.time)} {mark} {sighting.typed}\""
 }
 
 // Returns the positions of the histories that are wanted.
