@@ -4,6 +4,7 @@ import ./doubts { Doubt, Reason }
 import ./history { History }
 import ./logs { Sighting, SightingId }
 import ./reconstruction { Reconstruction }
+import ./results
 import ./track
 
 // What a ! on a sighting would do, and what the report then has to say.
@@ -139,10 +140,11 @@ fn effect_of(day: Reconstruction, one: History, id: SightingId) -> Effect {
   // makes it her finish, even if she's retired or has later sightings.
   if start.course.count(stage => stage.mark == sighting.mark) == 1 { return :makes_finish }
 
-  // A later guess only matters if it's her finish.
+  // A later guess only matters if it's her finish. Each attempt is held against the course of
+  // `start`, which may be shorter than her own.
   is_last = doubts.same_race(day, one).all(index => {
     attempt = day.histories[index]
-    later = attempt.roundings.get(start.finish())?.sighting else day.last_named(attempt)
+    later = results.crossing_of(attempt, start)?.sighting else day.last_named(attempt)
     (later else id) <= id
   })
 

@@ -187,7 +187,7 @@ fn tail_ender(day: Reconstruction, one: History) -> Reason? {
   if day.book.sightings[first].is_vouched_for() { return none }
   previous = try day.regatta.previous_race(one.start)
   before = day.history_of(one.boat, previous)
-  if before.roundings.size == day.regatta.starts[previous].course.size { return none }
+  if results.crossing_of(before, day.regatta.starts[previous]) is not none { return none }
   last = try before.roundings.last()?.sighting
   gap = day.regatta.starts[one.start].time - day.book.sightings[last].time
   if gap <= tail_ender_seconds { :tail_ender(last, first) } else { none }

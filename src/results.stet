@@ -21,8 +21,9 @@ pub fn finish_of(history: History, start: Start) -> Finish? {
   crossing_of(history, start)
 }
 
-// Returns the finish in her lap history, even if it gives her no place.
-fn crossing_of(history: History, start: Start) -> Finish? {
+// Returns her crossing of the finishing line, if her lap history reaches the end of this start's
+// course, even if it gives her no place.
+pub fn crossing_of(history: History, start: Start) -> Finish? {
   last = try history.roundings.get(start.finish())
   Finish { boat: history.boat, time: last.time, sighting: try last.sighting }
 }

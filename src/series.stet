@@ -104,7 +104,7 @@ fn is_scored(day: Reconstruction, id: StartId) -> Bool {
   start = day.regatta.starts[id]
   not start.is_abandoned and day.histories.any(one => {
     if one.start != id or start.retired.has(one.boat) { return false }
-    one.roundings.size == start.course.size or results.hand_placing(day, one) is not none
+    results.crossing_of(one, start) is not none or results.hand_placing(day, one) is not none
   })
 }
 
