@@ -142,7 +142,7 @@ fn effect_of(day: Reconstruction, one: History, id: SightingId) -> Effect {
 
   // A later guess only matters if it's her finish. Each attempt is held against the course of
   // `start`, which may be shorter than her own.
-  is_last = doubts.same_race(day, one).all(index => {
+  is_last = day.attempts_of(one).all(index => {
     attempt = day.histories[index]
     later = results.crossing_of(attempt, start)?.sighting else day.last_named(attempt)
     (later else id) <= id

@@ -123,7 +123,7 @@ fn doubt(
       :rarely_named => histories.append(named_histories(day, sighting))
       :sailed_on => {
         abandoned = day.histories[subject else panic("the start that she sailed on from has it")]
-        histories.append(same_race(day, abandoned))
+        histories.append(day.attempts_of(abandoned))
         is_urgent = true
       }
       :too_close(ahead) | :logs_disagree(ahead, _) =>
@@ -141,20 +141,10 @@ fn named_histories(day: Reconstruction, sighting: Sighting) -> List<Size> {
   for boat in sighting.likeliest_boats() {
     if sighting.reading_for(boat) == :unread { continue }
     start = day.regatta.current_start(day.regatta.boats[boat].fleet, sighting.time) else continue
-    index = day.histories.find_where(one => one.start == start and one.boat == boat)
-      else panic("a boat has a history in each of her fleet's starts")
-    named.push(index)
+    named.push(day.find_history(boat, start))
   }
 
   named
-}
-
-// Returns her histories in all the starts of this race.
-pub fn same_race(day: Reconstruction, one: History) -> List<Size> {
-  race = day.regatta.starts[one.start].race
-  day.find_histories(
-    other => other.boat == one.boat and day.regatta.starts[other.start].race == race
-  )
 }
 
 fn is_finish(day: Reconstruction, place: Place) -> Bool {

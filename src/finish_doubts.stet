@@ -171,13 +171,9 @@ fn unseen_laps(day: Reconstruction, one: History, laps: [Set<MarkId>]) -> List<R
 
 // Whether she was seen sailing in an abandoned start of this race.
 fn was_under_way(day: Reconstruction, one: History) -> Bool {
-  race = day.regatta.starts[one.start].race
-  day.histories.any(other => {
-    start = day.regatta.starts[other.start]
-    other.boat == one.boat
-      and start.race == race
-      and start.is_abandoned
-      and not other.roundings.is_empty()
+  day.attempts_of(one).any(index => {
+    attempt = day.histories[index]
+    day.regatta.starts[attempt.start].is_abandoned and not attempt.roundings.is_empty()
   })
 }
 

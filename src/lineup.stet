@@ -85,10 +85,11 @@ pub fn of(regatta: Regatta, book: Logbook) -> Lineup {
 
 fn plan_for(regatta: Regatta, book: Logbook, id: StartId) -> Plan {
   start = regatta.starts[id]
+  attempts = regatta.attempts(id)
   var watched = Set<MarkId>()
   for sighting in book.sightings {
     current = regatta.current_start(start.fleet, sighting.time) else continue
-    if regatta.starts[current].race == start.race { watched.add(sighting.mark) }
+    if attempts.has(current) { watched.add(sighting.mark) }
   }
 
   marks = start.course.map(stage => stage.mark)

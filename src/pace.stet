@@ -66,10 +66,7 @@ pub data Paces { legs: List<List<F64>>, timed_fleets: Set<FleetId> }
 
 // Works out the legs' times without supposing that we know which start of a race a boat took.
 pub fn regardless_of_recalls(regatta: Regatta, runs: [Run]) -> Paces {
-  regardless_of_guns(regatta, runs, id => {
-    start = regatta.starts[id]
-    regatta.starts.count(other => other.fleet == start.fleet and other.race == start.race) > 1
-  })
+  regardless_of_guns(regatta, runs, id => regatta.attempts(id).size > 1)
 }
 
 // Works out the legs' times without timing any from the gun of a start that's left out.

@@ -36,9 +36,20 @@ pub fn Reconstruction.new(take regatta: Regatta, take book: Logbook) -> Reconstr
   Reconstruction { regatta, book, histories, legs: fit.legs, rivals: fit.rivals }
 }
 
-pub fn Reconstruction.history_of(self, boat: BoatId, start: StartId) -> read History {
-  @histories.first_where(one => one.start == start and one.boat == boat)
+// Returns the position of her history in this start.
+pub fn Reconstruction.find_history(self, boat: BoatId, start: StartId) -> Size {
+  @histories.find_where(one => one.start == start and one.boat == boat)
     else panic("a boat has a history in each of her fleet's starts")
+}
+
+pub fn Reconstruction.history_of(self, boat: BoatId, start: StartId) -> read History {
+  @histories[@find_history(boat, start)]
+}
+
+// Returns the positions of her histories in all the starts of this race.
+pub fn Reconstruction.attempts_of(self, one: History) -> List<Size> {
+  starts = @regatta.attempts(one.start)
+  @find_histories(other => other.boat == one.boat and starts.has(other.start))
 }
 
 // Returns the last sighting in her history that isn't a guess.

@@ -90,6 +90,17 @@ pub fn Regatta.restart_of(self, id: StartId) -> StartId? {
   if next.fleet == @starts[id].fleet { id + 1 } else { none }
 }
 
+// Returns all the starts of this start's race, in order: any that were abandoned, and any that
+// stood.
+pub fn Regatta.attempts(self, id: StartId) -> List<StartId> {
+  var found = List<StartId>()
+  for other, start in @starts {
+    if start.fleet == @starts[id].fleet and start.race == @starts[id].race { found.push(other) }
+  }
+
+  found
+}
+
 // Returns the last start of this start's race, which is the one that a boat retires from.
 pub fn Regatta.last_attempt(self, id: StartId) -> StartId {
   @last_attempt(@restart_of(id) else return id)

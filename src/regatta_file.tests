@@ -21,6 +21,11 @@ fn route(regatta: Regatta, start: Size) -> Text {
   regatta.starts[start].course.map(stage => "{regatta.marks[stage.mark]}{stage.lap}").join(" ")
 }
 
+test "a race's attempts are its own fleet's starts, up to the one that stood" {
+  regatta = parse(two_fleets)
+  expect List.filled_by(4, id => regatta.attempts(id)) == [[0, 1], [0, 1], [2], [3]]
+}
+
 test "a course is its laps and then its finish" {
   regatta = parse(two_fleets)
   expect route(regatta, 1) == "windward1 wing1 leeward1 windward2 leeward2 windward3 leeward3 line3"
