@@ -68,9 +68,8 @@ pub fn citation(numbers: [Int]) -> Text {
 
 pub fn fate_text(day: Reconstruction, fate: Fate) -> Text {
   match fate {
-    :counted(place) =>
-      "{day.describe(place)} in {day.regatta.race_name(day.histories[place.history].start)}"
-    :double(place) => "set aside, as a double of {day.describe(place)}"
+    :counted(at) => "{day.describe(at)} in {day.regatta.race_name(day.histories[at.history].start)}"
+    :double(at) => "set aside, as a double of {day.describe(at)}"
     :abandoned => "set aside, as it's from an abandoned start"
     :dismissed => "set aside, as it was ruled to be nobody"
     :stray => "set aside, as it fits no boat"
@@ -86,8 +85,8 @@ fn explain(day: Reconstruction, doubt: Doubt, reason: Reason) -> Text {
     :out_of_place => out_of_place(day, doubt)
     :impossible_ruling =>
       "The ruling can't be followed: she wasn't racing or wasn't due, or it's out of course order."
-    :missed_nearby(places) =>
-      "Due about then, and not seen: {places.map(place => day.describe(place)).join("; ")}."
+    :missed_nearby(unseen) =>
+      "Due about then, and not seen: {unseen.map(at => day.describe(at)).join("; ")}."
     :could_be(rival) => "It fits {entrant(day, rival)} nearly as well."
     :may_have_sailed_on => "She may have sailed on from the abandoned start."
     :sailed_on => "She seems to have sailed on after the restart."
@@ -97,7 +96,7 @@ fn explain(day: Reconstruction, doubt: Doubt, reason: Reason) -> Text {
     :may_be_finish_of(racing) => "It could be the missing finish of {entrant(day, racing)}."
     :still_racing(after) => "It has her still racing after {day.regatta.label(day.histories[after].boat)} finished, so she's placed lower than her `finished` line says."
     :guessed_finish => "The number is a guess, from when she was due."
-    :may_be_double(place) => "It may be a double of {day.describe(place)}."
+    :may_be_double(at) => "It may be a double of {day.describe(at)}."
     :rarely_named => "Most of her sightings have a number that fits another boat as well."
     :unseen_lap(stage) =>
       "Nobody made out her number for a whole lap before {stage_name(day, doubt, stage)}."
@@ -135,6 +134,6 @@ fn out_of_place(day: Reconstruction, doubt: Doubt) -> Text {
     rounding => rounding.sighting is not none and rounding.time <= sighting.time
   )
     else return "{label} wasn't due here. She had started at {clock.show(day.regatta.starts[start].time)}."
-  place = day.regatta.stage_name(start, stage)
-  "{label} wasn't due here. She had been at {place} at {clock.show(one.roundings[stage].time)}."
+  reached = day.regatta.stage_name(start, stage)
+  "{label} wasn't due here. She had been at {reached} at {clock.show(one.roundings[stage].time)}."
 }

@@ -1,7 +1,7 @@
 // Picks out the sightings that the race officer should settle.
 import ./fates { Fate }
 import ./finish_doubts
-import ./history { History, Place }
+import ./history { History, RoundingId }
 import ./logs { Sighting, SightingId }
 import ./reconstruction { Reconstruction }
 
@@ -9,7 +9,8 @@ pub type Reason =
   | unknown_number
   | out_of_place
   | impossible_ruling
-  | missed_nearby(List<Place>)  // Roundings that weren't seen, and that a stray sighting might be
+  // Roundings that weren't seen, and that a stray sighting might be
+  | missed_nearby(List<RoundingId>)
   | could_be(history: Size)
   | may_have_sailed_on
   | sailed_on
@@ -18,7 +19,7 @@ pub type Reason =
   | may_be_finish_of(history: Size)  // It's set aside with another fleet's abandoned start.
   | still_racing(after: Size)  // She's placed by hand, and this history had reached the finish.
   | guessed_finish
-  | may_be_double(Place)
+  | may_be_double(RoundingId)
   | rarely_named
   | unseen_lap(stage: Size)
   | too_quick(stage: Size)
@@ -60,7 +61,7 @@ pub fn find(day: Reconstruction, all_fates: [Fate]) -> List<Doubt> {
   var reasons = List.filled(all_fates.size, List<Reason>())
   for id, fate in all_fates {
     if fate is :stray { reasons[id] = stray_reasons(day, day.book.sightings[id]) }
-    if fate is :double(place) and is_ruling_passed_over(day, id, place) {
+    if fate is :double(at) and is_ruling_passed_over(day, id, at) {
       reasons[id].push(:impossible_ruling)
     }
   }
@@ -75,16 +76,16 @@ pub fn find(day: Reconstruction, all_fates: [Fate]) -> List<Doubt> {
     }
   }
 
-  places = history.places(day.histories)
+  counted_at = history.where_counted(day.histories)
   for start in 0..day.regatta.starts.size {
-    for (id, reason) in finish_doubts.find(day, all_fates, places, start) {
+    for (id, reason) in finish_doubts.find(day, all_fates, counted_at, start) {
       reasons[id].push_unique(reason)
     }
   }
 
   var found = List<Doubt>()
   for id, about in reasons {
-    if not about.is_empty() { found.push(doubt(day, places, id, about)) }
+    if not about.is_empty() { found.push(doubt(day, counted_at, id, about)) }
   }
 
   found.sorted_by(each_doubt => not each_doubt.is_urgent)
@@ -92,13 +93,13 @@ pub fn find(day: Reconstruction, all_fates: [Fate]) -> List<Doubt> {
 
 fn doubt(
   day: Reconstruction,
-  places: Map<SightingId, Place>,
+  counted_at: Map<SightingId, RoundingId>,
   id: SightingId,
   reasons: [Reason],
 ) -> Doubt {
   sighting = day.book.sightings[id]
   var subject: Size? = none, histories = List<Size>(), is_urgent = false
-  if places.get(id) is some(counted) {
+  if counted_at.get(id) is some(counted) {
     subject = counted.history
     histories.push(counted.history)
     is_urgent = is_finish(day, counted)
@@ -127,7 +128,7 @@ fn doubt(
         is_urgent = true
       }
       :too_close(ahead) | :logs_disagree(ahead, _) =>
-        histories.push((places.get(ahead) else panic("a finish is counted")).history)
+        histories.push((counted_at.get(ahead) else panic("a finish is counted")).history)
       else => is_urgent = true
     }
   }
@@ -147,8 +148,8 @@ fn named_histories(day: Reconstruction, sighting: Sighting) -> List<Size> {
   named
 }
 
-fn is_finish(day: Reconstruction, place: Place) -> Bool {
-  place.stage == day.regatta.starts[day.histories[place.history].start].finish()
+fn is_finish(day: Reconstruction, at: RoundingId) -> Bool {
+  at.stage == day.regatta.starts[day.histories[at.history].start].finish()
 }
 
 // Whether the sighting is at a rival's finishing mark, and later than all her other roundings.
@@ -190,9 +191,9 @@ fn first_after_restart(day: Reconstruction, one: History) -> SightingId? {
 }
 
 // A ruled sighting counts ahead of its doubles, unless course order or the next start forbids it.
-fn is_ruling_passed_over(day: Reconstruction, double: SightingId, place: Place) -> Bool {
-  counted = day.histories[place.history].roundings[place.stage].sighting
-    else panic("a double repeats a sighting")
+fn is_ruling_passed_over(day: Reconstruction, double: SightingId, at: RoundingId) -> Bool {
+  counted =
+    day.histories[at.history].roundings[at.stage].sighting else panic("a double repeats a sighting")
   day.book.sightings[double].is_ruled() and not day.book.sightings[counted].is_ruled()
 }
 
@@ -207,19 +208,19 @@ fn stray_reasons(day: Reconstruction, sighting: Sighting) -> List<Reason> {
 }
 
 // Returns the unseen roundings of the sighting's mark that were due closest to its time.
-fn missed_nearby(day: Reconstruction, sighting: Sighting) -> List<Place> {
-  var found = List<(F64, Place)>()
+fn missed_nearby(day: Reconstruction, sighting: Sighting) -> List<RoundingId> {
+  var found = List<(F64, RoundingId)>()
   for index, one in day.histories {
     start = day.regatta.starts[one.start]
     if start.is_abandoned or start.is_out(one.boat) { continue }
     for stage, planned in start.course.first_items(one.roundings.size + 1) {
       if planned.mark != sighting.mark { continue }
       gap = ((unseen_due(day, index, stage) else continue) - F64(sighting.time)).abs()
-      if gap <= nearby_seconds { found.push((gap, Place { history: index, stage })) }
+      if gap <= nearby_seconds { found.push((gap, RoundingId { history: index, stage })) }
     }
   }
 
-  found.sorted_by(((gap, _)) => gap).first_items(most_suggestions).map(((_, place)) => place)
+  found.sorted_by(((gap, _)) => gap).first_items(most_suggestions).map(((_, at)) => at)
 }
 
 // Returns when she was due at an inferred stage, or at the one after her last sighting.

@@ -28,7 +28,7 @@ test "repairs that can only be made in one way aren't doubts" {
 
 test "a number that isn't entered comes with the boats that were missed just then" {
   expect doubts_after([("12:36 top 5634", "12:36 top 9999")])
-    == [("9999", false, [:unknown_number, :missed_nearby([Place { history: 1, stage: 2 }])])]
+    == [("9999", false, [:unknown_number, :missed_nearby([RoundingId { history: 1, stage: 2 }])])]
   expect doubts_after([("12:36 top 5634", "12:36 top 9999=5634")]) == []
 }
 
@@ -129,7 +129,7 @@ test "a guessed finish is raised until it's ruled on" {
 
 test "a finish that may be another boat's double is raised" {
   expect doubts_after([("10:21:00 line 5634", "10:20:28 line 34")])
-    == [("34", true, [:may_be_double(Place { history: 0, stage: 4 })])]
+    == [("34", true, [:may_be_double(RoundingId { history: 0, stage: 4 })])]
 }
 
 test "a finish that rests on a lap that nobody saw is raised" {

@@ -1,14 +1,14 @@
 // What became of each sighting.
 import ./clock { Time }
-import ./history { Place }
+import ./history { RoundingId }
 import ./logs { Sighting, SightingId }
 import ./reconstruction { Reconstruction }
 import ./regatta { BoatId }
 import ./track
 
 pub type Fate =
-  | counted(Place)
-  | double(Place)  // The rounding is counted, from another sighting.
+  | counted(RoundingId)
+  | double(RoundingId)  // The rounding is counted, from another sighting.
   | abandoned
   | dismissed
   | stray  // Nothing explains it.
@@ -21,7 +21,7 @@ pub fn of(day: Reconstruction) -> List<Fate> {
   claim every index, one in day.histories {
     every stage, rounding in one.roundings {
       if rounding.sighting is some(id) {
-        result[id] == fate_at(day, Place { history: index, stage })
+        result[id] == fate_at(day, RoundingId { history: index, stage })
       }
     }
   }
@@ -29,20 +29,20 @@ pub fn of(day: Reconstruction) -> List<Fate> {
   // Whatever is said of a sighting is so.
   claim every id, fate in result { is_true_of(day, id, fate) }
 
-  places = history.places(day.histories)
-  List.filled_by(day.book.sightings.size, id => fate_of(day, places, id))
+  counted_at = history.where_counted(day.histories)
+  List.filled_by(day.book.sightings.size, id => fate_of(day, counted_at, id))
 }
 
-spec fn fate_at(day: Reconstruction, place: Place) -> Fate {
-  if stands(day, place) { :counted(place) } else { :abandoned }
+spec fn fate_at(day: Reconstruction, at: RoundingId) -> Fate {
+  if stands(day, at) { :counted(at) } else { :abandoned }
 }
 
 spec fn is_true_of(day: Reconstruction, id: Int, fate: Fate) -> Bool {
   sighting = day.book.sightings.get(id) else return false
   if sighting.is_dismissed { return fate is :dismissed }
   match fate {
-    :counted(place) => stands(day, place) and history.is_counted_at(day.histories, place, id)
-    :double(place) => stands(day, place) and repeats(day, id, place)
+    :counted(at) => stands(day, at) and history.is_counted_at(day.histories, at, id)
+    :double(at) => stands(day, at) and repeats(day, id, at)
     :abandoned => any suspect in sighting.suspects {
       awaits_restart(day, suspect.boat, sighting.time)
         or could_sail_on(day, suspect.boat, sighting.time)
@@ -53,16 +53,16 @@ spec fn is_true_of(day: Reconstruction, id: Int, fate: Fate) -> Bool {
 }
 
 // The rounding is in a start that wasn't abandoned.
-spec fn stands(day: Reconstruction, place: Place) -> Bool {
-  day.histories.get(place.history) is some(one)
+spec fn stands(day: Reconstruction, at: RoundingId) -> Bool {
+  day.histories.get(at.history) is some(one)
     and day.regatta.starts.get(one.start)?.is_abandoned == false
 }
 
 // Another sighting gave that rounding, at this mark, within 30 seconds, and this could be her too.
-spec fn repeats(day: Reconstruction, id: Int, place: Place) -> Bool {
+spec fn repeats(day: Reconstruction, id: Int, at: RoundingId) -> Bool {
   day.book.sightings.get(id) is some(sighting)
-    and day.histories.get(place.history) is some(one)
-    and one.roundings.get(place.stage)?.sighting is some(other)
+    and day.histories.get(at.history) is some(one)
+    and one.roundings.get(at.stage)?.sighting is some(other)
     and other != id
     and day.book.sightings.get(other) is some(counted)
     and counted.mark == sighting.mark
@@ -86,58 +86,58 @@ spec fn could_sail_on(day: Reconstruction, boat: BoatId, time: Int) -> Bool {
   }
 }
 
-fn fate_of(day: Reconstruction, places: Map<SightingId, Place>, id: SightingId) -> Fate {
-  proved require history.are_places_in(day.histories, places)
-  claim if places.get(id) is some(place) { result == fate_at(day, place) }
+fn fate_of(day: Reconstruction, counted_at: Map<SightingId, RoundingId>, id: SightingId) -> Fate {
+  proved require history.says_where_counted(day.histories, counted_at)
+  claim if counted_at.get(id) is some(at) { result == fate_at(day, at) }
   claim is_true_of(day, id, result)
 
   sighting = day.book.sightings[id]
   if sighting.is_dismissed { return :dismissed }
-  if places.get(id) is some(place) {
-    return if is_abandoned(day, place) { :abandoned } else { :counted(place) }
+  if counted_at.get(id) is some(at) {
+    return if is_abandoned(day, at) { :abandoned } else { :counted(at) }
   }
 
-  if repeated_roundings(day, places, id).first() is some(place) {
-    return if is_abandoned(day, place) { :abandoned } else { :double(place) }
+  if repeated_roundings(day, counted_at, id).first() is some(at) {
+    return if is_abandoned(day, at) { :abandoned } else { :double(at) }
   }
 
   if is_between_attempts(day, sighting) { :abandoned } else { :stray }
 }
 
-fn is_abandoned(day: Reconstruction, place: Place) -> Bool {
-  day.regatta.starts[day.histories[place.history].start].is_abandoned
+fn is_abandoned(day: Reconstruction, at: RoundingId) -> Bool {
+  day.regatta.starts[day.histories[at.history].start].is_abandoned
 }
 
 // Returns the other counted roundings that this sighting could be a double of, likeliest first.
 // A bare ? stands for a boat that the volunteer couldn't name, so it repeats nobody.
 pub fn repeated_roundings(
   day: Reconstruction,
-  places: Map<SightingId, Place>,
+  counted_at: Map<SightingId, RoundingId>,
   id: SightingId,
-) -> List<Place> {
-  claim if history.are_places_in(day.histories, places) {
-    every place in result { repeats(day, id, place) }
+) -> List<RoundingId> {
+  claim if history.says_where_counted(day.histories, counted_at) {
+    every at in result { repeats(day, id, at) }
   }
 
   sightings = day.book.sightings
   sighting = sightings[id]
   from = sightings.partition_point(other => other.time < sighting.time - track.double_seconds)
   to = sightings.partition_point(other => other.time <= sighting.time + track.double_seconds)
-  var found = List<(Int, Int, Place)>()
+  var found = List<(Int, Int, RoundingId)>()
   for other in from..to {
-    invariant if history.are_places_in(day.histories, places) {
+    invariant if history.says_where_counted(day.histories, counted_at) {
       every each_found in found { repeats(day, id, each_found.2) }
     }
 
     if other == id or sightings[other].mark != sighting.mark { continue }
-    place = places.get(other) else continue
-    reading = sighting.reading_for(day.histories[place.history].boat) else continue
+    at = counted_at.get(other) else continue
+    reading = sighting.reading_for(day.histories[at.history].boat) else continue
     if reading != :unread {
-      found.push((Int(reading), (sightings[other].time - sighting.time).abs(), place))
+      found.push((Int(reading), (sightings[other].time - sighting.time).abs(), at))
     }
   }
 
-  found.sorted_by(((sureness, gap, _)) => (sureness, gap)).map(((_, _, place)) => place)
+  found.sorted_by(((sureness, gap, _)) => (sureness, gap)).map(((_, _, at)) => at)
 }
 
 // Whether every boat that the number best fits was in an abandoned start at the time. Such boats

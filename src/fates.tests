@@ -9,9 +9,9 @@ fn fate_with(line: Str, entries: Str = one_race) -> Fate {
 }
 
 expect fate_with("10:04:30 top {each("1234", "234", "1243")}")
-  == :double(Place { history: 0, stage: 0 })
+  == :double(RoundingId { history: 0, stage: 0 })
 
-expect fate_with("10:04:14 top 34") == :double(Place { history: 1, stage: 0 })
+expect fate_with("10:04:14 top 34") == :double(RoundingId { history: 1, stage: 0 })
 expect fate_with("10:04:05 top 1234=nobody") == :dismissed
 
 expect fate_with(
@@ -19,11 +19,11 @@ expect fate_with(
 ) == :stray
 
 test "the first of a double counts, even if the second suits her pace better" {
-  expect fate_with("10:19:45 line 1234") == :counted(Place { history: 0, stage: 4 })
+  expect fate_with("10:19:45 line 1234") == :counted(RoundingId { history: 0, stage: 4 })
 }
 
 test "a whole number counts ahead of an earlier part of it" {
-  expect fate_with("10:19:58 line 234") == :double(Place { history: 0, stage: 4 })
+  expect fate_with("10:19:58 line 234") == :double(RoundingId { history: 0, stage: 4 })
 }
 
 test "whatever a boat does between an abandoned start and its restart is set aside" {
@@ -59,7 +59,7 @@ fn fates_of(lines: [Str], rest: Str) -> List<Fate> {
   found
 }
 
-const her_finish = Place { history: 0, stage: 4 }
+const her_finish = RoundingId { history: 0, stage: 4 }
 
 test "a whole number counts ahead of a part of it, even if the part suits her pace better" {
   expect fates_of(["10:16:30 line 234", "10:16:58 line 1234"], short_last_leg())
@@ -107,5 +107,5 @@ test "a double of one rounding isn't counted as the next" {
   typed = each("34=1234", "34=1234!")
   lines = ["10:03:23", "10:03:25", "10:03:55"].map(time => "{time} top {typed}")
   found = fates_of(lines.map(line => line[..]), short_last_leg().replace("10:04:00 top 1234", ""))
-  expect found[1] == :double(Place { history: 0, stage: 0 })
+  expect found[1] == :double(RoundingId { history: 0, stage: 0 })
 }

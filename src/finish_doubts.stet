@@ -1,7 +1,7 @@
 // Looks at what each boat's result rests on.
 import ./doubts { Reason }
 import ./fates { Fate }
-import ./history { History, Place }
+import ./history { History, RoundingId }
 import ./logs { Sighting, SightingId }
 import ./reconstruction { Reconstruction }
 import ./regatta { MarkId, StartId }
@@ -23,7 +23,7 @@ const tail_ender_seconds = 15 * 60
 pub fn find(
   day: Reconstruction,
   all_fates: [Fate],
-  places: Map<SightingId, Place>,
+  counted_at: Map<SightingId, RoundingId>,
   id: StartId,
 ) -> List<(SightingId, Reason)> {
   start = day.regatta.starts[id]
@@ -41,7 +41,7 @@ pub fn find(
     }
 
     if not day.book.sightings[last].is_vouched_for() {
-      for reason in number_reasons(day, places, one, last) + course_reasons(day, index, laps) {
+      for reason in number_reasons(day, counted_at, one, last) + course_reasons(day, index, laps) {
         found.push((last, reason))
       }
     }
@@ -54,24 +54,24 @@ pub fn find(
   found.append(order_reasons(finishers, logged))
   found.append(later_doubles(day, finishers, doubles, logged))
   for i in 1..finishers.size {
-    if earlier_double(day, places, finishers[i], finishers[i - 1]) is some(double) {
+    if earlier_double(day, counted_at, finishers[i], finishers[i - 1]) is some(double) {
       found.push((finishers[i].sighting, :earlier_double(double)))
     }
   }
 
   for overruling in results.overrulings(day, id) {
-    leader = places.get(overruling.behind) else panic("a finish is counted")
+    leader = counted_at.get(overruling.behind) else panic("a finish is counted")
     found.push((overruling.sighting, :still_racing(leader.history)))
   }
 
-  found + finishes_set_aside(day, all_fates, places, id)
+  found + finishes_set_aside(day, all_fates, counted_at, id)
 }
 
 // Did another fleet's abandoned start take the finish of a boat that has none?
 fn finishes_set_aside(
   day: Reconstruction,
   all_fates: [Fate],
-  places: Map<SightingId, Place>,
+  counted_at: Map<SightingId, RoundingId>,
   id: StartId,
 ) -> List<(SightingId, Reason)> {
   start = day.regatta.starts[id]
@@ -81,8 +81,9 @@ fn finishes_set_aside(
     if day.regatta.current_start(start.fleet, sighting.time) != id { continue }
 
     // A boat of her own fleet that sailed on is asked about already.
-    if (places.get(at) else fates.repeated_roundings(day, places, at).first()) is some(place)
-        and day.regatta.starts[day.histories[place.history].start].fleet == start.fleet {
+    if (counted_at.get(at) else fates.repeated_roundings(day, counted_at, at).first())
+          is some(taken)
+        and day.regatta.starts[day.histories[taken.history].start].fleet == start.fleet {
       continue
     }
 
@@ -107,7 +108,7 @@ fn lacks_result(day: Reconstruction, one: History) -> Bool {
 // Is it really her?
 fn number_reasons(
   day: Reconstruction,
-  places: Map<SightingId, Place>,
+  counted_at: Map<SightingId, RoundingId>,
   one: History,
   finish: SightingId,
 ) -> List<Reason> {
@@ -116,9 +117,9 @@ fn number_reasons(
   var reasons = List<Reason>()
   if reading.is_ruling() { return reasons }
   if reading.is_guess() { reasons.push(:guessed_finish) }
-  for place in fates.repeated_roundings(day, places, finish) {
-    other = sighting.reading_for(day.histories[place.history].boat) else continue
-    if not reading.is_surer_than(other) { reasons.push(:may_be_double(place)) }
+  for at in fates.repeated_roundings(day, counted_at, finish) {
+    other = sighting.reading_for(day.histories[at.history].boat) else continue
+    if not reading.is_surer_than(other) { reasons.push(:may_be_double(at)) }
   }
 
   seen = one.roundings.filter_map(rounding => rounding.sighting)
@@ -271,14 +272,14 @@ fn later_doubles(
 
 // Returns, for each finisher, the doubles of her finish in order of time.
 fn doubles_of(all_fates: [Fate], finishers: [Finish]) -> List<List<SightingId>> {
-  var doubles = Map<Place, List<SightingId>>()
+  var doubles = Map<RoundingId, List<SightingId>>()
   for id, fate in all_fates {
-    if fate is :double(place) { doubles.get_or_insert(place, []).push(id) }
+    if fate is :double(at) { doubles.get_or_insert(at, []).push(id) }
   }
 
   finishers.map(finish => {
-    :counted(place) = all_fates[finish.sighting] else panic("a finish is counted")
-    doubles.get(place) else []
+    :counted(at) = all_fates[finish.sighting] else panic("a finish is counted")
+    doubles.get(at) else []
   })
 }
 
@@ -302,7 +303,7 @@ fn in_each_log(
 // Returns a spare sighting that may be her real finish, and would put her past the boat ahead.
 fn earlier_double(
   day: Reconstruction,
-  places: Map<SightingId, Place>,
+  counted_at: Map<SightingId, RoundingId>,
   finish: Finish,
   ahead: Finish,
 ) -> SightingId? {
@@ -310,7 +311,7 @@ fn earlier_double(
   if sightings[finish.sighting].is_ruled() { return none }
   for id in reverse 0..ahead.sighting {
     if sightings[id].time < finish.time - track.double_seconds { break }
-    is_spare = not places.has(id) and sightings[id].mark == sightings[finish.sighting].mark
+    is_spare = not counted_at.has(id) and sightings[id].mark == sightings[finish.sighting].mark
     if is_spare and sightings[id].reading_for(finish.boat) is some(reading) and reading != :unread {
       return id
     }

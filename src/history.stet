@@ -232,49 +232,48 @@ fn check_history(history: History, regatta: Regatta, sightings: [Sighting]) -> B
 }
 
 // A position in a list of histories, and one in that history's roundings.
-pub data Place { history: Size, stage: Size }
+pub data RoundingId { history: Size, stage: Size }
 
-pub spec fn is_counted_at(histories: [History], place: Place, id: Int) -> Bool {
-  place.history < histories.size
-    and place.stage < histories[place.history].roundings.size
-    and histories[place.history].roundings[place.stage].sighting is some(counted)
+pub spec fn is_counted_at(histories: [History], at: RoundingId, id: Int) -> Bool {
+  at.history < histories.size
+    and at.stage < histories[at.history].roundings.size
+    and histories[at.history].roundings[at.stage].sighting is some(counted)
     and counted == id
 }
 
-// The map has just the sightings that are counted, each with a place where it is.
-pub spec fn are_places_in(histories: [History], found: Map<SightingId, Place>) -> Bool {
-  (every id, place in found { is_counted_at(histories, place, id) })
-    and every history in histories {
-      every rounding in history.roundings {
-        if rounding.sighting is some(id) { found.has(id) }
-      }
+// The map has just the sightings that are counted, each with a rounding where it is.
+pub spec fn says_where_counted(histories: [History], found: Map<SightingId, RoundingId>) -> Bool {
+  (every id, at in found { is_counted_at(histories, at, id) }) and every history in histories {
+    every rounding in history.roundings {
+      if rounding.sighting is some(id) { found.has(id) }
     }
+  }
 }
 
 // Says where each sighting is counted.
-pub fn places(histories: [History]) -> Map<SightingId, Place> {
-  claim are_places_in(histories, result)
+pub fn where_counted(histories: [History]) -> Map<SightingId, RoundingId> {
+  claim says_where_counted(histories, result)
 
-  var found = Map<SightingId, Place>()
+  var found = Map<SightingId, RoundingId>()
   for index, history in histories {
     for stage, rounding in history.roundings {
-      if rounding.sighting is some(id) { found[id] = Place { history: index, stage } }
+      if rounding.sighting is some(id) { found[id] = RoundingId { history: index, stage } }
     }
   }
 
   found
 }
 
-// A sighting that's counted twice has only one of its places in the map.
+// A sighting that's counted twice has only one of its roundings in the map.
 fn check_sharing(histories: [History]) -> Bool {
   claim if result { counts_sightings_once(histories) }
 
-  counted = places(histories)
+  counted = where_counted(histories)
   for index, history in histories {
-    invariant every done in 0..index { is_placed(histories[done], done, counted) }
+    invariant every done in 0..index { is_mapped(histories[done], done, counted) }
 
     for stage, rounding in history.roundings {
-      if rounding.sighting is some(id) and counted.get(id) != Place { history: index, stage } {
+      if rounding.sighting is some(id) and counted.get(id) != RoundingId { history: index, stage } {
         return false
       }
     }
@@ -283,10 +282,10 @@ fn check_sharing(histories: [History]) -> Bool {
   true
 }
 
-spec fn is_placed(history: History, index: Int, counted: Map<SightingId, Place>) -> Bool {
+spec fn is_mapped(history: History, index: Int, counted: Map<SightingId, RoundingId>) -> Bool {
   every stage, rounding in history.roundings {
     if rounding.sighting is some(id) {
-      counted.get(id) is some(place) and place.history == index and place.stage == stage
+      counted.get(id) is some(at) and at.history == index and at.stage == stage
     }
   }
 }

@@ -56,7 +56,7 @@ fn Race.logged(
 fn counted_stages(day: Reconstruction) -> List<Int> {
   var stages = List.filled(day.book.sightings.size, -1)
   for id, fate in fates.of(day) {
-    if fate is :counted(place) { stages[day.book.sightings[id].source.line - 1] = place.stage }
+    if fate is :counted(at) { stages[day.book.sightings[id].source.line - 1] = at.stage }
   }
 
   stages

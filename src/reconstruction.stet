@@ -60,9 +60,9 @@ pub fn Reconstruction.last_named(self, one: History) -> SightingId? {
 }
 
 // Names a rounding, as in "3412 at windward on lap 2".
-pub fn Reconstruction.describe(self, place: history.Place) -> Text {
-  one = @histories[place.history]
-  "{@regatta.label(one.boat)} at {@regatta.stage_name(one.start, place.stage)}"
+pub fn Reconstruction.describe(self, at: history.RoundingId) -> Text {
+  one = @histories[at.history]
+  "{@regatta.label(one.boat)} at {@regatta.stage_name(one.start, at.stage)}"
 }
 
 // Shows a sighting as its log has it, as in: log:7 "10:42:13 windward 3412"

@@ -282,8 +282,8 @@ fn sightings_table(day: Reconstruction, all_fates: [Fate]) -> Text {
 // always gives the fleet, since a ruling needs it.
 fn taken_as(day: Reconstruction, fate: Fate, time: Time) -> Text {
   text = doubt_report.fate_text(day, fate)
-  :counted(place) = fate else return text
-  her = day.regatta.boats[day.histories[place.history].boat]
+  :counted(at) = fate else return text
+  her = day.regatta.boats[day.histories[at.history].boat]
   is_alone = day.regatta.boats.all(other => {
     other.sail != her.sail or other.fleet == her.fleet or day.regatta.is_recalled(other.fleet, time)
   })
