@@ -71,7 +71,7 @@ fn on_tail_ender(day: Reconstruction, doubt: Doubt, first: SightingId) -> Text {
 fn on_missing_finish(day: Reconstruction, doubt: Doubt) -> Text {
   one = day.histories[doubt.counted_in()]
   missed = "If her finish was missed, and it was before her fleet's next start, add a line for it. If not, {retire_step(day, doubt)}."
-  last = day.last_named(one) else doubt.sighting
+  last = day.last_unguessed(one) else doubt.sighting
   if effect_of(day, one, last) != :makes_finish { return missed }
   "If she had sailed the whole course by then, {vouch_step(day, doubt, last)}. {missed}"
 }
@@ -144,7 +144,7 @@ fn effect_of(day: Reconstruction, one: History, id: SightingId) -> Effect {
   // `start`, which may be shorter than her own.
   is_last = day.attempts_of(one).all(index => {
     attempt = day.histories[index]
-    later = results.crossing_of(attempt, start)?.sighting else day.last_named(attempt)
+    later = results.crossing_of(attempt, start)?.sighting else day.last_unguessed(attempt)
     (later else id) <= id
   })
 

@@ -199,7 +199,8 @@ fn read_history(
 fn check_last_ruling(regatta: Regatta, book: Logbook, start: Start, listed: [Listed], her: Sailed) {
   if start.retired.has(her.id) or her.cells.size == start.course.size { return }
   last = book.sightings.last_where(
-    seen => seen.names(her.id) and her.cells.any(cell => cell.line == seen.source.line)
+    seen => seen.fits_without_guessing(her.id)
+      and her.cells.any(cell => cell.line == seen.source.line)
   ) else return
   row = listed.first_where(one => one.line == last.source.line) else panic("it's listed")
   expect not row.typed.ends_with("!")
@@ -224,7 +225,7 @@ fn placed(sightings: [Sighting], start: Start, fleet: [Sailed]) -> List<Sailed> 
 
     named = sightings.filter(seen => {
       is_shared_piece = seen.reading_for(her.id) == :partial and seen.suspects.size > 1
-      seen.names(her.id)
+      seen.fits_without_guessing(her.id)
         and not is_shared_piece
         and her.cells.any(cell => cell.line == seen.source.line)
     })

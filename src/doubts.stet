@@ -104,7 +104,7 @@ fn doubt(
     histories.push(counted.history)
     is_urgent = is_finish(day, counted)
   } else {
-    histories = named_histories(day, sighting)
+    histories = likeliest_histories(day, sighting)
     if sighting.is_ruled() and histories is [only] { subject = only }
     is_urgent = day.regatta.is_finishing_mark(sighting.mark)
   }
@@ -121,7 +121,7 @@ fn doubt(
         histories.push(racing)
         is_urgent = true
       }
-      :rarely_named => histories.append(named_histories(day, sighting))
+      :rarely_named => histories.append(likeliest_histories(day, sighting))
       :sailed_on => {
         abandoned = day.histories[subject else panic("the start that she sailed on from has it")]
         histories.append(day.attempts_of(abandoned))
@@ -137,7 +137,7 @@ fn doubt(
 }
 
 // Returns the histories of the boats that a sighting's number points to, at its time.
-fn named_histories(day: Reconstruction, sighting: Sighting) -> List<Size> {
+fn likeliest_histories(day: Reconstruction, sighting: Sighting) -> List<Size> {
   var named = List<Size>()
   for boat in sighting.likeliest_boats() {
     if sighting.reading_for(boat) == :unread { continue }

@@ -89,7 +89,7 @@ fn finishes_set_aside(
 
     for index, one in day.histories {
       if one.start != id or sighting.reading_for(one.boat) is none { continue }
-      if day.last_named(one) is some(last) and last > at { continue }
+      if day.last_unguessed(one) is some(last) and last > at { continue }
       if lacks_result(day, one) { found.push((at, :may_be_finish_of(index))) }
     }
   }
@@ -158,7 +158,8 @@ fn unseen_laps(day: Reconstruction, one: History, laps: [Set<MarkId>]) -> List<R
   start = day.regatta.starts[one.start]
   var reasons = List<Reason>(), missed = Set<MarkId>()
   for stage, rounding in one.roundings {
-    is_named = rounding.sighting is some(id) and day.book.sightings[id].names(one.boat)
+    is_named =
+      rounding.sighting is some(id) and day.book.sightings[id].fits_without_guessing(one.boat)
     if is_named or stage == start.finish() {
       if laps.any(lap => missed.has_all(lap)) { reasons.push(:unseen_lap(stage)) }
       missed.clear()

@@ -38,14 +38,15 @@ pub fn Sighting.reading_for(self, boat: BoatId) -> Reading? {
   @suspects.first_where(suspect => suspect.boat == boat)?.reading
 }
 
-// Whether the number speaks for this boat, and isn't just a guess at her.
-pub fn Sighting.names(self, boat: BoatId) -> Bool {
+// Whether the number is her sail or a piece of it, or is ruled to be her. A slip or a bare ? is
+// only a guess.
+pub fn Sighting.fits_without_guessing(self, boat: BoatId) -> Bool {
   @reading_for(boat) is some(reading) and not reading.is_guess()
 }
 
-// Whether the number names this boat, and isn't a piece that fits another sail too.
-pub fn Sighting.singles_out(self, boat: BoatId) -> Bool {
-  @names(boat) and (@reading_for(boat) != :partial or @suspects.size == 1)
+// Whether the number is a piece of her sail that fits another entered sail too.
+pub fn Sighting.is_shared_piece_of(self, boat: BoatId) -> Bool {
+  @reading_for(boat) == :partial and @suspects.size > 1
 }
 
 // Returns the boats that the number fits best.

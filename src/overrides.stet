@@ -84,8 +84,9 @@ pub fn finish_where_vouched(regatta: Regatta, book: Logbook, edit runs: List<Run
     start = regatta.starts[run.start]
     if start.is_abandoned or start.retired.has(run.boat) { continue }
     if run.steps.last()?.stage == start.finish() { continue }
-    at = run.steps.find_last_where(step => book.sightings[step.sighting].names(run.boat))
-      else continue
+    at = run.steps.find_last_where(
+      step => book.sightings[step.sighting].fits_without_guessing(run.boat)
+    ) else continue
     last = book.sightings[run.steps[at].sighting]
     if last.is_vouched_for() and last.mark == start.finishing_mark() {
       run.steps.truncate(at + 1)

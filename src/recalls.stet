@@ -47,13 +47,13 @@ pub fn early_runs(regatta: Regatta, book: Logbook, runs: [Run]) -> List<Size> {
 }
 
 // Returns a departure's `time` and `sailed`. A guess may be some other boat, so it can show that
-// she was early, but only the first sighting that names her can show that she wasn't.
+// she was early, but only her first sighting that isn't a guess can show that she wasn't.
 fn set_off(book: Logbook, run: Run, legs: [F64]) -> (F64, F64) {
   var earliest = F64.infinity(), sailed = 0.0
   for step in run.steps {
     sailed = legs[..step.stage + 1].sum()
     earliest = min(earliest, F64(step.time) - sailed)
-    if book.sightings[step.sighting].names(run.boat) { break }
+    if book.sightings[step.sighting].fits_without_guessing(run.boat) { break }
   }
 
   (earliest, sailed)

@@ -53,10 +53,10 @@ pub fn Reconstruction.attempts_of(self, one: History) -> List<Size> {
 }
 
 // Returns the last sighting in her history that isn't a guess.
-pub fn Reconstruction.last_named(self, one: History) -> SightingId? {
+pub fn Reconstruction.last_unguessed(self, one: History) -> SightingId? {
   one.roundings
     .filter_map(rounding => rounding.sighting)
-    .last_where(id => @book.sightings[id].names(one.boat))
+    .last_where(id => @book.sightings[id].fits_without_guessing(one.boat))
 }
 
 // Names a rounding, as in "3412 at windward on lap 2".

@@ -121,7 +121,7 @@ fn last_home_while_racing(day: Reconstruction, one: History) -> Int {
     }
   }
 
-  seen = one.roundings.last_where(rounding => shows_her(day, one.boat, rounding))
+  seen = one.roundings.last_where(rounding => shows_still_racing(day, one.boat, rounding))
     else return before_any_sighting
   prove if day.histories.has(one) {
     every finish in finishers(day, one.start) {
@@ -160,8 +160,9 @@ fn last_home_before(day: Reconstruction, id: StartId, time: Time) -> Int {
 
 // A guess or a shared piece is hers only because she was due, so it can't show that she was still
 // racing.
-fn shows_her(day: Reconstruction, boat: BoatId, rounding: Rounding) -> Bool {
-  rounding.sighting is some(id) and day.book.sightings[id].singles_out(boat)
+fn shows_still_racing(day: Reconstruction, boat: BoatId, rounding: Rounding) -> Bool {
+  sighting = day.book.sightings[rounding.sighting else return false]
+  sighting.fits_without_guessing(boat) and not sighting.is_shared_piece_of(boat)
 }
 
 // Returns a race's finishers and the boats that are placed by hand, winner first.
@@ -251,7 +252,8 @@ pub fn overrulings(day: Reconstruction, id: StartId) -> List<Overruling> {
     for rounding in day.history_of(placing.boat, id).roundings {
       sighting = rounding.sighting else continue
       behind = last_home_before(day, id, rounding.time)
-      if shows_her(day, placing.boat, rounding) and (behind, placing.rank.1) > passed.rank {
+      if shows_still_racing(day, placing.boat, rounding)
+          and (behind, placing.rank.1) > passed.rank {
         found.push(Overruling { sighting, behind: SightingId(behind) })
       }
     }
@@ -320,7 +322,9 @@ spec fn goes_behind(day: Reconstruction, one: History, finish: Finish) -> Bool {
 }
 
 spec fn was_racing_after(day: Reconstruction, one: History, time: Int) -> Bool {
-  any rounding in one.roundings { rounding.time > time and shows_her(day, one.boat, rounding) }
+  any rounding in one.roundings {
+    rounding.time > time and shows_still_racing(day, one.boat, rounding)
+  }
 }
 
 spec fn has_finish(one: History, start: Start) -> Bool {
