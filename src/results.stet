@@ -2,18 +2,15 @@
 import ./clock { Time }
 import ./history { History, Rounding }
 import ./logs { SightingId }
+import ./ranks { Rank }
 import ./reconstruction { Reconstruction }
 import ./regatta { BoatId, Start, StartId }
 
 pub data Finish { boat: BoatId, time: Time, sighting: SightingId }
 
-// A boat that has a place. She has no `finish` if she's placed by hand. Her `rank` is the sighting
-// of her finish and 0, or else that of the finish that she follows and the number of her line.
-// `written` is what her rank would be if no sighting overruled a line.
-pub data Placing { boat: BoatId, finish: Finish?, rank: (Int, Int), written: (Int, Int) }
-
-// A boat that's `first` follows this in place of a sighting.
-const before_any_sighting = -1
+// A boat that has a place. She has no `finish` if she's placed by hand. `as_written` is what her
+// rank would be if no sighting overruled her `finished` line.
+pub data Placing { boat: BoatId, finish: Finish?, rank: Rank, as_written: Rank }
 
 // Returns none unless she sailed the whole course of a race that counts, and isn't out of it.
 pub fn finish_of(history: History, start: Start) -> Finish? {
@@ -89,40 +86,40 @@ pub fn finishers(day: Reconstruction, id: StartId) -> List<Finish> {
 // needn't have a place, or a penalty for that boat would cost her hers.
 pub fn hand_placing(day: Reconstruction, one: History) -> Placing? {
   claim if result is some(placing) {
-    placing.boat == one.boat and placing.finish is none and placing.rank.1 > 0
+    placing.boat == one.boat and placing.finish is none and placing.rank is not :finisher(_)
   }
 
   claim if day.histories.has(one) { (result is not none) == is_placed_by_hand(day, one) }
   claim if day.histories.has(one) and result is some(placing) {
     every finish in finishers(day, one.start) {
-      (finish.sighting <= placing.rank.0) == goes_behind(day, one, finish)
+      Rank.finisher(finish.sighting).is_ahead_of(placing.rank) == goes_behind(day, one, finish)
     }
   }
 
   start = day.regatta.starts[one.start]
-  at = try start.finished.find_where(line => line.boat == one.boat)
+  line = try start.finished.find_where(written => written.boat == one.boat)
   if start.is_abandoned or start.is_out(one.boat) { return none }
   if crossing_of(one, start) is not none { return none }
-  var follows = before_any_sighting
-  if start.finished[at].after is some(leader) {
-    follows = try crossing_of(day.history_of(leader, one.start), start)?.sighting
+  var as_written = Rank.first(line)
+  if start.finished[line].after is some(leader) {
+    as_written = :after(try crossing_of(day.history_of(leader, one.start), start)?.sighting, line)
   }
 
-  rank = (max(follows, last_home_while_racing(day, one)), at + 1)
-  Placing { boat: one.boat, finish: none, rank, written: (follows, at + 1) }
+  var rank = as_written
+  if last_home_while_racing(day, one) is some(crossing) { rank = as_written.moved_behind(crossing) }
+  Placing { boat: one.boat, finish: none, rank, as_written }
 }
 
 // Returns the last finish from before she was last seen racing, since no line can put her ahead of
 // that boat.
-fn last_home_while_racing(day: Reconstruction, one: History) -> Int {
+fn last_home_while_racing(day: Reconstruction, one: History) -> SightingId? {
   claim if day.histories.has(one) {
     every finish in finishers(day, one.start) {
-      (finish.sighting <= result) == was_racing_after(day, one, finish.time)
+      is_no_later(finish, result) == was_racing_after(day, one, finish.time)
     }
   }
 
-  seen = one.roundings.last_where(rounding => shows_still_racing(day, one.boat, rounding))
-    else return before_any_sighting
+  seen = try one.roundings.last_where(rounding => shows_still_racing(day, one.boat, rounding))
   prove if day.histories.has(one) {
     every finish in finishers(day, one.start) {
       was_racing_after(day, one, finish.time) == (finish.time < seen.time)
@@ -134,24 +131,26 @@ fn last_home_while_racing(day: Reconstruction, one: History) -> Int {
 
 // Returns the last finish before this time. A penalized boat's counts, so that a penalty moves
 // nobody else.
-fn last_home_before(day: Reconstruction, id: StartId, time: Time) -> Int {
+fn last_home_before(day: Reconstruction, id: StartId, time: Time) -> SightingId? {
   require id < day.regatta.starts.size
-  claim every finish in finishers(day, id) { (finish.sighting <= result) == (finish.time < time) }
+  claim every finish in finishers(day, id) { is_no_later(finish, result) == (finish.time < time) }
 
   start = day.regatta.starts[id]
-  var latest = before_any_sighting
+  var latest: SightingId? = none
   for at, other in day.histories {
-    invariant latest == before_any_sighting
-      or (day.book.sightings.get(latest) is some(sighting) and sighting.time < time)
+    invariant if latest is some(last) {
+      day.book.sightings.get(last) is some(sighting) and sighting.time < time
+    }
+
     invariant every done in day.histories[..at] {
       if done.start == id and finish_of(done, start) is some(finish) and finish.time < time {
-        finish.sighting <= latest
+        is_no_later(finish, latest)
       }
     }
 
     if other.start != id or start.retired.has(other.boat) { continue }
     if crossing_of(other, start) is some(finish) and finish.time < time {
-      latest = max(latest, finish.sighting)
+      latest = max(latest else finish.sighting, finish.sighting)
     }
   }
 
@@ -220,14 +219,16 @@ pub fn placings(day: Reconstruction, id: StartId) -> List<Placing> {
   var found = finishers(day, id).map(finish => Placing {
     boat: finish.boat,
     finish,
-    rank: (finish.sighting, 0),
-    written: (finish.sighting, 0),
+    rank: :finisher(finish.sighting),
+    as_written: :finisher(finish.sighting),
   })
 
   for at, one in day.histories {
     invariant every placing in found {
       if placing.finish is some(finish) {
-        timed.has(finish) and placing.boat == finish.boat and placing.rank == (finish.sighting, 0)
+        timed.has(finish)
+          and placing.boat == finish.boat
+          and placing.rank == :finisher(finish.sighting)
       } else {
         any done in day.histories[..at] { done.start == id and hand_placing(day, done) == placing }
       }
@@ -236,7 +237,7 @@ pub fn placings(day: Reconstruction, id: StartId) -> List<Placing> {
     if one.start == id and hand_placing(day, one) is some(placing) { found.push(placing) }
   }
 
-  found.sorted_by(placing => placing.rank)
+  found.sorted_by(placing => placing.rank.sort_key())
 }
 
 // A sighting of a boat that's placed by hand, which has her still racing after the finish `behind`.
@@ -247,14 +248,17 @@ pub fn overrulings(day: Reconstruction, id: StartId) -> List<Overruling> {
   var found = List<Overruling>()
   order = placings(day, id)
   for at, placing in order {
-    if placing.rank == placing.written { continue }
-    passed = order[..at].first_where(other => other.written > placing.written) else continue
+    if placing.rank == placing.as_written { continue }
+
+    // This is the best placed of the boats that she has dropped behind.
+    passed_by = order[..at].first_where(other => placing.as_written.is_ahead_of(other.as_written))
+      else continue
     for rounding in day.history_of(placing.boat, id).roundings {
       sighting = rounding.sighting else continue
-      behind = last_home_before(day, id, rounding.time)
-      if shows_still_racing(day, placing.boat, rounding)
-          and (behind, placing.rank.1) > passed.rank {
-        found.push(Overruling { sighting, behind: SightingId(behind) })
+      if not shows_still_racing(day, placing.boat, rounding) { continue }
+      behind = last_home_before(day, id, rounding.time) else continue
+      if passed_by.rank.is_ahead_of(placing.as_written.moved_behind(behind)) {
+        found.push(Overruling { sighting, behind })
       }
     }
   }
@@ -325,6 +329,10 @@ spec fn was_racing_after(day: Reconstruction, one: History, time: Int) -> Bool {
   any rounding in one.roundings {
     rounding.time > time and shows_still_racing(day, one.boat, rounding)
   }
+}
+
+spec fn is_no_later(finish: Finish, last: SightingId?) -> Bool {
+  last is some(crossing) and finish.sighting <= crossing
 }
 
 spec fn has_finish(one: History, start: Start) -> Bool {
