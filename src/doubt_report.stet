@@ -5,6 +5,7 @@ import ./clock
 import ./doubts { Doubt, Reason }
 import ./fates { Fate }
 import ./reconstruction { Reconstruction }
+import ./regatta { BoatId }
 
 const how_to_settle = """
   To settle one, take the step that it gives, and run this again. If it gives none, add the answer
@@ -38,10 +39,10 @@ pub fn write(day: Reconstruction, all_fates: [Fate], all_doubts: [Doubt]) -> Tex
 
     sighting = day.book.sightings[doubt.sighting]
     number = "{index + 1}.".pad_start(4)
-    add_line(
-      edit text,
-      "{number} {day.quote(doubt.sighting)}: {fate_text(day, all_fates[doubt.sighting])}",
-    )
+
+    // A doubt always gives the fleet of a shared sail, since a ruling needs it.
+    taken_as = fate_text(day, all_fates[doubt.sighting], boat => day.regatta.label(boat))
+    add_line(edit text, "{number} {day.quote(doubt.sighting)}: {taken_as}")
     var steps = List<Text>()
     for reason in doubt.reasons {
       add_line(edit text, "       {explain(day, doubt, reason)}")
@@ -66,9 +67,14 @@ pub fn citation(numbers: [Int]) -> Text {
   "see doubt {numbers.map(number => "{number}").join(", ")}"
 }
 
-pub fn fate_text(day: Reconstruction, fate: Fate) -> Text {
+// `label_of` names the boat that a sighting counts for.
+pub fn fate_text(day: Reconstruction, fate: Fate, label_of: fn(BoatId) -> Text) -> Text {
   match fate {
-    :counted(at) => "{day.describe(at)} in {day.regatta.race_name(day.histories[at.history].start)}"
+    :counted(at) => {
+      one = day.histories[at.history]
+      stage = day.regatta.stage_name(one.start, at.stage)
+      "{label_of(one.boat)} at {stage} in {day.regatta.race_name(one.start)}"
+    }
     :double(at) => "set aside, as a double of {day.describe(at)}"
     :abandoned => "set aside, as it's from an abandoned start"
     :dismissed => "set aside, as it was ruled to be nobody"

@@ -117,15 +117,27 @@ pub fn Regatta.previous_race(self, id: StartId) -> StartId? {
 pub fn Regatta.label(self, id: BoatId) -> Text {
   boat = @boats[id]
   if @boats.count(other => other.sail == boat.sail) == 1 { return boat.sail }
-  "{@fleets[boat.fleet].name}/{boat.sail}"
+  @full_label(boat)
 }
+
+// Names a boat as the list of sightings does. Her sail is enough if every other boat that has it is
+// in an abandoned start at this time.
+pub fn Regatta.label_at(self, id: BoatId, time: Time) -> Text {
+  boat = @boats[id]
+  is_alone = @boats.all(other => {
+    other.sail != boat.sail or other.fleet == boat.fleet or @is_recalled(other.fleet, time)
+  })
+
+  if is_alone { boat.sail } else { @full_label(boat) }
+}
+
+fn Regatta.full_label(self, boat: Boat) -> Text { "{@fleets[boat.fleet].name}/{boat.sail}" }
 
 // Returns the boats that a label such as 3412 or Firefly/3412 could mean.
 pub fn Regatta.boats_labeled(self, label: Str) -> List<BoatId> {
   var found = List<BoatId>()
   for id, boat in @boats {
-    in_full = "{@fleets[boat.fleet].name}/{boat.sail}"
-    if label.equals_no_case_ascii(boat.sail) or label.equals_no_case_ascii(in_full) {
+    if label.equals_no_case_ascii(boat.sail) or label.equals_no_case_ascii(@full_label(boat)) {
       found.push(id)
     }
   }

@@ -1,7 +1,7 @@
 // What the race officer reads.
 import printf
 import unicode
-import ./clock { Time }
+import ./clock
 import ./doubt_report
 import ./doubts { Doubt }
 import ./fates { Fate }
@@ -271,22 +271,9 @@ fn sightings_table(day: Reconstruction, all_fates: [Fate]) -> Text {
       clock.show(sighting.time),
       day.regatta.marks[sighting.mark],
       sighting.typed,
-      taken_as(day, fate, sighting.time),
+      doubt_report.fate_text(day, fate, boat => day.regatta.label_at(boat, sighting.time)),
     ])
   }
 
   unicode.format_table(rows, [])
-}
-
-// A shared sail is listed without her fleet while every other boat that has it is recalled. A doubt
-// always gives the fleet, since a ruling needs it.
-fn taken_as(day: Reconstruction, fate: Fate, time: Time) -> Text {
-  text = doubt_report.fate_text(day, fate)
-  :counted(at) = fate else return text
-  her = day.regatta.boats[day.histories[at.history].boat]
-  is_alone = day.regatta.boats.all(other => {
-    other.sail != her.sail or other.fleet == her.fleet or day.regatta.is_recalled(other.fleet, time)
-  })
-
-  if is_alone { text.trim_prefix("{day.regatta.fleets[her.fleet].name}/") } else { text }
 }
