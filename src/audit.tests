@@ -4,8 +4,8 @@ import ./clock { Time }
 import ./logs { Logbook, Sighting }
 import ./regatta { Boat, BoatId, Regatta, Start }
 
-// A row of the list of sightings.
-data Listed { line: Int, time: Time, mark: Text, typed: Text, taken_as: Text }
+// A row of the list of sightings. If it counts for a `boat`, `taken_as` is what follows her label.
+data Listed { line: Int, time: Time, mark: Text, typed: Text, boat: Boat?, taken_as: Text }
 
 // A rounding in a lap history. `line` is its line in the log, unless it's marked as inferred.
 data Cell { time: Time, line: Int? }
@@ -17,7 +17,7 @@ data Sailed { id: BoatId, boat: Boat, ruled_out: Text?, cells: List<Cell> }
 // says which boats a number could be.
 pub fn check(regatta: Regatta, book: Logbook, log: Str, printed: Str) {
   listed = read_sightings(regatta, log, between(printed, "\nSIGHTINGS\n\n", "\n\n"))
-  urgent = read_doubts(listed, between(printed, "\nDOUBTS\n", "\nLAP HISTORIES"))
+  urgent = read_doubts(regatta, listed, between(printed, "\nDOUBTS\n", "\nLAP HISTORIES"))
   results = between(printed, "PROVISIONAL RESULTS\n\n", "\nDOUBTS").split_text("\n\n").list()
   laps = between(printed, "if it wasn't her sail.\n\n", "\nSIGHTINGS").split_text("\n\n").list()
   expect results.size == regatta.starts.size and laps.size == regatta.starts.size
@@ -59,23 +59,40 @@ fn stage_name(regatta: Regatta, start: Start, stage: Int) -> Text {
   "{regatta.marks[start.course[stage].mark]} on lap {start.course[stage].lap}"
 }
 
-// Returns what a sighting is taken as, in a doubt's words. The list leaves out the fleet of a
-// shared sail just if the others that have it are in abandoned starts.
-fn with_fleet(regatta: Regatta, time: Time, words: [Text]) -> Text {
-  text = words.join(" ")
-  if words[0] == "set" { return text }
-  fleet = words[words.size - 3]
-  sail = words[0].trim_prefix("{fleet}/")
-  others =
-    regatta.boats.filter(boat => boat.sail == sail and regatta.fleets[boat.fleet].name != fleet)
-  are_recalled = others.all(boat => {
-    regatta.starts.last_where(
-      start => start.fleet == boat.fleet and start.time < time
-    )?.is_abandoned == true
-  })
+// Names a boat by her sail, and by her fleet too if another boat with that sail
+// `needs_telling_apart`.
+fn label(regatta: Regatta, boat: Boat, needs_telling_apart: fn(Boat) -> Bool) -> Text {
+  namesakes = regatta.boats.filter(other => other.sail == boat.sail and other.fleet != boat.fleet)
+  if namesakes.any(needs_telling_apart) {
+    "{regatta.fleets[boat.fleet].name}/{boat.sail}"
+  } else {
+    boat.sail
+  }
+}
 
-  expect (words[0] == sail) == are_recalled
-  if are_recalled and not others.is_empty() { "{fleet}/{text}" } else { text }
+fn is_recalled(regatta: Regatta, boat: Boat, time: Time) -> Bool {
+  latest = regatta.starts.last_where(start => start.fleet == boat.fleet and start.time < time)
+  latest?.is_abandoned == true
+}
+
+// Reads the boat from "3412 at the finish in Firefly race 1". The list leaves out the fleet of a
+// shared sail just if the others that have it are in abandoned starts.
+fn read_boat(regatta: Regatta, time: Time, words: [Text]) -> Boat? {
+  if words[0] == "set" { return none }
+  sail = words[0].cut_last('/').1 else words[0]
+  boat = regatta.boats.first_where(one => {
+    one.sail == sail and regatta.fleets[one.fleet].name == words[words.size - 3]
+  }) else panic("she's in that fleet")
+
+  expect words[0] == label(regatta, boat, other => not is_recalled(regatta, other, time))
+  boat
+}
+
+// Returns what it's taken as in the words of a doubt or a double, which always give the fleet of a
+// shared sail.
+fn Listed.in_full(self, regatta: Regatta) -> Text {
+  boat = @boat else return @taken_as
+  "{label(regatta, boat, _ => true)} {@taken_as}"
 }
 
 // Each line of the log is listed once, as it was typed, in order of time.
@@ -85,10 +102,12 @@ fn read_sightings(regatta: Regatta, log: Str, section: Str) -> List<Listed> {
   for row in section.lines()[1..] {
     words = words_of(row)
     line = words[0].trim_prefix("log:").to_int() else panic("that's a line number")
-    taken_as = with_fleet(regatta, time_of(words[1]), words[4..])
+    time = time_of(words[1])
+    boat = read_boat(regatta, time, words[4..])
+    taken_as = (if boat is none { words[4..] } else { words[5..] }).join(" ")
     expect words[1..4].join(" ") == typed[line - 1]
     expect words[3].ends_with("=nobody") == taken_as.ends_with("ruled to be nobody")
-    listed.push(Listed { line, time: time_of(words[1]), mark: words[2], typed: words[3], taken_as })
+    listed.push(Listed { line, time, mark: words[2], typed: words[3], boat, taken_as })
   }
 
   expect listed.map(one => one.line).sorted() == List.filled_by(typed.size, index => index + 1)
@@ -98,7 +117,7 @@ fn read_sightings(regatta: Regatta, log: Str, section: Str) -> List<Listed> {
     expect listed.any(other => {
       other.mark == one.mark
         and (other.time - one.time).abs() <= 30
-        and other.taken_as.starts_with("{rounding} in ")
+        and other.in_full(regatta).starts_with("{rounding} in ")
     })
   }
 
@@ -107,7 +126,7 @@ fn read_sightings(regatta: Regatta, log: Str, section: Str) -> List<Listed> {
 
 // Each doubt quotes a sighting as it's listed, and no stray is left out. Returns the number of each
 // doubt that could change the results, by its line in the log.
-fn read_doubts(listed: [Listed], section: Str) -> Map<Int, Text> {
+fn read_doubts(regatta: Regatta, listed: [Listed], section: Str) -> Map<Int, Text> {
   var raised = List<Int>(), urgent = Map<Int, Text>(), is_urgent = false
   for row in section.lines() {
     if row.starts_with("These") { is_urgent = row == "These could change the results:" }
@@ -117,7 +136,7 @@ fn read_doubts(listed: [Listed], section: Str) -> Map<Int, Text> {
     expect not raised.has(one.line)
     raised.push(one.line)
     quote = "{clock.show(one.time)} {one.mark} {one.typed}"
-    expect row.trim() == "{raised.size}. {source} \"{quote}\": {one.taken_as}"
+    expect row.trim() == "{raised.size}. {source} \"{quote}\": {one.in_full(regatta)}"
     if is_urgent { urgent[one.line] = number.trim_suffix(".") }
   }
 
@@ -157,8 +176,6 @@ fn read_history(
   listed: [Listed],
   rows: [List<Text>],
 ) -> List<Cell> {
-  is_shared = regatta.boats.count(other => other.sail == boat.sail) > 1
-  label = if is_shared { "{regatta.fleets[boat.fleet].name}/{boat.sail}" } else { boat.sail }
   next_gun = regatta.starts.first_where(
     other => other.fleet == start.fleet and other.time > start.time
   )?.time else clock.seconds_per_day
@@ -173,9 +190,8 @@ fn read_history(
       var cell = Cell { time: time_of(shown.trim_prefix("~")), line: none }
       expect (cells.last()?.time else start.time) <= cell.time <= next_gun
       if not shown.starts_with("~") {
-        taken_as =
-          "{label} at {stage_name(regatta, start, cells.size)} in {race_name(regatta, start)}"
-        seen = listed.filter(one => one.taken_as == taken_as)
+        taken_as = "at {stage_name(regatta, start, cells.size)} in {race_name(regatta, start)}"
+        seen = listed.filter(one => one.boat == boat and one.taken_as == taken_as)
         expect seen.size == 1 and seen[0].time == cell.time and cell.time > start.time
         expect seen[0].mark == pair[0] and seen[0].typed == (bracketed else boat.sail)
         cell.line = seen[0].line
