@@ -237,7 +237,12 @@ pub fn placings(day: Reconstruction, id: StartId) -> List<Placing> {
     if one.start == id and hand_placing(day, one) is some(placing) { found.push(placing) }
   }
 
-  found.sorted_by(placing => placing.rank.sort_key())
+  order = found.sorted_by(placing => placing.rank.sort_key())
+  prove every behind in 0..order.size {
+    every ahead in 0..behind { not order[behind].rank.is_ahead_of(order[ahead].rank) }
+  }
+
+  order
 }
 
 // A sighting of a boat that's placed by hand, which has her still racing after the finish `behind`.
