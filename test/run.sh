@@ -19,7 +19,7 @@ code=0
 [ "$code" = 2 ]
 grep -q 'no such file or folder' err
 
-# The example in README.md, and then the same with the race officer's answers.
+# The example of two fleets, and then the same with the race officer's answers.
 cp -R "$(dirname "$0")/../example" .
 "$PROGRAM" example/regatta.txt example/buoys.txt example/finish.txt > out
 grep -qF '2  3587  Durham       10:49:22    19:22  see doubt 3' out
