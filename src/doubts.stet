@@ -138,14 +138,14 @@ fn doubt(
 
 // Returns the histories of the boats that a sighting's number points to, at its time.
 fn likeliest_histories(day: Reconstruction, sighting: Sighting) -> List<Size> {
-  var named = List<Size>()
+  var found = List<Size>()
   for boat in sighting.likeliest_boats() {
     if sighting.reading_for(boat) == :unread { continue }
     start = day.regatta.current_start(day.regatta.boats[boat].fleet, sighting.time) else continue
-    named.push(day.find_history(boat, start))
+    found.push(day.find_history(boat, start))
   }
 
-  named
+  found
 }
 
 fn is_finish(day: Reconstruction, at: RoundingId) -> Bool {

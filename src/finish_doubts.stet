@@ -158,9 +158,9 @@ fn unseen_laps(day: Reconstruction, one: History, laps: [Set<MarkId>]) -> List<R
   start = day.regatta.starts[one.start]
   var reasons = List<Reason>(), missed = Set<MarkId>()
   for stage, rounding in one.roundings {
-    is_named =
+    is_unguessed =
       rounding.sighting is some(id) and day.book.sightings[id].fits_without_guessing(one.boat)
-    if is_named or stage == start.finish() {
+    if is_unguessed or stage == start.finish() {
       if laps.any(lap => missed.has_all(lap)) { reasons.push(:unseen_lap(stage)) }
       missed.clear()
     } else {
